@@ -1,0 +1,38 @@
+// What the scenes share. They run the real server beside an empty database, on a simulated network.
+import json
+import keys { FakeKeys }
+import server/db { Schema }
+import server/scenarios { Reply, TestClient, as_user }
+import server/test_db
+import ./database
+import ./main
+
+const admin_token: Str = "the admin's token for tests"
+
+// The test database accepts any client, so its password is empty.
+pub fn test_keys() -> FakeKeys {
+  FakeKeys.with_keys([("DATABASE_URL", "".bytes), ("ADMIN_TOKEN", admin_token.bytes)])
+}
+
+pub fn with_server(scene: fn()) { test_db.run(main.main, database.Migrations.steps, scene) }
+
+fn with_token(name: Str, token: Str) -> TestClient {
+  as_user(name).with_header("authorization", "Bearer {token}")
+}
+
+pub fn whip() -> TestClient { with_token("whip", admin_token) }
+
+pub fn add_clerk(name: Str) -> TestClient {
+  id = created(whip().post("/accounts", named(name).put("role", "clerk").finish()))
+  with_token(name, whip().post("/accounts/{id}/token", "").text_at("token"))
+}
+
+pub fn named(name: Str) -> json.Writer { json.object().put("name", name) }
+
+// Returns the id of what a request has added.
+pub fn created(reply: Reply) -> Int {
+  expect reply.status() == 201
+  reply.int_at("id")
+}
+
+pub fn add_seat(name: Str) -> Int { created(whip().post("/seats", named(name).finish())) }
