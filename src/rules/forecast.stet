@@ -1,0 +1,112 @@
+// What each seat is expected to do in a vote.
+import json { Json }
+import ./chamber { Chamber, Member, Position, Seat, Vote, is_kept_away }
+
+pub type Standing = aye | no | abstain | uninstructed | suspended | paired | on_leave | vacant
+pub Standing is Json
+
+pub data Line { seat_id: Int, member_id: Int?, party_id: Int?, standing: Standing }
+pub Line is Json { writes_null = true }
+
+// How many seats have each standing.
+pub data Tally {
+  aye: Size,
+  no: Size,
+  abstain: Size,
+  uninstructed: Size,
+  suspended: Size,
+  paired: Size,
+  on_leave: Size,
+  vacant: Size,
+}
+
+pub Tally is Json
+
+pub data Forecast { lines: List<Line>, tally: Tally, margin: Int }
+
+// Whether the seat has a holder who is free to come, and whose party tells them to do this.
+spec fn will_say(chamber: Chamber, seat: Seat, vote: Vote, position: Position) -> Bool {
+  seat.holder_on(vote.day) is some(id)
+    and chamber.members.get(id) is some(member)
+    and not is_kept_away(member, vote.day)
+    and member.instruction_for(vote) == position
+}
+
+pub spec fn expected_margin(chamber: Chamber, vote: Vote) -> Int {
+  ayes = chamber.seats.count(seat => will_say(chamber, seat, vote, :aye))
+  noes = chamber.seats.count(seat => will_say(chamber, seat, vote, :no))
+  if vote.wanted is :aye { ayes - noes } else { noes - ayes }
+}
+
+pub fn forecast(chamber: Chamber, vote: Vote) -> Forecast {
+  // Every seat has exactly one line, and is in exactly one of the totals.
+  claim result.lines.size == chamber.seats.size
+  claim every at, seat in chamber.seats { result.lines[at].seat_id == seat.id }
+  claim total(result.tally) == chamber.seats.size
+
+  claim result.margin == expected_margin(chamber, vote)
+
+  lines = chamber.seats.map(seat => line_for(chamber, seat, vote))
+  tally = tally_of(lines)
+  margin = match vote.wanted {
+    :aye => tally.aye - tally.no
+    :no => tally.no - tally.aye
+  }
+
+  Forecast { lines, tally, margin }
+}
+
+fn line_for(chamber: Chamber, seat: Seat, vote: Vote) -> Line {
+  claim result.seat_id == seat.id
+  claim (result.standing is :aye) == will_say(chamber, seat, vote, :aye)
+  claim (result.standing is :no) == will_say(chamber, seat, vote, :no)
+
+  member_id = seat.holder_on(vote.day)
+    else return Line { seat_id: seat.id, member_id: none, party_id: none, standing: :vacant }
+  member = chamber.members.get(member_id) else panic("a seat's holders are loaded with it")
+  party_id = member.party.on(vote.day)
+  Line { seat_id: seat.id, member_id, party_id, standing: standing_of(member, vote) }
+}
+
+fn standing_of(member: Member, vote: Vote) -> Standing {
+  // Nobody is expected to be present while they're suspended, paired or on leave.
+  claim (result is :aye | :no | :abstain | :uninstructed) == not is_kept_away(member, vote.day)
+
+  match member.excuse_on(vote.day) {
+    some(:suspended) => :suspended
+    some(:paired) => :paired
+    some(:on_leave) => :on_leave
+    none => match member.instruction_for(vote) {
+      some(:aye) => :aye
+      some(:no) => :no
+      some(:abstain) => :abstain
+      none => :uninstructed
+    }
+  }
+}
+
+spec fn total(tally: Tally) -> Int {
+  tally.aye
+    + tally.no
+    + tally.abstain
+    + tally.uninstructed
+    + tally.suspended
+    + tally.paired
+    + tally.on_leave
+    + tally.vacant
+}
+
+fn tally_of(lines: [Line]) -> Tally {
+  claim total(result) == lines.size
+
+  Tally {
+    aye: lines.count(line => line.standing is :aye),
+    no: lines.count(line => line.standing is :no),
+    abstain: lines.count(line => line.standing is :abstain),
+    uninstructed: lines.count(line => line.standing is :uninstructed),
+    suspended: lines.count(line => line.standing is :suspended),
+    paired: lines.count(line => line.standing is :paired),
+    on_leave: lines.count(line => line.standing is :on_leave),
+    vacant: lines.count(line => line.standing is :vacant),
+  }
+}
