@@ -6,8 +6,8 @@
   expected to give the other. Members with no instruction count for neither.
 - **Which votes does a leave affect?** Every vote on its days, even one whose margin it doesn't
   lower. So while a vote is short, even an opponent's request waits for the whip.
-- **What is a side?** Each party is with the government or the opposition, and may cross over. A
-  member with no party is on neither side.
+- **What is a side?** On each day a party is with the government, with the opposition or with
+  neither, and its members are on its side. A member with no party is on neither.
 - **Does a pair end if one member just leaves their party?** No, since the two haven't joined the
   same side. Staff can end it by hand. It does end if either loses their seat.
 - **Is a suspension from the chamber or from the party?** From the chamber, so the member can't

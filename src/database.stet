@@ -32,5 +32,29 @@ pub Migrations is db.Schema {
           name text not null constraint seat_name_taken unique)
         """,
     ),
+    db.step(
+      "create_party",
+      """
+        create table party (
+          id bigserial primary key,
+          name text not null constraint party_name_taken unique);
+        create table alignment (
+          party_id bigint not null references party,
+          first_day date not null,
+          side text check (side in ('government', 'opposition')),
+          primary key (party_id, first_day))
+        """,
+    ),
+    db.step(
+      "create_member",
+      """
+        create table member (id bigserial primary key, name text not null);
+        create table membership (
+          member_id bigint not null references member,
+          first_day date not null,
+          party_id bigint constraint unknown_party references party,
+          primary key (member_id, first_day))
+        """,
+    ),
   ]
 }

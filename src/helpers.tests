@@ -36,3 +36,29 @@ pub fn created(reply: Reply) -> Int {
 }
 
 pub fn add_seat(name: Str) -> Int { created(whip().post("/seats", named(name).finish())) }
+
+// Returns the status and the code of a refusal, as in "409 name_taken".
+pub fn refusal(reply: Reply) -> Text { "{reply.status()} {reply.text_at("code")}" }
+
+// The day on which each scene's parties and members begin.
+pub const opening: Str = "2027-01-01"
+
+pub fn align(party_id: Int, side: Str, from: Str) -> Reply {
+  whip().put("/parties/{party_id}/sides/{from}", json.object().put("side", side).finish())
+}
+
+pub fn add_party(name: Str, side: Str) -> Int {
+  id = created(whip().post("/parties", named(name).finish()))
+  expect align(id, side, opening).status() == 204
+  id
+}
+
+pub fn join(member_id: Int, party_id: Int?, from: Str) -> Reply {
+  whip().put("/members/{member_id}/memberships/{from}", "\{\"party_id\":{json.encode(party_id)}}")
+}
+
+pub fn add_member(name: Str, party_id: Int?) -> Int {
+  id = created(whip().post("/members", named(name).finish()))
+  expect join(id, party_id, opening).status() == 204
+  id
+}

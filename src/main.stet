@@ -11,11 +11,16 @@ import server/http
 import ./access { Role }
 import ./accounts
 import ./database
+import ./members
+import ./parties
+import ./refusals
 import ./seats
 
 fn add_routes(edit router: http.Router<Text>) {
   accounts.add_routes(edit router)
   seats.add_routes(edit router)
+  parties.add_routes(edit router)
+  members.add_routes(edit router)
   router.health("/healthz", () => true)
 }
 
@@ -49,7 +54,7 @@ fn main() {
         port,
         http_config,
         request => access.sign_in(request, admin_token),
-        http.json_errors,
+        refusals.respond,
         add_routes,
       )
     }

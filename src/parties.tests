@@ -1,0 +1,33 @@
+import keys { KeyChecks }
+import server/scenarios
+import ./helpers { add_party, align, refusal, test_keys, whip, with_server }
+
+with scenarios
+with Keys, KeyChecks = test_keys()
+
+test "a party has a name of its own, which can be changed" {
+  with_server(() => {
+    (reds, _) = (add_party("Reds", "government"), add_party("Blues", "opposition"))
+    expect refusal(whip().put("/parties/{reds}", `{"name":"Blues"}`)) == "409 name_taken"
+    expect whip().put("/parties/{reds}", `{"name":"Crimsons"}`).status() == 204
+    expect whip().get("/parties").text_at("items.0.name") == "Crimsons"
+  })
+}
+
+test "a party's sides are listed in order, and can be corrected" {
+  with_server(() => {
+    reds = add_party("Reds", "government")
+    sides = "/parties/{reds}/sides"
+    expect whip().put("{sides}/2027-09-01", `{"side":null}`).status() == 204
+    expect align(reds, "government", "2027-06-01").status() == 204
+    expect align(reds, "opposition", "2027-06-01").status() == 204
+    listed = whip().get(sides)
+    expect [0, 1, 2].map(at => listed.json_at("items.{at}.side")).join(" ")
+      == `"government" "opposition" null`
+
+    expect whip().delete("{sides}/2027-06-01").status() == 204
+    expect whip().delete("{sides}/2027-06-01").status() == 404
+    expect whip().put("{sides}/2027-10-01", `{}`).status() == 400
+    expect align(99, "government", "2027-06-01").status() == 404
+  })
+}

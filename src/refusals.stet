@@ -1,0 +1,17 @@
+// The database keeps many of the rules. This tells the caller which one their request broke.
+import error
+import server/http
+
+pub fn respond(request: http.Request, e: error.Error) -> http.Response {
+  http.json_errors(request, explained(e))
+}
+
+fn explained(e: error.Error) -> error.Error {
+  (:duplicate(name) | :foreign_key(name) | :constraint(name)) = e.cause else return e
+  match name {
+    "seat_name_taken" => error.conflict("Another seat has that name.", code: "name_taken")
+    "party_name_taken" => error.conflict("Another party has that name.", code: "name_taken")
+    "unknown_party" => error.new(422, "There is no such party.", code: "unknown_party")
+    else => e
+  }
+}
