@@ -56,5 +56,36 @@ pub Migrations is db.Schema {
           primary key (member_id, first_day))
         """,
     ),
+    // An id is compared as a range of one, so that these constraints need no extension.
+    db.step(
+      "create_term",
+      """
+        create table term (
+          id bigserial primary key,
+          seat_id bigint not null constraint unknown_seat references seat,
+          member_id bigint not null constraint unknown_member references member,
+          first_day date not null,
+          last_day date constraint days_in_order check (first_day <= last_day),
+          constraint seat_taken exclude using gist (
+            int8range(seat_id, seat_id, '[]') with &&,
+            daterange(first_day, last_day, '[]') with &&),
+          constraint already_seated exclude using gist (
+            int8range(member_id, member_id, '[]') with &&,
+            daterange(first_day, last_day, '[]') with &&));
+        create index term_by_seat on term (seat_id);
+        create index term_by_member on term (member_id)
+        """,
+    ),
+    db.step(
+      "create_suspension",
+      """
+        create table suspension (
+          id bigserial primary key,
+          member_id bigint not null constraint unknown_member references member,
+          first_day date not null,
+          last_day date constraint days_in_order check (first_day <= last_day));
+        create index suspension_by_member on suspension (member_id)
+        """,
+    ),
   ]
 }

@@ -62,3 +62,21 @@ pub fn add_member(name: Str, party_id: Int?) -> Int {
   expect join(id, party_id, opening).status() == 204
   id
 }
+
+// The start of a body that's about some days. With no last day, they never end.
+pub fn during(first_day: Str, last_day: Str? = none) -> json.Writer {
+  body = json.object().put("first_day", first_day)
+  if last_day is some(day) { body.put("last_day", day) } else { body }
+}
+
+pub fn end_on(path: Str, last_day: Str) -> Reply {
+  whip().patch(path, json.object().put("last_day", last_day).finish())
+}
+
+pub fn elect(member_id: Int, seat_id: Int, take days: json.Writer) -> Reply {
+  whip().post("/terms", days.put("member_id", member_id).put("seat_id", seat_id).finish())
+}
+
+pub fn suspend(member_id: Int, take days: json.Writer) -> Reply {
+  whip().post("/suspensions", days.put("member_id", member_id).finish())
+}

@@ -1,7 +1,20 @@
 // What several routes read from a request.
+import error
+import json { Json }
+import time { Date }
+import server/http
 import server/owned
 
 pub type Name = Text where 1 <= it.char_count() <= 200
 
 // A list's `after` and `limit`, from the query string.
 pub type Paging = owned.Wanted<100>
+
+pub data OfMember { member_id: Int? = none }
+pub OfMember is http.Query
+
+// A new last day, which has to be sent. If it's null, there's no end.
+pub data Ending { last_day: Date?? }
+pub Ending is Json
+
+pub fn Ending.date(self) -> Date? { error.check_field("last_day", @last_day, "is needed") }

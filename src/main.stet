@@ -15,12 +15,16 @@ import ./members
 import ./parties
 import ./refusals
 import ./seats
+import ./suspensions
+import ./terms
 
 fn add_routes(edit router: http.Router<Text>) {
   accounts.add_routes(edit router)
   seats.add_routes(edit router)
   parties.add_routes(edit router)
   members.add_routes(edit router)
+  terms.add_routes(edit router)
+  suspensions.add_routes(edit router)
   router.health("/healthz", () => true)
 }
 

@@ -12,6 +12,13 @@ fn explained(e: error.Error) -> error.Error {
     "seat_name_taken" => error.conflict("Another seat has that name.", code: "name_taken")
     "party_name_taken" => error.conflict("Another party has that name.", code: "name_taken")
     "unknown_party" => error.new(422, "There is no such party.", code: "unknown_party")
+    "unknown_member" => error.new(422, "There is no such member.", code: "unknown_member")
+    "unknown_seat" => error.new(422, "There is no such seat.", code: "unknown_seat")
+    "days_in_order" => error.new(400, "The last day is before the first.", code: "days_in_order")
+    "seat_taken" =>
+      error.new(409, "The seat has a holder on some of those days.", code: "seat_taken")
+    "already_seated" =>
+      error.new(409, "The member has a seat on some of those days.", code: "already_seated")
     else => e
   }
 }

@@ -1,4 +1,5 @@
 // The chamber's seats.
+import error
 import json { Json }
 import sql { Row }
 import server/db { Page, Tx }
@@ -9,6 +10,7 @@ import server/tables
 import server/verbs { Verbs }
 import ./access { Clerk }
 import ./inputs { Name, Paging }
+import ./terms
 
 pub fn add_routes(edit router: http.Router<Text>) {
   router.read("GET /seats", list)
@@ -38,5 +40,9 @@ fn add(_: Clerk, edit tx: Tx, new: NewSeat) -> Created<Seat> {
 }
 
 fn remove(_: Clerk, edit tx: Tx, id: Int) {
+  if tx.one<Int>("select id from {terms.rows()} where seat_id = {id} limit 1") is not none {
+    fail error.conflict("A seat that has been held can't be removed.", code: "seat_has_terms")
+  }
+
   tx.must_change("delete from {Seats.rows()} where id = {id}")
 }
