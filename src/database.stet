@@ -87,5 +87,22 @@ pub Migrations is db.Schema {
         create index suspension_by_member on suspension (member_id)
         """,
     ),
+    db.step(
+      "create_vote",
+      """
+        create table vote (
+          id bigserial primary key,
+          title text not null,
+          day date not null,
+          wanted text not null check (wanted in ('aye', 'no')),
+          required_margin bigint not null check (required_margin >= 0));
+        create index vote_by_day on vote (day, id);
+        create table instruction (
+          vote_id bigint not null references vote,
+          party_id bigint not null constraint unknown_party references party,
+          position text not null check (position in ('aye', 'no', 'abstain')),
+          constraint one_instruction primary key (vote_id, party_id))
+        """,
+    ),
   ]
 }

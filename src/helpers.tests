@@ -80,3 +80,19 @@ pub fn elect(member_id: Int, seat_id: Int, take days: json.Writer) -> Reply {
 pub fn suspend(member_id: Int, take days: json.Writer) -> Reply {
   whip().post("/suspensions", days.put("member_id", member_id).finish())
 }
+
+data Instruction is json.Json { party_id: Int, position: Text }
+
+// The body of a vote that the whip wants to pass. Each instruction is a party and its position.
+pub fn motion(day: Str, required_margin: Int, instructions: [(Int, Str)]) -> Text {
+  json.object()
+    .put("title", "Budget")
+    .put("day", day)
+    .put("wanted", "aye")
+    .put("required_margin", required_margin)
+    .put("instructions", instructions.map(((party_id, position)) => Instruction {
+      party_id,
+      position,
+    }))
+    .finish()
+}

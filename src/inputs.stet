@@ -18,3 +18,18 @@ pub data Ending { last_day: Date?? }
 pub Ending is Json
 
 pub fn Ending.date(self) -> Date? { error.check_field("last_day", @last_day, "is needed") }
+
+// Some days, from the query string. Both ends are included, and either may be left open.
+pub data Period { from: Date? = none, to: Date? = none }
+pub Period is http.Query
+
+pub fn Period.ends(self) -> (Date, Date) {
+  from = @from else Date { year: 1, month: 1, day: 1 }
+  to = @to else Date { year: 9999, month: 12, day: 31 }
+  check_order(from, to)
+  (from, to)
+}
+
+pub fn check_order(first: Date, last: Date) {
+  error.check(first <= last, "The last day is before the first.", code: "days_in_order")
+}

@@ -17,6 +17,7 @@ import ./refusals
 import ./seats
 import ./suspensions
 import ./terms
+import ./votes
 
 fn add_routes(edit router: http.Router<Text>) {
   accounts.add_routes(edit router)
@@ -25,6 +26,7 @@ fn add_routes(edit router: http.Router<Text>) {
   members.add_routes(edit router)
   terms.add_routes(edit router)
   suspensions.add_routes(edit router)
+  votes.add_routes(edit router)
   router.health("/healthz", () => true)
 }
 

@@ -19,6 +19,7 @@ fn explained(e: error.Error) -> error.Error {
       error.new(409, "The seat has a holder on some of those days.", code: "seat_taken")
     "already_seated" =>
       error.new(409, "The member has a seat on some of those days.", code: "already_seated")
+    "one_instruction" => error.new(400, "A party is instructed twice.", code: "one_instruction")
     else => e
   }
 }
