@@ -96,3 +96,33 @@ pub fn motion(day: Str, required_margin: Int, instructions: [(Int, Str)]) -> Tex
     }))
     .finish()
 }
+
+// A small chamber, where the Reds govern and the Blues oppose them.
+pub data House { reds: Int, blues: Int, red: List<Int>, blue: List<Int> }
+
+// Each member gets a seat and a term, which have the same id as the member.
+pub fn open_house(red_seats: Size, blue_seats: Size) -> House {
+  (reds, blues) = (add_party("Reds", "government"), add_party("Blues", "opposition"))
+  red = List.filled_by(red_seats, at => add_seated("Red {at}", reds))
+  blue = List.filled_by(blue_seats, at => add_seated("Blue {at}", blues))
+  House { reds, blues, red, blue }
+}
+
+pub fn add_seated(name: Str, party_id: Int?) -> Int {
+  id = add_member(name, party_id)
+  expect created(elect(id, add_seat(name), during(opening))) == id
+  id
+}
+
+// Schedules a vote that the Reds are for, and the Blues against.
+pub fn House.schedule(self, day: Str, required_margin: Int = 1) -> Int {
+  created(whip().post("/votes", motion(day, required_margin, [(@reds, "aye"), (@blues, "no")])))
+}
+
+pub fn margin_of(vote_id: Int) -> Int { whip().get("/votes/{vote_id}/forecast").int_at("margin") }
+
+// Each seat's standing, in order.
+pub fn standings(vote_id: Int) -> Text {
+  found = whip().get("/votes/{vote_id}/forecast")
+  List.filled_by(found.int_at("seats.size"), at => found.text_at("seats.{at}.standing")).join(" ")
+}

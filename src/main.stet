@@ -11,6 +11,7 @@ import server/http
 import ./access { Role }
 import ./accounts
 import ./database
+import ./forecasts
 import ./members
 import ./parties
 import ./refusals
@@ -27,6 +28,7 @@ fn add_routes(edit router: http.Router<Text>) {
   terms.add_routes(edit router)
   suspensions.add_routes(edit router)
   votes.add_routes(edit router)
+  forecasts.add_routes(edit router)
   router.health("/healthz", () => true)
 }
 

@@ -55,6 +55,8 @@ pub fn find(edit tx: Tx, id: Int) -> Person { error.found(tx.find<Person>(Member
 pub type Memberships {}
 Memberships is tables.Shared { name = "membership" }
 
+pub fn memberships() -> sql.Rows<Memberships> { Memberships.rows().read_only() }
+
 // It lasts until the member's next one, so two can't overlap. An independent has no party.
 pub data Membership is Row { member_id: Int, first_day: Date, party_id: Int? }
 Membership is Json { writes_null = true }

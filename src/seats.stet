@@ -26,6 +26,8 @@ pub Seats is row_ids.Table {
   fn column() -> row_ids.Column { Seats.whole().ids_in("id") }
 }
 
+pub fn rows() -> sql.Rows<Seats> { Seats.rows().read_only() }
+
 data Seat is Json, Row { id: Id<Seats>, name: Text }
 data NewSeat is Json { name: Name }
 

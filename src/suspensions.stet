@@ -21,6 +21,8 @@ pub fn add_routes(edit router: http.Router<Text>) {
 pub type Suspensions {}
 Suspensions is tables.Shared { name = "suspension" }
 
+pub fn rows() -> sql.Rows<Suspensions> { Suspensions.rows().read_only() }
+
 data Suspension is Row { id: Int, member_id: Int, first_day: Date, last_day: Date? }
 Suspension is Json { writes_null = true }
 

@@ -48,6 +48,17 @@ pub data Vote is Json {
   instructions: List<Instruction>,
 }
 
+// The vote as src/rules takes it.
+pub fn Vote.plain(self) -> chamber.Vote {
+  chamber.Vote {
+    id: @id.value,
+    day: @day.day_number(),
+    wanted: @wanted,
+    required_margin: @required_margin,
+    instructions: Map.of(@instructions, each => (each.party_id, each.position)),
+  }
+}
+
 data NewVote is Json {
   title: Name,
   day: Date,

@@ -1,0 +1,47 @@
+import keys { KeyChecks }
+import server/scenarios
+import ./helpers {
+  add_member, add_seated, during, elect, end_on, join, open_house, standings, suspend, test_keys,
+  whip, with_server,
+}
+
+with scenarios
+with Keys, KeyChecks = test_keys()
+
+test "a forecast follows switches, suspensions and by-elections, each from its own day" {
+  with_server(() => {
+    house = open_house(3, 1)
+    _ = add_seated("Independent", none)
+    ids = ["09", "10", "11", "12"].map(day => house.schedule("2027-03-{day}", 2))
+
+    _ = suspend(house.red[0], during("2027-03-10", "2027-03-10"))
+    _ = join(house.red[1], house.blues, "2027-03-11")
+    _ = end_on("/terms/{house.red[2]}", "2027-03-10")
+    _ = elect(add_member("Newcomer", house.reds), house.red[2], during("2027-03-12"))
+
+    expect standings(ids[0]) == "aye aye aye no uninstructed"
+    expect standings(ids[1]) == "suspended aye aye no uninstructed"
+    expect standings(ids[2]) == "aye no vacant no uninstructed"
+    expect standings(ids[3]) == "aye no aye no uninstructed"
+
+    listed = whip().get("/forecasts")
+    column = List.filled_by(4, at => {
+      ["margin", "has_majority", "keeps_margin"]
+        .map(name => listed.json_at("items.{at}.{name}"))
+        .join(" ")
+    })
+
+    expect column.join(", ") == "2 true true, 1 true false, -1 false false, 0 false false"
+    expect listed.json_at("items.2.tally")
+      == `{"aye":1,"no":2,"abstain":0,"uninstructed":1,"suspended":0,"paired":0,"on_leave":0,"vacant":1}`
+  })
+}
+
+test "a day with no votes has no forecasts" {
+  with_server(() => {
+    _ = open_house(1, 0).schedule("2027-03-09")
+    expect whip().get("/forecasts?from=2027-03-09&to=2027-03-09").int_at("items.size") == 1
+    expect whip().get("/forecasts?from=2027-03-10").int_at("items.size") == 0
+    expect whip().get("/votes/99/forecast").status() == 404
+  })
+}

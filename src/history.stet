@@ -1,0 +1,65 @@
+// Reads the tables into the plain values that src/rules works on. What's loaded is complete for the
+// days that were asked for, and says nothing reliable about any others.
+import sql { Row }
+import time { Date }
+import server/db { Tx }
+import ./members { Membership }
+import ./rules/chamber { Chamber, Member, Seat, Term }
+import ./rules/days { Span }
+import ./seats
+import ./suspensions
+import ./terms
+
+// Every seat, and everyone who holds one on any of these days.
+pub fn load_chamber(edit tx: Tx, from: Date, to: Date) -> Chamber {
+  held = tx.all<terms.Term>("""
+    select * from {terms.rows()}
+    where first_day <= {to} and (last_day is null or last_day >= {from})
+    """)
+  by_seat = held.group_by(term => term.seat_id)
+  Chamber {
+    seats: tx.all<Int>("select id from {seats.rows()} order by id").map(id => Seat {
+      id,
+      terms: (by_seat.get(id) else []).map(term => {
+        Term { member_id: term.member_id, days: Span.of(term.first_day, term.last_day) }
+      }),
+    }),
+    members: load_members(edit tx, held.map(term => term.member_id), from, to),
+  }
+}
+
+type Kind = term | suspension
+Kind is Row
+
+data Spell is Row { kind: Kind, member_id: Int, first_day: Date, last_day: Date? }
+
+pub fn load_members(edit tx: Tx, ids: [Int], from: Date, to: Date) -> Map<Int, Member> {
+  var loaded = Map.of(ids, id => (id, Member {}))
+
+  memberships = tx.all<Membership>(
+    "select * from {members.memberships()} where member_id = any({ids}) order by first_day"
+  )
+  for joined in memberships {
+    edit member = loaded.get(joined.member_id) else panic("only these members were selected")
+    member.party.add(joined.first_day.day_number(), joined.party_id)
+  }
+
+  spells = tx.all<Spell>("""
+    select * from (
+      select 'term' as kind, member_id, first_day, last_day from {terms.rows()}
+      union all
+      select 'suspension', member_id, first_day, last_day from {suspensions.rows()}
+    ) spell
+    where member_id = any({ids}) and first_day <= {to} and (last_day is null or last_day >= {from})
+    """)
+  for spell in spells {
+    edit member = loaded.get(spell.member_id) else panic("only these members were selected")
+    span = Span.of(spell.first_day, spell.last_day)
+    match spell.kind {
+      :term => member.terms.push(span)
+      :suspension => member.suspensions.push(span)
+    }
+  }
+
+  loaded
+}
