@@ -1,5 +1,6 @@
 // The tables. `stet test` checks every statement in the program against them.
 import server/db
+import server/db_rules
 import server/idempotency_sql
 
 pub type Migrations {}
@@ -103,6 +104,40 @@ pub Migrations is db.Schema {
           position text not null check (position in ('aye', 'no', 'abstain')),
           constraint one_instruction primary key (vote_id, party_id))
         """,
+    ),
+    db.step(
+      "create_ballot",
+      """
+        alter table vote add column is_held boolean not null default false;
+        create table ballot (
+          vote_id bigint not null references vote,
+          member_id bigint not null constraint unknown_member references member,
+          position text not null check (position in ('aye', 'no', 'abstain')),
+          constraint one_ballot primary key (vote_id, member_id));
+        create index ballot_by_member on ballot (member_id, vote_id)
+        """,
+    ),
+    db_rules.always(
+      "voter_has_seat",
+      "ballot",
+      """
+        exists (
+          select 1 from vote, term
+          where vote.id = ballot.vote_id and term.member_id = ballot.member_id
+            and vote.day between term.first_day and coalesce(term.last_day, vote.day))
+        """,
+      message: "A member would have voted without a seat.",
+    ),
+    db_rules.always(
+      "voter_not_suspended",
+      "ballot",
+      """
+        not exists (
+          select 1 from vote, suspension
+          where vote.id = ballot.vote_id and suspension.member_id = ballot.member_id
+            and vote.day between suspension.first_day and coalesce(suspension.last_day, vote.day))
+        """,
+      message: "A member would have voted while suspended.",
     ),
   ]
 }

@@ -47,7 +47,7 @@ fn show(_: Clerk, edit tx: Tx, id: Int) -> Outlook {
 }
 
 fn list(_: Clerk, edit tx: Tx, period: Period, paging: Paging) -> Page<Outlook> {
-  page = votes.page(edit tx, votes.in_period(period), paging)
+  page = votes.page(edit tx, votes.in_period(period).where("not is_held"), paging)
   if page.items.is_empty() { return Page { items: [], next: none } }
 
   house = history.load_chamber(edit tx, page.items[0].day, page.items[page.items.size - 1].day)

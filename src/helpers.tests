@@ -126,3 +126,8 @@ pub fn standings(vote_id: Int) -> Text {
   found = whip().get("/votes/{vote_id}/forecast")
   List.filled_by(found.int_at("seats.size"), at => found.text_at("seats.{at}.standing")).join(" ")
 }
+
+pub fn hold(vote_id: Int, aye: [Int], no: [Int], abstain: [Int] = []) -> Reply {
+  body = json.object().put("aye", aye).put("no", no).put("abstain", abstain).finish()
+  whip().put("/votes/{vote_id}/result", body)
+}

@@ -15,6 +15,7 @@ import ./forecasts
 import ./members
 import ./parties
 import ./refusals
+import ./results
 import ./seats
 import ./suspensions
 import ./terms
@@ -29,6 +30,7 @@ fn add_routes(edit router: http.Router<Text>) {
   suspensions.add_routes(edit router)
   votes.add_routes(edit router)
   forecasts.add_routes(edit router)
+  results.add_routes(edit router)
   router.health("/healthz", () => true)
 }
 

@@ -34,7 +34,15 @@ Instructions is tables.Shared { name = "instruction" }
 
 type Margin = Int where it >= 0
 
-data VoteRow is Row { id: Id<Votes>, title: Text, day: Date, wanted: Answer, required_margin: Int }
+data VoteRow is Row {
+  id: Id<Votes>,
+  title: Text,
+  day: Date,
+  wanted: Answer,
+  required_margin: Int,
+  is_held: Bool,
+}
+
 data InstructionRow is Row { vote_id: Int, party_id: Int, position: Position }
 
 pub data Instruction is Json { party_id: Int, position: Position }
@@ -45,6 +53,7 @@ pub data Vote is Json {
   day: Date,
   wanted: Answer,
   required_margin: Int,
+  is_held: Bool,
   instructions: List<Instruction>,
 }
 
@@ -55,6 +64,7 @@ pub fn Vote.plain(self) -> chamber.Vote {
     day: @day.day_number(),
     wanted: @wanted,
     required_margin: @required_margin,
+    is_held: @is_held,
     instructions: Map.of(@instructions, each => (each.party_id, each.position)),
   }
 }
@@ -96,6 +106,7 @@ fn with_instructions(edit tx: Tx, found: [VoteRow]) -> List<Vote> {
     day: vote.day,
     wanted: vote.wanted,
     required_margin: vote.required_margin,
+    is_held: vote.is_held,
     instructions: (by_vote.get(vote.id.value) else []).map(each => {
       Instruction { party_id: each.party_id, position: each.position }
     }),
@@ -120,6 +131,7 @@ fn schedule(_: Clerk, edit tx: Tx, new: NewVote) -> Created<Vote> {
 }
 
 fn revise(_: Clerk, edit tx: Tx, id: Int, new: NewVote) -> Vote {
+  check_not_held(edit tx, id)
   tx.must_change("""
     update {Votes.rows()}
     set title = {new.title}, day = {new.day}, wanted = {new.wanted},
@@ -131,8 +143,20 @@ fn revise(_: Clerk, edit tx: Tx, id: Int, new: NewVote) -> Vote {
 }
 
 fn cancel(_: Clerk, edit tx: Tx, id: Int) {
+  check_not_held(edit tx, id)
   instruct(edit tx, id, [])
   tx.must_change("delete from {Votes.rows()} where id = {id}")
+}
+
+// Members are scored against a held vote's day and instructions, so those can't change.
+fn check_not_held(edit tx: Tx, id: Int) {
+  if find(edit tx, id).is_held {
+    fail error.conflict("The vote has been held. Remove its result first.", code: "vote_held")
+  }
+}
+
+pub fn set_held(edit tx: Tx, id: Int, is_held: Bool) {
+  tx.must_change("update {Votes.rows()} set is_held = {is_held} where id = {id}")
 }
 
 // Replaces all of the vote's instructions.
