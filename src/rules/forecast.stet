@@ -25,7 +25,7 @@ pub Tally is Json
 pub data Forecast { lines: List<Line>, tally: Tally, margin: Int }
 
 // Whether the seat has a holder who is free to come, and whose party tells them to do this.
-spec fn will_say(chamber: Chamber, seat: Seat, vote: Vote, position: Position) -> Bool {
+pub spec fn will_say(chamber: Chamber, seat: Seat, vote: Vote, position: Position) -> Bool {
   seat.holder_on(vote.day) is some(id)
     and chamber.members.get(id) is some(member)
     and not is_kept_away(member, vote.day)

@@ -1,0 +1,102 @@
+// What a leave would do to the votes on its days.
+import json { Json }
+import ./chamber { Chamber, Vote }
+import ./days { Span }
+import ./forecast { expected_margin, forecast, will_say }
+
+// A vote that has been held is `already_held` whatever its margin. Leave for it would excuse an
+// absence after the fact, which is for a whip to decide.
+pub type Finding = keeps_margin | short_of_margin | already_held
+pub Finding is Json
+
+pub data Effect {
+  vote_id: Int,
+  required_margin: Int,
+  margin_before: Int,
+  margin_after: Int,
+  finding: Finding,
+}
+
+pub Effect is Json
+
+pub data Weighing { is_safe: Bool, effects: List<Effect> }
+pub Weighing is Json
+
+pub fn weigh(before: Chamber, votes: [Vote], member_id: Int, days: Span) -> Weighing {
+  // It's safe exactly if every vote on those days is still to come, and would keep its margin.
+  claim result.is_safe == every vote in votes {
+    if days.first <= vote.day <= days.last {
+      not vote.is_held
+        and expected_margin(with_leave(before, member_id, days), vote) >= vote.required_margin
+    }
+  }
+
+  // The whip is never told that the numbers are there on the strength of the member who'll be away.
+  claim every vote in votes {
+    if result.is_safe and days.first <= vote.day <= days.last {
+      margin_without(before, vote, member_id) >= vote.required_margin
+    }
+  }
+
+  after = with_leave(before, member_id, days)
+  effects = votes.filter(vote => days.has(vote.day)).map(vote => effect_on(vote, before, after))
+  Weighing { is_safe: effects.all(effect => effect.finding is :keeps_margin), effects }
+}
+
+// The chamber as it would be if the leave were granted.
+fn with_leave(before: Chamber, member_id: Int, days: Span) -> Chamber {
+  claim result.seats == before.seats
+  claim every id: Int {
+    if id != member_id { result.members.get(id) == before.members.get(id) }
+  }
+
+  claim if before.members.get(member_id) is some(member) {
+    result.members.get(member_id) == chamber.Member { ..member, leaves: member.leaves + [days] }
+  }
+
+  var after = copy before
+
+  // Someone who has no seat on any of these days may not have been loaded, and changes no vote.
+  if edit after.members.get(member_id) is some(member) { member.leaves.push(days) }
+  after
+}
+
+fn effect_on(vote: Vote, before: Chamber, after: Chamber) -> Effect {
+  claim (result.finding is :keeps_margin)
+    == (not vote.is_held and expected_margin(after, vote) >= vote.required_margin)
+
+  margin_after = forecast(after, vote).margin
+  Effect {
+    vote_id: vote.id,
+    required_margin: vote.required_margin,
+    margin_before: forecast(before, vote).margin,
+    margin_after,
+    finding: if vote.is_held {
+      :already_held
+    } else if margin_after >= vote.required_margin {
+      :keeps_margin
+    } else {
+      :short_of_margin
+    },
+  }
+}
+
+spec fn margin_without(house: Chamber, vote: Vote, member_id: Int) -> Int {
+  ayes = house.seats.count(
+    seat => seat.holder_on(vote.day) != member_id and will_say(house, seat, vote, :aye)
+  )
+  noes = house.seats.count(
+    seat => seat.holder_on(vote.day) != member_id and will_say(house, seat, vote, :no)
+  )
+  if vote.wanted is :aye { ayes - noes } else { noes - ayes }
+}
+
+// A leave takes its member out of the votes on its days, and changes no other vote.
+pub proof fn leave_removes_one_member(before: Chamber, member_id: Int, days: Span, vote: Vote) {
+  claim expected_margin(with_leave(before, member_id, days), vote)
+    == if days.first <= vote.day <= days.last {
+      margin_without(before, vote, member_id)
+    } else {
+      expected_margin(before, vote)
+    }
+}
