@@ -139,5 +139,21 @@ pub Migrations is db.Schema {
         """,
       message: "A member would have voted while suspended.",
     ),
+    db.step(
+      "create_leave",
+      """
+        create table leave (
+          id bigserial primary key,
+          member_id bigint not null constraint unknown_member references member,
+          first_day date not null,
+          last_day date not null constraint days_in_order check (first_day <= last_day),
+          status text not null,
+          constraint leave_overlaps exclude using gist (
+            int8range(member_id, member_id, '[]') with &&,
+            daterange(first_day, last_day, '[]') with &&)
+            where (status in ('pending', 'granted')));
+        create index leave_by_member on leave (member_id, last_day)
+        """,
+    ),
   ]
 }

@@ -131,3 +131,11 @@ pub fn hold(vote_id: Int, aye: [Int], no: [Int], abstain: [Int] = []) -> Reply {
   body = json.object().put("aye", aye).put("no", no).put("abstain", abstain).finish()
   whip().put("/votes/{vote_id}/result", body)
 }
+
+pub fn leave_request(member_id: Int, first_day: Str, last_day: Str) -> Text {
+  during(first_day, last_day).put("member_id", member_id).finish()
+}
+
+pub fn ask_leave(member_id: Int, first_day: Str, last_day: Str) -> Reply {
+  whip().post("/leaves", leave_request(member_id, first_day, last_day))
+}

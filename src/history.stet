@@ -3,6 +3,7 @@
 import sql { Row }
 import time { Date }
 import server/db { Tx }
+import ./leaves
 import ./members { Membership }
 import ./rules/chamber { Chamber, Member, Seat, Term }
 import ./rules/days { Span }
@@ -28,7 +29,7 @@ pub fn load_chamber(edit tx: Tx, from: Date, to: Date) -> Chamber {
   }
 }
 
-type Kind = term | suspension
+type Kind = term | suspension | leave
 Kind is Row
 
 data Spell is Row { kind: Kind, member_id: Int, first_day: Date, last_day: Date? }
@@ -49,6 +50,8 @@ pub fn load_members(edit tx: Tx, ids: [Int], from: Date, to: Date) -> Map<Int, M
       select 'term' as kind, member_id, first_day, last_day from {terms.rows()}
       union all
       select 'suspension', member_id, first_day, last_day from {suspensions.rows()}
+      union all
+      select 'leave', member_id, first_day, last_day from {leaves.granted()}
     ) spell
     where member_id = any({ids}) and first_day <= {to} and (last_day is null or last_day >= {from})
     """)
@@ -58,6 +61,7 @@ pub fn load_members(edit tx: Tx, ids: [Int], from: Date, to: Date) -> Map<Int, M
     match spell.kind {
       :term => member.terms.push(span)
       :suspension => member.suspensions.push(span)
+      :leave => member.leaves.push(span)
     }
   }
 

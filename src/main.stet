@@ -12,6 +12,7 @@ import ./access { Role }
 import ./accounts
 import ./database
 import ./forecasts
+import ./leaves
 import ./members
 import ./parties
 import ./refusals
@@ -31,6 +32,7 @@ fn add_routes(edit router: http.Router<Text>) {
   votes.add_routes(edit router)
   forecasts.add_routes(edit router)
   results.add_routes(edit router)
+  leaves.add_routes(edit router)
   router.health("/healthz", () => true)
 }
 

@@ -21,6 +21,8 @@ fn explained(e: error.Error) -> error.Error {
       error.new(409, "The member has a seat on some of those days.", code: "already_seated")
     "one_instruction" => error.new(400, "A party is instructed twice.", code: "one_instruction")
     "one_ballot" => error.new(400, "A member is listed twice.", code: "one_ballot")
+    "leave_overlaps" =>
+      error.new(409, "The member has already asked for some of those days.", code: "leave_overlaps")
     else => e
   }
 }

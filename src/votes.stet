@@ -94,6 +94,10 @@ pub fn page(edit tx: Tx, rows: sql.Rows<Votes>, paging: Paging) -> Page<Vote> {
   Page { items: with_instructions(edit tx, found.items), next: found.next }
 }
 
+pub fn all(edit tx: Tx, rows: sql.Rows<Votes>) -> List<Vote> {
+  with_instructions(edit tx, tx.all<VoteRow>("select * from {rows} order by day, id"))
+}
+
 fn with_instructions(edit tx: Tx, found: [VoteRow]) -> List<Vote> {
   ids = found.map(vote => vote.id.value)
   by_vote = tx.all<InstructionRow>(

@@ -1,0 +1,89 @@
+// Requests for leave. One that's safe is granted at once, and any other waits for a whip.
+import json { Json }
+import sql { Row }
+import time { Date }
+import server/db { Page, Tx }
+import server/http { Created }
+import server/row
+import server/tables
+import server/verbs { Verbs }
+import ./access { Clerk }
+import ./history
+import ./inputs { OfMember, Paging, Period }
+import ./members
+import ./rules/days { Span }
+import ./rules/weighing { Effect, Weighing }
+import ./votes
+
+pub fn add_routes(edit router: http.Router<Text>) {
+  router.read("GET /leaves", list)
+  router.query("GET /leaves/weighing", preview)
+  router.change("POST /leaves", ask)
+}
+
+pub type Leaves {}
+
+Leaves is tables.Shared {
+  name = "leave"
+  fixed = ["member_id", "first_day"]
+}
+
+pub fn granted() -> sql.Rows<Leaves> { Leaves.rows().read_only().where("status = 'granted'") }
+
+type Status = pending | granted
+Status is Json
+Status is Row
+
+data Leave is Row { id: Int, member_id: Int, first_day: Date, last_day: Date, status: Status }
+Leave is Json { writes_null = true }
+
+data StatusFilter is http.Query { status: Status? = none }
+
+fn list(_: Clerk, whose: OfMember, filter: StatusFilter, paging: Paging) -> Page<Leave> {
+  var found = Leaves.rows()
+  if whose.member_id is some(id) { found = found.where("member_id = {id}") }
+  if filter.status is some(status) { found = found.where("status = {status}") }
+  db.page<Leave>(found, "id", paging.page())
+}
+
+// ## Asking
+
+data NewLeave is Json { member_id: Int, first_day: Date, last_day: Date }
+data Proposal is http.Query { member_id: Int, first_day: Date, last_day: Date }
+data Asked is Json { leave: Leave, effects: List<Effect> }
+
+// Weighs a request as things stand, and saves nothing.
+fn preview(_: Clerk, edit tx: Tx, asked: Proposal) -> Weighing {
+  _ = members.find(edit tx, asked.member_id)
+  weigh(edit tx, asked.member_id, asked.first_day, asked.last_day)
+}
+
+// The transaction is serializable, so two requests can't both be given the last spare vote.
+fn ask(_: Clerk, edit tx: Tx, new: NewLeave) -> Created<Asked> {
+  // What's saved is granted exactly if that same request has just been found safe.
+  claim before insert(_, saved, status) {
+    last weigh(_, saved.member_id, saved.first_day, saved.last_day) returned found
+      and (status is :granted) == found.is_safe
+  }
+
+  weighed = weigh(edit tx, new.member_id, new.first_day, new.last_day)
+  leave = insert(edit tx, new, if weighed.is_safe { :granted } else { :pending })
+  Created(Asked { leave, effects: weighed.effects })
+}
+
+fn weigh(edit tx: Tx, member_id: Int, first_day: Date, last_day: Date) -> Weighing {
+  affected = votes.all(edit tx, votes.in_period(Period { from: first_day, to: last_day }))
+  weighing.weigh(
+    history.load_chamber(edit tx, first_day, last_day),
+    affected.map(vote => vote.plain()),
+    member_id,
+    Span.of(first_day, last_day),
+  )
+}
+
+fn insert(edit tx: Tx, new: NewLeave, status: Status) -> Leave {
+  row.required(tx.execute_one<Leave>("""
+    insert into {Leaves.rows()} (member_id, first_day, last_day, status)
+    values ({new.member_id}, {new.first_day}, {new.last_day}, {status}) returning *
+    """))
+}

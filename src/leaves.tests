@@ -1,0 +1,91 @@
+import keys { KeyChecks }
+import tasks
+import server/scenarios
+import ./helpers {
+  ask_leave, hold, leave_request, margin_of, open_house, refusal, standings, test_keys, whip,
+  with_server,
+}
+
+with scenarios
+with Keys, KeyChecks = test_keys()
+
+const monday: Str = "2027-03-08"
+const tuesday: Str = "2027-03-09"
+const friday: Str = "2027-03-12"
+
+fn outcome(member_id: Int, first_day: Str, last_day: Str) -> Text {
+  ask_leave(member_id, first_day, last_day).text_at("leave.status")
+}
+
+test "leave is granted until the margin is used up, and a pending one isn't counted" {
+  with_server(() => {
+    id = open_house(3, 1).schedule(tuesday)
+    expect outcome(1, monday, friday) == "granted"
+    second = ask_leave(2, monday, friday)
+    expect second.text_at("leave.status") == "pending"
+    expect second.json_at("effects")
+      == `[{"vote_id":1,"required_margin":1,"margin_before":1,"margin_after":0,"finding":"short_of_margin"}]`
+    expect standings(id) == "on_leave aye aye no"
+    expect whip().get("/leaves?status=pending").int_at("items.0.member_id") == 2
+    expect whip().get("/leaves?member_id=3").int_at("items.size") == 0
+  })
+}
+
+test "every vote on a leave's days counts, including its first and last" {
+  with_server(() => {
+    house = open_house(4, 1)
+    _ = (house.schedule(monday, 1), house.schedule(tuesday, 3))
+    expect outcome(1, monday, tuesday) == "pending"
+    expect outcome(2, tuesday, friday) == "pending"
+    expect outcome(3, monday, monday) == "granted"
+    expect outcome(3, "2027-03-10", friday) == "granted"
+  })
+}
+
+test "leave for a vote that has been held waits for a whip" {
+  with_server(() => {
+    _ = hold(open_house(3, 0).schedule(tuesday), [2, 3], [])
+    asked = ask_leave(1, monday, friday)
+    expect asked.text_at("leave.status") == "pending"
+    expect asked.text_at("effects.0.finding") == "already_held"
+  })
+}
+
+test "a request can be weighed without making it" {
+  with_server(() => {
+    id = open_house(3, 1).schedule(tuesday)
+    weighed = whip().get("/leaves/weighing?member_id=1&first_day={monday}&last_day={friday}")
+    expect weighed.json_at("is_safe") == "true" and weighed.int_at("effects.0.margin_after") == 1
+    expect margin_of(id) == 2 and whip().get("/leaves").int_at("items.size") == 0
+  })
+}
+
+test "a request needs a real member, days in order and no overlap" {
+  with_server(() => {
+    _ = open_house(1, 0)
+    expect refusal(ask_leave(99, monday, friday)) == "422 unknown_member"
+    expect refusal(ask_leave(1, friday, monday)) == "400 days_in_order"
+    expect outcome(1, monday, tuesday) == "granted"
+    expect refusal(ask_leave(1, tuesday, friday)) == "409 leave_overlaps"
+  })
+}
+
+test "when several members ask at once, only the spare votes are given away" {
+  with_server(() => {
+    house = open_house(4, 1)
+    id = house.schedule(tuesday)
+    outcomes = tasks.map_index(4, at => outcome(house.red[at], monday, friday))
+    expect outcomes.sorted().join(" ") == "granted granted pending pending"
+    expect margin_of(id) == 1
+  })
+}
+
+test "a retry gets the first answer, even if a reply is lost" {
+  with_server(() => {
+    _ = open_house(2, 0).schedule(tuesday)
+    (client, body) = (whip().with_header("idempotency-key", "k"), leave_request(1, monday, friday))
+    _ = simulate(only: [:lost_reply], () => client.post("/leaves", body))
+    expect client.post("/leaves", body).text_at("leave.status") == "granted"
+    expect whip().get("/leaves").int_at("items.size") == 1
+  })
+}
