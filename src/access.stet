@@ -47,3 +47,7 @@ Accounts is tables.OfMember {
 pub fn accounts(whip: Whip) -> sql.Writable<Accounts, sql.Everyone> {
   Accounts.whole().for_staff(whip)
 }
+
+pub fn account_id(whip: Whip) -> Int {
+  whip.id.to_int() else panic("sign_in gives each caller their account's id")
+}

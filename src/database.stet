@@ -155,5 +155,20 @@ pub Migrations is db.Schema {
         create index leave_by_member on leave (member_id, last_day)
         """,
     ),
+    db.step(
+      "add_leave_decided_by",
+      """
+        alter table leave add column decided_by bigint references account
+        """,
+    ),
+    // A leave is weighed once, as it's added. So only a whip may give more than that allowed.
+    db_rules.on_update(
+      "leave_grows_only_by_whip",
+      "leave",
+      """
+        new.last_day <= old.last_day
+          and (new.status <> 'granted' or old.status = 'granted' or new.decided_by is not null)
+        """,
+    ),
   ]
 }

@@ -1,4 +1,5 @@
 // Requests for leave. One that's safe is granted at once, and any other waits for a whip.
+import error
 import json { Json }
 import sql { Row }
 import time { Date }
@@ -7,7 +8,7 @@ import server/http { Created }
 import server/row
 import server/tables
 import server/verbs { Verbs }
-import ./access { Clerk }
+import ./access { Clerk, Whip }
 import ./history
 import ./inputs { OfMember, Paging, Period }
 import ./members
@@ -19,6 +20,10 @@ pub fn add_routes(edit router: http.Router<Text>) {
   router.read("GET /leaves", list)
   router.query("GET /leaves/weighing", preview)
   router.change("POST /leaves", ask)
+  router.change("POST /leaves/:id/grant", grant)
+  router.change("POST /leaves/:id/refuse", refuse)
+  router.change("POST /leaves/:id/withdraw", withdraw)
+  router.change("PATCH /leaves/:id", shorten)
 }
 
 pub type Leaves {}
@@ -30,11 +35,19 @@ Leaves is tables.Shared {
 
 pub fn granted() -> sql.Rows<Leaves> { Leaves.rows().read_only().where("status = 'granted'") }
 
-type Status = pending | granted
+type Status = pending | granted | refused | withdrawn
 Status is Json
 Status is Row
 
-data Leave is Row { id: Int, member_id: Int, first_day: Date, last_day: Date, status: Status }
+data Leave is Row {
+  id: Int,
+  member_id: Int,
+  first_day: Date,
+  last_day: Date,
+  status: Status,
+  decided_by: Int?,  // The account of the whip who granted or refused it, if one did.
+}
+
 Leave is Json { writes_null = true }
 
 data StatusFilter is http.Query { status: Status? = none }
@@ -86,4 +99,50 @@ fn insert(edit tx: Tx, new: NewLeave, status: Status) -> Leave {
     insert into {Leaves.rows()} (member_id, first_day, last_day, status)
     values ({new.member_id}, {new.first_day}, {new.last_day}, {status}) returning *
     """))
+}
+
+// ## Afterward
+
+fn find(edit tx: Tx, id: Int) -> Leave { error.found(tx.find<Leave>(Leaves.rows(), id)) }
+
+// A whip may grant a leave whatever it does to the numbers.
+fn grant(whip: Whip, edit tx: Tx, id: Int) -> Leave { decide(whip, edit tx, id, :granted) }
+
+fn refuse(whip: Whip, edit tx: Tx, id: Int) -> Leave { decide(whip, edit tx, id, :refused) }
+
+fn decide(whip: Whip, edit tx: Tx, id: Int, status: Status) -> Leave {
+  leave = find(edit tx, id)
+  if leave.status is not :pending { fail wrong_status(leave) }
+
+  decided = Leave { ..leave, status, decided_by: access.account_id(whip) }
+  tx.save(Leaves.rows(), leave, decided)
+  decided
+}
+
+// It then counts on none of its days. For a member who comes back early, see `shorten`.
+fn withdraw(_: Clerk, edit tx: Tx, id: Int) -> Leave {
+  leave = find(edit tx, id)
+  if leave.status is :refused | :withdrawn { fail wrong_status(leave) }
+
+  withdrawn = Leave { ..leave, status: :withdrawn }
+  tx.save(Leaves.rows(), leave, withdrawn)
+  withdrawn
+}
+
+data EarlierEnd is Json { last_day: Date }
+
+fn shorten(_: Clerk, edit tx: Tx, id: Int, end: EarlierEnd) -> Leave {
+  leave = find(edit tx, id)
+  if leave.status is :refused | :withdrawn { fail wrong_status(leave) }
+  if end.last_day > leave.last_day {
+    fail error.conflict("More days need a request of their own.", code: "leave_extended")
+  }
+
+  shortened = Leave { ..leave, last_day: end.last_day }
+  tx.save(Leaves.rows(), leave, shortened)
+  shortened
+}
+
+fn wrong_status(leave: Leave) -> error.Error {
+  error.conflict("The leave is already {leave.status}.", code: "leave_settled")
 }

@@ -1,9 +1,10 @@
 import keys { KeyChecks }
 import tasks
 import server/scenarios
+import server/test_db
 import ./helpers {
-  ask_leave, hold, leave_request, margin_of, open_house, refusal, standings, test_keys, whip,
-  with_server,
+  add_clerk, ask_leave, end_on, hold, leave_request, margin_of, open_house, refusal, standings,
+  test_keys, whip, with_server,
 }
 
 with scenarios
@@ -87,5 +88,54 @@ test "a retry gets the first answer, even if a reply is lost" {
     _ = simulate(only: [:lost_reply], () => client.post("/leaves", body))
     expect client.post("/leaves", body).text_at("leave.status") == "granted"
     expect whip().get("/leaves").int_at("items.size") == 1
+  })
+}
+
+test "only a whip decides a pending request, and only once" {
+  with_server(() => {
+    (id, clerk) = (open_house(2, 1).schedule(tuesday), add_clerk("ann"))
+    expect outcome(1, monday, friday) == "pending" and outcome(2, monday, friday) == "pending"
+    expect clerk.post("/leaves/1/grant", "").status() == 403
+    expect clerk.post("/leaves/1/refuse", "").status() == 403
+
+    expect whip().post("/leaves/1/grant", "").int_at("decided_by") == 1
+    expect whip().post("/leaves/2/refuse", "").text_at("status") == "refused"
+    expect refusal(whip().post("/leaves/2/grant", "")) == "409 leave_settled"
+    expect standings(id) == "on_leave aye no"
+    expect outcome(2, monday, friday) == "pending"  // They may ask again.
+  })
+}
+
+test "a leave that's shortened or withdrawn frees its days, and none can be extended" {
+  with_server(() => {
+    house = open_house(2, 0)
+    (early, late) = (house.schedule(monday), house.schedule(friday))
+    expect outcome(1, monday, friday) == "granted"
+    expect end_on("/leaves/1", tuesday).status() == 200
+    expect (margin_of(early), margin_of(late)) == (1, 2)
+    expect refusal(end_on("/leaves/1", friday)) == "409 leave_extended"
+    expect refusal(end_on("/leaves/1", "2027-03-07")) == "400 days_in_order"
+
+    expect whip().post("/leaves/1/withdraw", "").text_at("status") == "withdrawn"
+    expect margin_of(early) == 2
+    expect refusal(whip().post("/leaves/1/withdraw", "")) == "409 leave_settled"
+    expect refusal(end_on("/leaves/1", monday)) == "409 leave_settled"
+  })
+}
+
+test "the database itself refuses leave that was neither weighed nor decided" {
+  with_server(() => {
+    _ = open_house(1, 0).schedule(tuesday)
+    expect outcome(1, monday, friday) == "pending"
+    with db.Pool = db.new_pool(), db.Db = test_db.of_scene() {
+      expect db.execute(
+        "update {Leaves.rows()} set status = 'granted' where id = 1"
+      ) fails error.Error { status: 500, .. }
+      expect db.execute(
+        "update {Leaves.rows()} set last_day = last_day + 1 where id = 1"
+      ) fails error.Error { status: 500, .. }
+    }
+
+    expect whip().get("/leaves?status=pending").text_at("items.0.last_day") == friday
   })
 }
