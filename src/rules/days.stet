@@ -34,6 +34,19 @@ pub fn Timeline.on<T: Copy + Equal + Plain>(self, day: Int) -> T {
   @changes[at].value
 }
 
+// The first day after this one on which the value may be different.
+pub fn Timeline.next_change<T: Copy + Equal + Plain>(self, day: Day) -> Int {
+  claim result > day
+  claim every later in day..result { @on(later) == @on(day) }
+
+  var next = last_day + 1
+  for change in @changes {
+    if day < change.from < next { next = change.from }
+  }
+
+  next
+}
+
 // Changes have to be added in order of their days.
 pub fn Timeline.add<T: Copy + Equal + Plain>(edit self, from: Day, value: T) {
   require @changes.last() is not some(latest) or latest.from < from
