@@ -170,5 +170,28 @@ pub Migrations is db.Schema {
           and (new.status <> 'granted' or old.status = 'granted' or new.decided_by is not null)
         """,
     ),
+    // already_paired waits for the commit, since one change can move several pairs' lapses.
+    db.step(
+      "create_pair",
+      """
+        create table pair (
+          id bigserial primary key,
+          member_id bigint not null constraint unknown_member references member,
+          partner_id bigint not null constraint unknown_partner references member,
+          first_day date not null,
+          last_day date constraint days_in_order check (first_day <= last_day),
+          lapsed_on date check (first_day <= lapsed_on),
+          lapse_cause text check ((lapse_cause is null) = (lapsed_on is null)),
+          constraint two_members check (member_id <> partner_id),
+          constraint already_paired exclude using gist (
+            int8multirange(
+              int8range(member_id, member_id, '[]'),
+              int8range(partner_id, partner_id, '[]')) with &&,
+            daterange(first_day, least(last_day + 1, lapsed_on)) with &&)
+            deferrable initially deferred);
+        create index pair_by_member on pair (member_id);
+        create index pair_by_partner on pair (partner_id)
+        """,
+    ),
   ]
 }

@@ -139,3 +139,7 @@ pub fn leave_request(member_id: Int, first_day: Str, last_day: Str) -> Text {
 pub fn ask_leave(member_id: Int, first_day: Str, last_day: Str) -> Reply {
   whip().post("/leaves", leave_request(member_id, first_day, last_day))
 }
+
+pub fn pair_up(member_id: Int, partner_id: Int, take days: json.Writer) -> Reply {
+  whip().post("/pairs", days.put("member_id", member_id).put("partner_id", partner_id).finish())
+}

@@ -5,8 +5,11 @@ import time { Date }
 import server/db { Tx }
 import ./leaves
 import ./members { Membership }
+import ./pairs
+import ./parties { Alignment }
 import ./rules/chamber { Chamber, Member, Seat, Term }
-import ./rules/days { Span }
+import ./rules/days { Span, Timeline }
+import ./rules/pairing { Sides }
 import ./seats
 import ./suspensions
 import ./terms
@@ -29,7 +32,7 @@ pub fn load_chamber(edit tx: Tx, from: Date, to: Date) -> Chamber {
   }
 }
 
-type Kind = term | suspension | leave
+type Kind = term | suspension | leave | pair
 Kind is Row
 
 data Spell is Row { kind: Kind, member_id: Int, first_day: Date, last_day: Date? }
@@ -52,6 +55,8 @@ pub fn load_members(edit tx: Tx, ids: [Int], from: Date, to: Date) -> Map<Int, M
       select 'suspension', member_id, first_day, last_day from {suspensions.rows()}
       union all
       select 'leave', member_id, first_day, last_day from {leaves.granted()}
+      union all
+      select 'pair', member_id, first_day, last_day from {pairs.bonds()}
     ) spell
     where member_id = any({ids}) and first_day <= {to} and (last_day is null or last_day >= {from})
     """)
@@ -62,8 +67,23 @@ pub fn load_members(edit tx: Tx, ids: [Int], from: Date, to: Date) -> Map<Int, M
       :term => member.terms.push(span)
       :suspension => member.suspensions.push(span)
       :leave => member.leaves.push(span)
+      :pair => member.pairs.push(span)
     }
   }
 
   loaded
+}
+
+pub fn member_in(loaded: Map<Int, Member>, id: Int) -> read Member {
+  loaded.get(id) else panic("load_members has an entry for each id that it's given")
+}
+
+pub fn load_sides(edit tx: Tx) -> Sides {
+  var sides: Sides = Map()
+  for aligned in tx.all<Alignment>("select * from {parties.alignments()} order by first_day") {
+    edit timeline = sides.get_or_insert(aligned.party_id, Timeline { initial: none })
+    timeline.add(aligned.first_day.day_number(), aligned.side)
+  }
+
+  sides
 }

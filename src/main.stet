@@ -14,6 +14,7 @@ import ./database
 import ./forecasts
 import ./leaves
 import ./members
+import ./pairs
 import ./parties
 import ./refusals
 import ./results
@@ -33,6 +34,7 @@ fn add_routes(edit router: http.Router<Text>) {
   forecasts.add_routes(edit router)
   results.add_routes(edit router)
   leaves.add_routes(edit router)
+  pairs.add_routes(edit router)
   router.health("/healthz", () => true)
 }
 

@@ -11,6 +11,7 @@ import server/tables
 import server/verbs { Verbs }
 import ./access { Clerk }
 import ./inputs { Name, Paging }
+import ./pairs
 
 pub fn add_routes(edit router: http.Router<Text>) {
   router.read("GET /members", list)
@@ -77,10 +78,12 @@ fn set_membership(_: Clerk, edit tx: Tx, id: Int, first_day: Date, new: NewMembe
     values ({id}, {first_day}, {party_id})
     on conflict (member_id, first_day) do update set party_id = excluded.party_id
     """)
+  pairs.settle_member(edit tx, id)
 }
 
 fn remove_membership(_: Clerk, edit tx: Tx, id: Int, first_day: Date) {
   tx.must_change(
     "delete from {Memberships.rows()} where member_id = {id} and first_day = {first_day}"
   )
+  pairs.settle_member(edit tx, id)
 }

@@ -11,6 +11,7 @@ import server/tables
 import server/verbs { Verbs }
 import ./access { Clerk }
 import ./inputs { Name, Paging }
+import ./pairs
 import ./rules/chamber { Side }
 
 pub fn add_routes(edit router: http.Router<Text>) {
@@ -56,6 +57,8 @@ fn find(edit tx: Tx, id: Int) -> Party { error.found(tx.find<Party>(Parties.rows
 pub type Alignments {}
 Alignments is tables.Shared { name = "alignment" }
 
+pub fn alignments() -> sql.Rows<Alignments> { Alignments.rows().read_only() }
+
 // It lasts until the party's next one. A party on the crossbench has no side.
 pub data Alignment is Row { party_id: Int, first_day: Date, side: Side? }
 Alignment is Json { writes_null = true }
@@ -75,10 +78,12 @@ fn set_alignment(_: Clerk, edit tx: Tx, id: Int, first_day: Date, new: NewAlignm
     insert into {Alignments.rows()} (party_id, first_day, side) values ({id}, {first_day}, {side})
     on conflict (party_id, first_day) do update set side = excluded.side
     """)
+  pairs.settle_from(edit tx, first_day)
 }
 
 fn remove_alignment(_: Clerk, edit tx: Tx, id: Int, first_day: Date) {
   tx.must_change(
     "delete from {Alignments.rows()} where party_id = {id} and first_day = {first_day}"
   )
+  pairs.settle_from(edit tx, first_day)
 }

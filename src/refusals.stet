@@ -12,7 +12,8 @@ fn explained(e: error.Error) -> error.Error {
     "seat_name_taken" => error.conflict("Another seat has that name.", code: "name_taken")
     "party_name_taken" => error.conflict("Another party has that name.", code: "name_taken")
     "unknown_party" => error.new(422, "There is no such party.", code: "unknown_party")
-    "unknown_member" => error.new(422, "There is no such member.", code: "unknown_member")
+    "unknown_member" | "unknown_partner" =>
+      error.new(422, "There is no such member.", code: "unknown_member")
     "unknown_seat" => error.new(422, "There is no such seat.", code: "unknown_seat")
     "days_in_order" => error.new(400, "The last day is before the first.", code: "days_in_order")
     "seat_taken" =>
@@ -23,6 +24,9 @@ fn explained(e: error.Error) -> error.Error {
     "one_ballot" => error.new(400, "A member is listed twice.", code: "one_ballot")
     "leave_overlaps" =>
       error.new(409, "The member has already asked for some of those days.", code: "leave_overlaps")
+    "two_members" => error.new(400, "A member can't pair with themselves.", code: "two_members")
+    "already_paired" =>
+      error.new(409, "A member would be in two pairs at once.", code: "already_paired")
     else => e
   }
 }

@@ -10,6 +10,7 @@ import server/tables
 import server/verbs { Verbs }
 import ./access { Clerk }
 import ./inputs { Ending, OfMember, Paging }
+import ./pairs
 
 pub fn add_routes(edit router: http.Router<Text>) {
   router.read("GET /terms", list)
@@ -35,20 +36,25 @@ fn list(_: Clerk, filter: OfMember, paging: Paging) -> Page<Term> {
 }
 
 fn add(_: Clerk, edit tx: Tx, new: NewTerm) -> Created<Term> {
-  Created(row.required(tx.execute_one<Term>("""
+  term = row.required(tx.execute_one<Term>("""
     insert into {Terms.rows()} (seat_id, member_id, first_day, last_day)
     values ({new.seat_id}, {new.member_id}, {new.first_day}, {new.last_day}) returning *
-    """)))
+    """))
+  pairs.settle_member(edit tx, term.member_id)
+  Created(term)
 }
 
 fn set_ending(_: Clerk, edit tx: Tx, id: Int, ending: Ending) -> Term {
-  error.found(
+  term = error.found(
     tx.execute_one<Term>(
       "update {Terms.rows()} set last_day = {ending.date()} where id = {id} returning *"
     )
   )
+  pairs.settle_member(edit tx, term.member_id)
+  term
 }
 
 fn remove(_: Clerk, edit tx: Tx, id: Int) {
-  tx.must_change("delete from {Terms.rows()} where id = {id}")
+  term = error.found(tx.execute_one<Term>("delete from {Terms.rows()} where id = {id} returning *"))
+  pairs.settle_member(edit tx, term.member_id)
 }

@@ -48,6 +48,8 @@ pub fn Seat.holder_on(self, day: Day) -> Int? {
   @terms.first_where(term => term.days.has(day))?.member_id
 }
 
+pub fn Member.has_seat_on(self, day: Day) -> Bool { @terms.any(term => term.has(day)) }
+
 pub spec fn is_kept_away(member: Member, day: Int) -> Bool {
   (any span in member.suspensions { span.first <= day <= span.last })
     or (any span in member.pairs { span.first <= day <= span.last })

@@ -1,0 +1,124 @@
+import keys { KeyChecks }
+import tasks
+import server/scenarios
+import ./helpers {
+  add_member, add_seated, align, ask_leave, created, during, end_on, join, open_house, pair_up,
+  refusal, standings, test_keys, whip, with_server,
+}
+
+with scenarios
+with Keys, KeyChecks = test_keys()
+
+// When and why the first pair lapses.
+fn first_lapse() -> Text {
+  listed = whip().get("/pairs")
+  "{listed.json_at("items.0.lapsed_on")} {listed.json_at("items.0.lapse_cause")}".replace(`"`, "")
+}
+
+test "a pair keeps both away, and leaves the margin as it was" {
+  with_server(() => {
+    house = open_house(2, 1)
+    (inside, after) = (house.schedule("2027-03-09"), house.schedule("2027-03-10"))
+    id = created(pair_up(1, 3, during("2027-03-01", "2027-03-09")))
+    expect standings(inside) == "paired aye paired" and standings(after) == "aye aye no"
+    expect ask_leave(2, "2027-03-09", "2027-03-09").text_at("leave.status") == "pending"
+    expect whip().get("/pairs?member_id=3").int_at("items.size") == 1
+    expect whip().get("/pairs?member_id=2").int_at("items.size") == 0
+
+    expect whip().delete("/pairs/{id}").status() == 204
+    expect standings(inside) == "aye aye no"
+  })
+}
+
+test "a pair needs two seated members on opposite sides" {
+  with_server(() => {
+    house = open_house(2, 1)
+    march = during("2027-03-01")
+    expect refusal(pair_up(1, 2, march)) == "409 not_opposed"
+    expect refusal(pair_up(1, add_seated("Independent", none), march)) == "409 not_opposed"
+    expect refusal(pair_up(1, add_member("Candidate", house.blues), march)) == "409 not_seated"
+    expect refusal(pair_up(1, 1, march)) == "400 two_members"
+    expect refusal(pair_up(1, 99, march)) == "422 unknown_member"
+    expect refusal(pair_up(1, 3, during("2027-03-02", "2027-03-01"))) == "400 days_in_order"
+    expect whip().get("/pairs").int_at("items.size") == 0
+  })
+}
+
+test "a member is in one pair at a time, whichever half they are" {
+  with_server(() => {
+    _ = open_house(2, 2)
+    id = created(pair_up(1, 3, during("2027-03-01", "2027-03-09")))
+    for (member_id, partner_id) in [(1, 4), (4, 1), (3, 2), (2, 3)] {
+      expect refusal(pair_up(member_id, partner_id, during("2027-03-09"))) == "409 already_paired"
+    }
+
+    expect pair_up(2, 4, during("2027-03-01", "2027-03-09")).status() == 201
+    expect pair_up(4, 1, during("2027-03-10")).status() == 201
+    expect refusal(end_on("/pairs/{id}", "2027-03-10")) == "409 already_paired"
+  })
+}
+
+test "a switch ends a pair for good, and frees both members" {
+  with_server(() => {
+    house = open_house(2, 2)
+    ids = ["09", "10", "12"].map(day => house.schedule("2027-03-{day}"))
+    _ = pair_up(1, 3, during("2027-03-01"))
+    _ = (join(3, house.reds, "2027-03-10"), join(3, house.blues, "2027-03-11"))
+    expect first_lapse() == "2027-03-10 same_side"
+    expect ids.map(id => standings(id)).join(", ")
+      == "paired aye paired no, aye aye aye no, aye aye no no"
+    expect refusal(pair_up(1, 4, during("2027-03-09"))) == "409 already_paired"
+    expect pair_up(1, 4, during("2027-03-10")).status() == 201
+  })
+}
+
+test "a pair ends when a party crosses over or a seat is lost, unless that's corrected" {
+  with_server(() => {
+    house = open_house(1, 1)
+    _ = pair_up(1, 2, during("2027-03-01", "2027-03-31"))
+    _ = align(house.blues, "government", "2027-03-31")
+    expect first_lapse() == "2027-03-31 same_side"
+    _ = end_on("/terms/1", "2027-03-14")
+    expect first_lapse() == "2027-03-15 seat_lost"
+
+    _ = whip().patch("/terms/1", `{"last_day":null}`)
+    _ = whip().delete("/parties/{house.blues}/sides/2027-03-31")
+    expect first_lapse() == "null null"
+  })
+}
+
+test "a correction can't restore a pair on top of a later one" {
+  with_server(() => {
+    house = open_house(1, 2)
+    _ = (pair_up(1, 2, during("2027-03-01")), join(2, house.reds, "2027-03-10"))
+    _ = created(pair_up(1, 3, during("2027-03-10")))
+    expect refusal(whip().delete("/members/2/memberships/2027-03-10")) == "409 already_paired"
+    expect first_lapse() == "2027-03-10 same_side"
+
+    _ = end_on("/pairs/1", "2027-03-09")
+    expect whip().delete("/members/2/memberships/2027-03-10").status() == 204
+  })
+}
+
+test "when several clerks pair one member at once, only one of them does" {
+  with_server(() => {
+    house = open_house(1, 3)
+    statuses = tasks.map_index(3, at => pair_up(house.blue[at], 1, during("2027-03-01")).status())
+    expect statuses.sorted() == [201, 409, 409]
+  })
+}
+
+test "a pair that's made during a switch still ends" {
+  with_server(() => {
+    house = open_house(1, 1)
+    statuses = tasks.map_index(2, at => {
+      if at == 0 {
+        pair_up(1, 2, during("2027-03-01")).status()
+      } else {
+        join(2, house.reds, "2027-03-10").status()
+      }
+    })
+
+    expect statuses == [201, 204] and first_lapse() == "2027-03-10 same_side"
+  })
+}
