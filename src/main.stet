@@ -16,6 +16,7 @@ import ./leaves
 import ./members
 import ./pairs
 import ./parties
+import ./records
 import ./refusals
 import ./results
 import ./seats
@@ -35,6 +36,7 @@ fn add_routes(edit router: http.Router<Text>) {
   results.add_routes(edit router)
   leaves.add_routes(edit router)
   pairs.add_routes(edit router)
+  records.add_routes(edit router)
   router.health("/healthz", () => true)
 }
 

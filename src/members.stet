@@ -30,6 +30,8 @@ pub Members is row_ids.Table {
   fn column() -> row_ids.Column { Members.whole().ids_in("id") }
 }
 
+pub fn rows() -> sql.Rows<Members> { Members.rows().read_only() }
+
 pub data Person is Json, Row { id: Id<Members>, name: Text }
 data Named is Json { name: Name }
 

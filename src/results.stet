@@ -19,7 +19,9 @@ pub fn add_routes(edit router: http.Router<Text>) {
 pub type Ballots {}
 Ballots is tables.Shared { name = "ballot" }
 
-pub data Ballot is Row { vote_id: Int, member_id: Int, position: Position }
+pub fn ballots() -> sql.Rows<Ballots> { Ballots.rows().read_only() }
+
+data Ballot is Row { vote_id: Int, member_id: Int, position: Position }
 
 // The ids of the members who did each thing. Anyone else was absent.
 data Division is Json { aye: List<Int>, no: List<Int>, abstain: List<Int> = [] }
@@ -39,13 +41,13 @@ fn who(cast: [Ballot], position: Position) -> List<Int> {
 fn record(_: Clerk, edit tx: Tx, id: Int, division: Division) {
   votes.set_held(edit tx, id, true)
   tx.execute("delete from {Ballots.rows()} where vote_id = {id}")
-  cast = ballots(id, division.aye, :aye)
-    + ballots(id, division.no, :no)
-    + ballots(id, division.abstain, :abstain)
+  cast = ballots_of(id, division.aye, :aye)
+    + ballots_of(id, division.no, :no)
+    + ballots_of(id, division.abstain, :abstain)
   _ = tx.insert_all(Ballots.rows(), cast)
 }
 
-fn ballots(vote_id: Int, member_ids: [Int], position: Position) -> List<Ballot> {
+fn ballots_of(vote_id: Int, member_ids: [Int], position: Position) -> List<Ballot> {
   member_ids.map(member_id => Ballot { vote_id, member_id, position })
 }
 
