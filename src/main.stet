@@ -10,6 +10,7 @@ import server/db { Db, Tx }
 import server/http
 import ./access { Role }
 import ./accounts
+import ./breaches
 import ./database
 import ./forecasts
 import ./leaves
@@ -37,6 +38,7 @@ fn add_routes(edit router: http.Router<Text>) {
   leaves.add_routes(edit router)
   pairs.add_routes(edit router)
   records.add_routes(edit router)
+  breaches.add_routes(edit router)
   router.health("/healthz", () => true)
 }
 

@@ -1,0 +1,45 @@
+import keys { KeyChecks }
+import server/scenarios
+import ./helpers { during, hold, join, open_house, pair_up, test_keys, whip, with_server }
+
+with scenarios
+with Keys, KeyChecks = test_keys()
+
+test "a broken pair names who turned up, and whether their partner kept it" {
+  with_server(() => {
+    house = open_house(2, 1)
+    _ = pair_up(1, 3, during("2027-03-08"))
+    _ = hold(house.schedule("2027-03-08"), [2], [])
+    _ = hold(house.schedule("2027-03-09"), [2], [3])
+    _ = hold(house.schedule("2027-03-10"), [2], [3], [1])
+
+    broken = whip().get("/broken-pairs")
+    expect broken.int_at("items.size") == 3
+    expect broken.json_at("items.0")
+      == `{"pair_id":1,"vote_id":2,"day":"2027-03-09","member_id":3,"ballot":"no","partner_id":1,"partner_stayed_away":true}`
+    expect broken.json_at("items.1")
+      == `{"pair_id":1,"vote_id":3,"day":"2027-03-10","member_id":1,"ballot":"abstain","partner_id":3,"partner_stayed_away":false}`
+
+    expect whip().get("/broken-pairs?member_id=1").int_at("items.size") == 1
+    expect whip().get("/broken-pairs?to=2027-03-09").int_at("items.size") == 1
+    next = whip().get("/broken-pairs?limit=2").text_at("next")
+    expect whip().get("/broken-pairs?after={next}").json_at("items")
+      == "[{broken.json_at("items.2")}]"
+  })
+}
+
+test "a pair can't be broken before it starts, or once it has lapsed" {
+  with_server(() => {
+    house = open_house(1, 1)
+    _ = pair_up(1, 2, during("2027-03-09", "2027-03-31"))
+    for day in ["08", "09", "10"] { _ = hold(house.schedule("2027-03-{day}"), [1], []) }
+    expect whip().get("/broken-pairs").int_at("items.size") == 2
+
+    _ = join(2, house.reds, "2027-03-10")
+    broken = whip().get("/broken-pairs")
+    expect broken.int_at("items.size") == 1 and broken.text_at("items.0.day") == "2027-03-09"
+
+    _ = join(2, house.reds, "2027-03-09")
+    expect whip().get("/broken-pairs").int_at("items.size") == 0
+  })
+}
