@@ -52,7 +52,8 @@ fn main() {
     fail config.invalid("ADMIN_TOKEN", "it's under 16 bytes, so it could be guessed")
   }
 
-  http_config = http.Config { max_body: 65_536, staff_role: Int(Role.whip) }
+  // Weighing or scoring years of votes can take longer than the default limit on CPU time.
+  http_config = http.Config { max_body: 1 << 20, cpu: 5s, staff_role: Int(Role.whip) }
 
   // Check the settings first, since a migration can't be undone.
   http_config.validate(host)

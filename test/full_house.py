@@ -1,0 +1,132 @@
+#!/usr/bin/env python3
+"""Runs two copies of the built server on one database, with a chamber of 650 seats.
+
+Set VOTES for a longer history, and see the times that it prints.
+"""
+import contextlib
+import datetime
+import json
+import os
+import secrets
+import subprocess
+import time
+import urllib.error
+import urllib.request
+from concurrent.futures import ThreadPoolExecutor
+
+TOKEN = secrets.token_hex(16)
+PORTS = [int(os.environ["PORT"]), int(os.environ["PORT"]) + 1]
+VOTES = int(os.environ.get("VOTES", 100))
+GOVERNMENT, OPPOSITION, PAIRS = 340, 310, 100
+
+
+def day(number):
+    return str(datetime.date(2027, 1, 1) + datetime.timedelta(number))
+
+
+def call(method, path, body=None, port=PORTS[0]):
+    request = urllib.request.Request(
+        f"http://127.0.0.1:{port}{path}",
+        None if body is None else json.dumps(body).encode(),
+        {"authorization": f"Bearer {TOKEN}", "content-type": "application/json"},
+        method=method,
+    )
+    try:
+        with urllib.request.urlopen(request, timeout=60) as reply:
+            return json.loads(reply.read() or "null")
+    except urllib.error.HTTPError as refusal:
+        raise AssertionError(f"{method} {path}: {refusal.code} {refusal.read()}") from None
+
+
+def timed(method, path, body=None):
+    began = time.monotonic()
+    reply = call(method, path, body)
+    print(f"{time.monotonic() - began:6.3f}s {method} {path}", flush=True)
+    return reply
+
+
+@contextlib.contextmanager
+def server(port):
+    settings = dict(os.environ, PORT=str(port), ADMIN_TOKEN=TOKEN)
+    with open(f"server-{port}.log", "a") as log:
+        process = subprocess.Popen([os.environ["PROGRAM"]], env=settings, stdout=log, stderr=log)
+    try:
+        for _ in range(600):
+            with contextlib.suppress(urllib.error.URLError, AssertionError):
+                call("GET", "/seats", port=port)
+                break
+            time.sleep(0.1)
+        else:
+            raise AssertionError("the server didn't start")
+        yield
+    finally:
+        process.kill()
+        process.wait()
+
+
+def add_party(name, side, size):
+    party = call("POST", "/parties", {"name": name})["id"]
+    call("PUT", f"/parties/{party}/sides/{day(0)}", {"side": side})
+    members = []
+    for number in range(size):
+        seat = call("POST", "/seats", {"name": f"{name} {number}"})["id"]
+        member = call("POST", "/members", {"name": f"{name} {number}"})["id"]
+        call("PUT", f"/members/{member}/memberships/{day(0)}", {"party_id": party})
+        call("POST", "/terms", {"seat_id": seat, "member_id": member, "first_day": day(0)})
+        members.append(member)
+    return party, members
+
+
+def schedule(on, required_margin):
+    instructions = [{"party_id": reds, "position": "aye"}, {"party_id": blues, "position": "no"}]
+    return call("POST", "/votes", {
+        "title": "Budget", "day": day(on), "wanted": "aye", "required_margin": required_margin,
+        "instructions": instructions,
+    })["id"]
+
+
+def ask_leave(member):
+    body = {"member_id": member, "first_day": day(VOTES), "last_day": day(VOTES)}
+    return call("POST", "/leaves", body, PORTS[member % 2])["leave"]["status"]
+
+
+with server(PORTS[0]), server(PORTS[1]):
+    reds, red = add_party("Reds", "government", GOVERNMENT)
+    blues, blue = add_party("Blues", "opposition", OPPOSITION)
+    for one, other in zip(red[:PAIRS], blue):
+        call("POST", "/pairs", {"member_id": one, "partner_id": other, "first_day": day(0)})
+    past = [schedule(on, 1) for on in range(VOTES)]
+    assert len(timed("GET", "/forecasts")["items"]) == 100
+
+    # The longest leave that there can be is weighed against every vote.
+    weighed = timed(
+        "GET", f"/leaves/weighing?member_id={red[-1]}&first_day=0001-01-01&last_day=9999-12-31")
+    assert weighed["is_safe"] and len(weighed["effects"]) == VOTES
+
+    # One Red breaks their pair in every vote.
+    division = {"aye": red[PAIRS - 1:], "no": blue[PAIRS:]}
+    for vote in past:
+        call("PUT", f"/votes/{vote}/result", division)
+    timed("PUT", f"/votes/{past[0]}/result", division)
+    broken = timed("GET", "/broken-pairs")["items"]
+    assert [each["member_id"] for each in broken] == [red[PAIRS - 1]] * 100
+    after = timed("GET", "/loyalty")["next"]
+    assert all(each["score"]["followed"] == VOTES for each in timed("GET", f"/loyalty?after={after}")["items"])
+    assert len(timed("GET", f"/members/{red[-1]}/votes")["items"]) == 100
+
+    # The margin is 30 and 20 is required, so just 10 of these 40 requests can be granted.
+    crucial = schedule(VOTES, 20)
+    with ThreadPoolExecutor(40) as pool:
+        statuses = list(pool.map(ask_leave, red[-40:]))
+    assert (statuses.count("granted"), statuses.count("pending")) == (10, 30), statuses
+
+# All of it outlasts a kill.
+with server(PORTS[0]):
+    forecast = timed("GET", f"/votes/{crucial}/forecast")
+    assert forecast["margin"] == 20 and forecast["tally"]["paired"] == 2 * PAIRS
+    assert len({each["seat_id"] for each in forecast["seats"]}) == 650
+    assert sum(forecast["tally"].values()) == 650
+
+    timed("PATCH", "/terms/650", {"last_day": day(VOTES)})
+    timed("PUT", f"/parties/{blues}/sides/{day(VOTES)}", {"side": "government"})
+    assert call("GET", f"/votes/{crucial}/forecast")["tally"]["paired"] == 0
