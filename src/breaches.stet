@@ -26,17 +26,26 @@ data Breach is Json, Row {
 }
 
 fn list(_: Clerk, period: Period, filter: OfMember, paging: Paging) -> Page<Breach> {
+  // `offset 0` makes Postgres start from each pair's own days. Otherwise it may go through every
+  // ballot that was ever cast.
   var found: sql.Rows<Breach> = """
-    select bond.pair_id, vote.id as vote_id, vote.day, bond.member_id, ballot.position as ballot,
-      bond.partner_id,
+    select bond.pair_id, bond.member_id, bond.partner_id, covered.vote_id, covered.day,
+      covered.ballot,
       not exists (
         select 1 from {results.ballots()}
-        where ballot.vote_id = vote.id and ballot.member_id = bond.partner_id
+        where ballot.vote_id = covered.vote_id and ballot.member_id = bond.partner_id
       ) as partner_stayed_away
-    from (select * from {pairs.bonds()}) bond
-      join {votes.in_period(period)}
-        on vote.day between bond.first_day and coalesce(bond.last_day, 'infinity')
-      join {results.ballots()} on ballot.vote_id = vote.id and ballot.member_id = bond.member_id
+    from (select * from {pairs.bonds()}) bond,
+      lateral (
+        select vote.id as vote_id, vote.day, (
+          select position from {results.ballots()}
+          where ballot.vote_id = vote.id and ballot.member_id = bond.member_id
+        ) as ballot
+        from {votes.in_period(period)}
+        where vote.day between bond.first_day and coalesce(bond.last_day, 'infinity')
+        offset 0
+      ) covered
+    where covered.ballot is not null
     """
   if filter.member_id is some(id) { found = found.where("member_id = {id}") }
   db.page<Breach>(found, "day, vote_id, member_id", paging.page())

@@ -170,7 +170,8 @@ pub Migrations is db.Schema {
           and (new.status <> 'granted' or old.status = 'granted' or new.decided_by is not null)
         """,
     ),
-    // already_paired waits for the commit, since one change can move several pairs' lapses.
+    // already_paired waits for the commit, since one change can move several pairs' lapses. Its
+    // days come first because the index can hardly tell one pair of ids from another.
     db.step(
       "create_pair",
       """
@@ -184,10 +185,10 @@ pub Migrations is db.Schema {
           lapse_cause text check ((lapse_cause is null) = (lapsed_on is null)),
           constraint two_members check (member_id <> partner_id),
           constraint already_paired exclude using gist (
+            daterange(first_day, least(last_day + 1, lapsed_on)) with &&,
             int8multirange(
               int8range(member_id, member_id, '[]'),
-              int8range(partner_id, partner_id, '[]')) with &&,
-            daterange(first_day, least(last_day + 1, lapsed_on)) with &&)
+              int8range(partner_id, partner_id, '[]')) with &&)
             deferrable initially deferred);
         create index pair_by_member on pair (member_id);
         create index pair_by_partner on pair (partner_id)
