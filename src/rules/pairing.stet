@@ -15,6 +15,12 @@ pub Cause is Row
 pub data Lapse { day: Day, cause: Cause }
 
 fn side_on(member: Member, sides: Sides, day: Int) -> Side? {
+  claim if member.party.on(day) is some(id) and sides.get(id) is some(timeline) {
+    result == timeline.on(day)
+  } else {
+    result is none
+  }
+
   party_id = try member.party.on(day)
   (try sides.get(party_id)).on(day)
 }
