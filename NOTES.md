@@ -24,3 +24,28 @@
 6. A past vote is scored by the party that the member belonged to on that day. A later switch never
    changes it.
 7. Nobody is marked down for an absence that was agreed or imposed.
+
+## Other rules
+- The service keeps one chamber, and every account sees all of it.
+- Time is in whole days, and both ends of a span are included. The chamber has its own calendar, so
+  the real date never matters. A vote is still to come until its result is recorded.
+- Forecasts and reports follow the records as they stand, so a backdated correction changes them. To
+  end something early, set its last day. Deleting or withdrawing it says that it never applied.
+- A seat has no dates. On a day with no holder it's vacant, even if it was added later.
+- A membership or a side lasts until the next one begins. Before the first, there's none.
+- A tie isn't a majority. A required margin can be 0, but not less.
+- A party with no instruction has a free vote. Its members, and independents, are `uninstructed`.
+- An absent member with several reasons is shown as suspended, or else as paired.
+- A leave that isn't safe is `pending`, and doesn't count until a whip grants it. It isn't weighed
+  again by itself, and nor is a granted one taken back if the numbers change.
+- A leave that covers a held vote always waits for a whip. One that covers no vote is granted.
+- A member's pending and granted leaves can't overlap.
+- A pair needs one government and one opposition member, both seated, on its first day. It covers
+  every vote on its days, and a leave or a suspension doesn't end it.
+- Correcting the switch or the term that ended a pair restores it. If that would put someone in two
+  pairs, the change is refused until one of them is shortened.
+- Any ballot breaks a pair, even an abstention. The ballot is still scored like any other.
+- A held vote can't be revised or canceled until its result is removed.
+- Loyalty is followed ÷ (followed + rebelled + absent), rounded down to a tenth of a percent.
+  Excused and uninstructed votes are left out, as are those for which the member had no seat.
+- Abstaining against an instruction is a rebellion. Staying away when told to abstain is following.

@@ -1,3 +1,102 @@
 # The Whip's Changing Numbers
 
-An HTTP service on Postgres that keeps a chamber's attendance records for a party whip.
+An HTTP service for a party whip's office. Staff record a chamber's terms, party memberships,
+suspensions, leaves and pairs. The service forecasts each scheduled vote, and grants a request for
+leave if the numbers allow it. Afterward it reports broken pairs, and scores each member's loyalty by
+the party that they belonged to at the time. NOTES.md has the rules in detail.
+
+## Running it
+It needs a database on Postgres 14 or later, where it creates its own tables.
+
+    stet release
+    export ADMIN_TOKEN=$(openssl rand -hex 16)
+    DATABASE_URL=postgres://user:password@localhost/whip out/main &
+
+It listens on 127.0.0.1:8080, unless HOST or PORT is set. Several copies can share one database.
+
+## An example
+Three Reds govern and one Blue opposes them. The budget on Tuesday needs a margin of one.
+
+    api() { curl -s -X "$1" "127.0.0.1:8080$2" -H "Authorization: Bearer $ADMIN_TOKEN" ${3:+--json} ${3:+"$3"}; echo; }
+
+    api POST /parties '{"name":"Reds"}'
+    api POST /parties '{"name":"Blues"}'
+    api PUT /parties/1/sides/2027-01-01 '{"side":"government"}'
+    api PUT /parties/2/sides/2027-01-01 '{"side":"opposition"}'
+    for n in 1 2 3 4; do
+      api POST /seats '{"name":"Seat '$n'"}'
+      api POST /members '{"name":"Member '$n'"}'
+      api POST /terms '{"seat_id":'$n',"member_id":'$n',"first_day":"2027-01-01"}'
+      api PUT /members/$n/memberships/2027-01-01 '{"party_id":'$((n < 4 ? 1 : 2))'}'
+    done
+    api POST /votes '{"title":"Budget","day":"2027-01-12","wanted":"aye","required_margin":1,
+      "instructions":[{"party_id":1,"position":"aye"},{"party_id":2,"position":"no"}]}'
+
+    api POST /leaves '{"member_id":1,"first_day":"2027-01-11","last_day":"2027-01-15"}'  # granted
+    api POST /leaves '{"member_id":2,"first_day":"2027-01-12","last_day":"2027-01-12"}'  # pending
+    api POST /pairs '{"member_id":2,"partner_id":4,"first_day":"2027-01-12"}'
+    api GET /votes/1/forecast  # a margin of 1, with one seat on leave and two paired
+
+    api PUT /votes/1/result '{"aye":[3],"no":[4]}'
+    api GET /broken-pairs      # member 4 voted while paired
+    api PUT /members/4/memberships/2027-02-01 '{"party_id":1}'
+    api GET /pairs             # the pair lapses on 2027-02-01, as both are then on one side
+    api GET /members/4/loyalty # still 100% for the Blues
+
+## Routes
+Every route but `GET /healthz` takes a bearer token. ADMIN_TOKEN is a whip's. A clerk may use all but
+the routes marked *whip*. In the table, `?` marks a field that may be left out.
+
+| Route | What it takes or gives |
+|-|-|
+| `POST /accounts` (*whip*) | `name`, and `role`: `clerk` or `whip` |
+| `POST /accounts/:id/token` (*whip*) | Gives a new token, and ends the last one |
+| `GET`, `POST /seats`; `DELETE /seats/:id` | `name` |
+| `GET`, `POST /parties`; `PUT /parties/:id` | `name` |
+| `GET /parties/:id/sides`; `PUT`, `DELETE …/sides/:first_day` | `side`: `government`, `opposition` or null |
+| `GET`, `POST /members`; `PUT /members/:id` | `name` |
+| `GET /members/:id/memberships`; `PUT`, `DELETE …/memberships/:first_day` | `party_id`, or null for an independent |
+| `GET`, `POST /terms` | `seat_id`, `member_id`, `first_day`, `last_day?` |
+| `GET`, `POST /suspensions` | `member_id`, `first_day`, `last_day?` |
+| `GET`, `POST /pairs` | `member_id`, `partner_id`, `first_day`, `last_day?` |
+| `PATCH`, `DELETE /terms/:id`, `/suspensions/:id`, `/pairs/:id` | `last_day`, or null for no end |
+| `GET`, `POST /votes`; `GET`, `PUT`, `DELETE /votes/:id` | `title`, `day`, `wanted` (`aye` or `no`), `required_margin`, and `instructions`, each a `party_id` and a `position` (`aye`, `no` or `abstain`) |
+| `GET /forecasts` | Gives the margin and tally of each vote that hasn't been held |
+| `GET /votes/:id/forecast` | Gives one vote's, with every seat's standing |
+| `GET`, `POST /leaves` | `member_id`, `first_day`, `last_day`. Gives the leave, and its effect on each vote |
+| `GET /leaves/weighing` | The same three in the query. Gives the effects, and saves nothing |
+| `POST /leaves/:id/grant`, `…/refuse` (*whip*) | Decides a pending leave |
+| `POST /leaves/:id/withdraw`; `PATCH /leaves/:id` | Withdraws a leave, or takes an earlier `last_day` |
+| `GET`, `PUT`, `DELETE /votes/:id/result` | `aye`, `no` and `abstain?`, each a list of members' ids |
+| `GET /broken-pairs` | Gives each ballot that was cast by a paired member |
+| `GET /loyalty`, `/members/:id/loyalty` | Gives each member's score, in all and by party |
+| `GET /members/:id/votes` | Gives the verdict on each vote behind that score |
+
+- A list gives up to 100 `items`. If it has a `next`, pass that as `after` for more.
+- Lists of votes, forecasts and reports take `from` and `to`. Terms, suspensions, pairs, leaves and
+  broken pairs take `member_id`, and leaves take `status`.
+- A refusal is JSON with an `error`, and often a `code`.
+- A write that's sent again with the same `Idempotency-Key` header is done only once.
+
+## How sure we are
+**Proved,** of the calculations in src/rules, for any history that they're given:
+- A forecast has exactly one line for each seat, and its tally adds up to the number of seats.
+- Its margin counts just the members who have a seat and an instruction to vote aye or no, and who
+  aren't suspended, paired or on leave.
+- A leave is found safe exactly if every vote on its days is still to come, and keeps its required
+  margin without that member. It changes the margin of no vote on any other day. A new request is
+  saved as granted exactly if it was found safe.
+- A pair lapses on the first of its days on which both are on one side or either has no seat, and
+  for no other reason.
+- A ballot is judged by the instruction of the member's party on the vote's day, and a later switch
+  doesn't change the verdict. Nobody is marked down for staying away while suspended, paired or on
+  leave.
+
+**Checked by the database on every write:** a member is in one pair at a time, a seat has one holder
+and a member one seat, every ballot is from a seated member who isn't suspended, and a leave is never
+extended, or granted later without a whip.
+
+**Only tested:** loading the history from the tables, storing each pair's lapse after a change,
+finding broken pairs, choosing the votes in a member's record, the percentages, who may call what,
+and requests that arrive together. The tests compare the server with a day-by-day model on random
+histories, and race two built servers on a chamber of 650 seats.
