@@ -93,8 +93,8 @@ the routes marked *whip*. In the table, `?` marks a field that may be left out.
   leave.
 
 **Checked by the database on every write:** a member is in one pair at a time, a seat has one holder
-and a member one seat, every ballot is from a seated member who isn't suspended, and a leave is never
-extended, or granted later without a whip.
+and a member one seat, every ballot is from a seated member who isn't suspended, and a leave's last
+day never moves later, nor is a pending one granted without a whip.
 
 **Only tested:** loading the history from the tables, storing each pair's lapse after a change,
 finding broken pairs, choosing the votes in a member's record, the percentages, who may call what,

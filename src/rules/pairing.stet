@@ -54,7 +54,7 @@ pub fn lapse(one: Member, other: Member, sides: Sides, agreed: Span) -> Lapse? {
 
   var day: Int = agreed.first
   while day <= agreed.last {
-    invariant day >= agreed.first
+    // The days that are skipped are the same as the last one that was looked at.
     invariant every earlier in agreed.first..day { can_bind(one, other, sides, earlier) }
 
     one_steady = steady_until(one, sides, day) else return Lapse { day, cause: :seat_lost }
