@@ -10,6 +10,9 @@ import ./access { Role, Whip }
 import ./inputs { Name }
 
 pub fn add_routes(edit router: http.Router<Text>) {
+  // A clerk who could reach any of these could make themselves a whip.
+  claim before http.Router.adds(_, route, _) { route.entry is :staff }
+
   router.change("POST /accounts", add_account)
 
   // A token is never stored, so a retry can't be sent the same one. It gets a new one.

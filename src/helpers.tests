@@ -22,8 +22,10 @@ fn with_token(name: Str, token: Str) -> TestClient {
 
 pub fn whip() -> TestClient { with_token("whip", admin_token) }
 
-pub fn add_clerk(name: Str) -> TestClient {
-  id = created(whip().post("/accounts", named(name).put("role", "clerk").finish()))
+pub fn add_clerk(name: Str) -> TestClient { add_with_role(name, "clerk") }
+
+pub fn add_with_role(name: Str, role: Str) -> TestClient {
+  id = created(whip().post("/accounts", named(name).put("role", role).finish()))
   with_token(name, whip().post("/accounts/{id}/token", "").text_at("token"))
 }
 

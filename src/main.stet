@@ -26,6 +26,11 @@ import ./terms
 import ./votes
 
 fn add_routes(edit router: http.Router<Text>) {
+  // Only the health check is open to a stranger.
+  claim before http.Router.adds(_, route, _) {
+    route.entry is :credential | :staff or route.text == "GET /healthz"
+  }
+
   accounts.add_routes(edit router)
   seats.add_routes(edit router)
   parties.add_routes(edit router)

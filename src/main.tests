@@ -1,34 +1,33 @@
 import server/access_test { Customer }
 import server/request_search
-import server/scenarios { anonymous }
+import server/scenarios
+import server/test_db
 import ./helpers {
-  add_clerk, add_member, add_party, add_seat, elect, add_seated, ask_leave, created, during, hold,
-  motion, pair_up, suspend, test_keys, whip, with_server,
+  add_clerk, add_member, add_party, add_seat, elect, end_on, ask_leave, created, during, hold,
+  motion, opening, pair_up, suspend, test_keys, whip, with_server,
 }
 
 with scenarios
 with Keys, KeyChecks = test_keys()
 
-test "only a whip hands out tokens, and a new token ends the last one" {
-  with_server(() => {
-    ann = add_clerk("ann")
-    expect ann.get("/seats").status() == 200 and anonymous().get("/seats").status() == 401
-    expect ann.post("/accounts/2/token", "").status() == 403
-    expect whip().post("/accounts/2/token", "").status() == 201
-    expect ann.get("/seats").status() == 401
-  })
+// `add_seated` expects a member and their term to share an id, but generated requests use up ids.
+fn add_elected(name: Str, party_id: Int) -> Int {
+  id = add_member(name, party_id)
+  _ = created(elect(id, add_seat(name), during(opening)))
+  id
 }
 
 // Sends each route a request that works, for the generated tests below to start from.
 fn set_up_office(name: Str) -> Customer {
   clerk = add_clerk(name)
   (ours, theirs) = (add_party("{name}'s", "government"), add_party("{name}'s rivals", "opposition"))
-  (one, other) = (add_seated("{name} one", ours), add_seated("{name} other", theirs))
+  (one, other) = (add_elected("{name} one", ours), add_elected("{name} other", theirs))
   body = motion("2027-03-09", 1, [(ours, "aye"), (theirs, "no")])
   (held, coming) = (created(whip().post("/votes", body)), created(whip().post("/votes", body)))
   _ = whip().put("/votes/{coming}", motion("2027-03-10", 1, [(ours, "aye")]))
   _ = whip().delete("/pairs/{created(pair_up(one, other, during("2027-05-01", "2027-05-02")))}")
-  _ = pair_up(one, other, during("2027-03-01", "2027-03-31"))
+  pair = created(pair_up(one, other, during("2027-03-01", "2027-03-31")))
+  _ = end_on("/pairs/{pair}", "2027-03-30")
   _ = suspend(one, during("2027-04-01", "2027-04-02"))
   _ = ask_leave(one, "2027-03-08", "2027-03-10")
   refused = ask_leave(other, "2027-03-08", "2027-03-10").int_at("leave.id")
@@ -40,9 +39,24 @@ fn set_up_office(name: Str) -> Customer {
     during("2026-01-01", "2026-12-31"),
   )
   _ = whip().delete("/terms/{created(former)}")
+  both = [one, other]
+  _ = (hold(held, both, []), hold(held, [], both), hold(held, [], [], both))
   _ = hold(held, [one], [other])
   _ = clerk.get("/leaves/weighing?member_id={one}&first_day=2027-03-08&last_day=2027-03-10")
-  Customer { people: [whip(), clerk] }
+  Customer {
+    people: [whip(), clerk],
+    refused: [(clerk, "POST /accounts/* /leaves/:id/grant /leaves/:id/refuse")],
+    never_changes: [
+      ([clerk], "select id, role, token_hash::text from account"),
+      ([clerk], "select id, decided_by from leave where decided_by is not null"),
+    ],
+  }
+}
+
+// This finds the routes by itself, so it also covers any that are added later.
+test "no route lets a stranger in, or lets a clerk change an account or decide a leave" {
+  set_time_limit(5m)
+  access_test.run(with_server, set_up_office, [:shared("/*")], read_rows: test_db.rows)
 }
 
 // Each search migrates many databases, so the seeds are few and fixed.

@@ -1,0 +1,44 @@
+import keys { KeyChecks }
+import server/scenarios { anonymous }
+import server/test_db
+import ./helpers {
+  add_with_role, add_clerk, ask_leave, named, open_house, test_keys, whip, with_server,
+}
+
+with scenarios
+with Keys, KeyChecks = test_keys()
+
+test "only a whip hands out tokens, and a new token ends the last one" {
+  with_server(() => {
+    ann = add_clerk("ann")
+    expect ann.get("/seats").status() == 200 and anonymous().get("/seats").status() == 401
+    expect ann.post("/accounts/2/token", "").status() == 403
+    expect whip().post("/accounts/2/token", "").status() == 201
+    expect ann.get("/seats").status() == 401
+  })
+}
+
+test "a clerk can't add an account of either role, or take a whip's token" {
+  with_server(() => {
+    ann = add_clerk("ann")
+    for role in ["whip", "clerk"] {
+      body = named("Mallory").put("role", role).finish()
+      expect ann.post("/accounts", body).status() == 403
+      expect anonymous().post("/accounts", body).status() == 401
+    }
+
+    expect ann.post("/accounts/1/token", "").status() == 403
+    expect test_db.rows("select id from account").size == 2
+  })
+}
+
+test "a new whip can add accounts, and decides leave in their own name" {
+  with_server(() => {
+    bo = add_with_role("bo", "whip")
+    expect bo.post("/accounts", named("Cy").put("role", "clerk").finish()).status() == 201
+
+    _ = open_house(1, 0).schedule("2027-03-09")
+    expect ask_leave(1, "2027-03-09", "2027-03-09").text_at("leave.status") == "pending"
+    expect bo.post("/leaves/1/grant", "").int_at("decided_by") == 2
+  })
+}
