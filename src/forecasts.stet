@@ -28,6 +28,12 @@ data Outlook is Json {
 }
 
 fn outlook(vote: Vote, expected: Forecast) -> Outlook {
+  claim result.margin == expected.margin and result.tally == expected.tally
+
+  // A tie isn't a majority, but a margin that's met exactly is kept.
+  claim result.has_majority == (result.margin >= 1)
+  claim result.keeps_margin == not (result.margin < vote.required_margin)
+
   Outlook {
     vote_id: vote.id.value,
     title: vote.title,

@@ -85,12 +85,17 @@ pub fn suspend(member_id: Int, take days: json.Writer) -> Reply {
 
 data Instruction is json.Json { party_id: Int, position: Text }
 
-// The body of a vote that the whip wants to pass. Each instruction is a party and its position.
-pub fn motion(day: Str, required_margin: Int, instructions: [(Int, Str)]) -> Text {
+// The body of a vote. Each instruction is a party and its position.
+pub fn motion(
+  day: Str,
+  required_margin: Int,
+  instructions: [(Int, Str)],
+  wanted: Str = "aye",
+) -> Text {
   json.object()
     .put("title", "Budget")
     .put("day", day)
-    .put("wanted", "aye")
+    .put("wanted", wanted)
     .put("required_margin", required_margin)
     .put("instructions", instructions.map(((party_id, position)) => Instruction {
       party_id,

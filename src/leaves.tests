@@ -3,8 +3,8 @@ import tasks
 import server/scenarios
 import server/test_db
 import ./helpers {
-  add_clerk, ask_leave, end_on, hold, leave_request, margin_of, open_house, refusal, standings,
-  test_keys, whip, with_server,
+  add_clerk, ask_leave, created, end_on, hold, leave_request, margin_of, motion, open_house,
+  refusal, standings, test_keys, whip, with_server,
 }
 
 with scenarios
@@ -29,6 +29,29 @@ test "leave is granted until the margin is used up, and a pending one isn't coun
     expect standings(id) == "on_leave aye aye no"
     expect whip().get("/leaves?status=pending").int_at("items.0.member_id") == 2
     expect whip().get("/leaves?member_id=3").int_at("items.size") == 0
+  })
+}
+
+test "a whip who wants a vote lost can only spare the noes that aren't needed" {
+  with_server(() => {
+    house = open_house(1, 3)
+    body = motion(tuesday, 1, [(house.reds, "aye"), (house.blues, "no")], wanted: "no")
+    id = created(whip().post("/votes", body))
+    expect margin_of(id) == 2
+    expect outcome(2, monday, friday) == "granted" and outcome(3, monday, friday) == "pending"
+    expect outcome(1, monday, friday) == "granted" and margin_of(id) == 2
+  })
+}
+
+test "a majority for the other answer spares nobody" {
+  with_server(() => {
+    house = open_house(3, 1)
+    id = house.schedule(tuesday, 0)
+    body = motion(tuesday, 0, [(house.reds, "aye"), (house.blues, "no")], wanted: "no")
+    expect whip().put("/votes/{id}", body).text_at("wanted") == "no"
+    expect margin_of(id) == -2
+      and whip().get("/forecasts").json_at("items.0.has_majority") == "false"
+    expect outcome(4, monday, friday) == "pending"
   })
 }
 

@@ -59,6 +59,14 @@ pub data Vote is Json {
 
 // The vote as src/rules takes it.
 pub fn Vote.plain(self) -> chamber.Vote {
+  // The claims in src/rules are only about the real vote if nothing is changed on the way.
+  claim result.id == @id.value and result.day == @day.day_number() and result.is_held == @is_held
+  claim result.wanted == @wanted and result.required_margin == @required_margin
+  claim every each in @instructions { result.instructions.has(each.party_id) }
+  claim every party_id, position in result.instructions {
+    @instructions.has(Instruction { party_id, position })
+  }
+
   chamber.Vote {
     id: @id.value,
     day: @day.day_number(),

@@ -12,6 +12,13 @@ pub data Span { first: Day, last: Day }
 
 // With no last date, it never ends.
 pub fn Span.of(first: Date, last: Date?) -> Span {
+  claim result.first == first.day_number()
+  claim if last is some(end) {
+    result.last == end.day_number()
+  } else {
+    every day: Day { day <= result.last }
+  }
+
   Span { first: first.day_number(), last: last?.day_number() else last_day }
 }
 
