@@ -48,12 +48,18 @@ pub fn Seat.holder_on(self, day: Day) -> Int? {
   @terms.first_where(term => term.days.has(day))?.member_id
 }
 
-pub fn Member.has_seat_on(self, day: Day) -> Bool { @terms.any(term => term.has(day)) }
+pub spec fn covers(spans: [Span], day: Int) -> Bool {
+  any span in spans { span.first <= day <= span.last }
+}
+
+pub fn Member.has_seat_on(self, day: Day) -> Bool {
+  claim result == covers(@terms, day)
+
+  @terms.any(term => term.has(day))
+}
 
 pub spec fn is_kept_away(member: Member, day: Int) -> Bool {
-  (any span in member.suspensions { span.first <= day <= span.last })
-    or (any span in member.pairs { span.first <= day <= span.last })
-    or (any span in member.leaves { span.first <= day <= span.last })
+  covers(member.suspensions, day) or covers(member.pairs, day) or covers(member.leaves, day)
 }
 
 // Why the member isn't expected that day. Where several reasons apply, this is the strictest.

@@ -1,6 +1,6 @@
 // What each seat is expected to do in a vote.
 import json { Json }
-import ./chamber { Chamber, Member, Position, Seat, Vote, is_kept_away }
+import ./chamber { Chamber, Member, Position, Seat, Vote, covers, is_kept_away }
 
 pub type Standing = aye | no | abstain | uninstructed | suspended | paired | on_leave | vacant
 pub Standing is Json
@@ -38,11 +38,45 @@ pub spec fn expected_margin(chamber: Chamber, vote: Vote) -> Int {
   if vote.wanted is :aye { ayes - noes } else { noes - ayes }
 }
 
+// Whether the line names the seat, its holder on the vote's day, and their party and standing then.
+spec fn describes(line: Line, chamber: Chamber, seat: Seat, vote: Vote) -> Bool {
+  line.seat_id == seat.id
+    and line.member_id == seat.holder_on(vote.day)
+    and if line.member_id is some(id) {
+      chamber.members.get(id) is some(member)
+        and line.party_id == member.party.on(vote.day)
+        and has_standing(member, vote, line.standing)
+    } else {
+      line.party_id is none and line.standing is :vacant
+    }
+}
+
+spec fn has_standing(member: Member, vote: Vote, standing: Standing) -> Bool {
+  is_suspended = covers(member.suspensions, vote.day)
+  is_paired = covers(member.pairs, vote.day)
+  is_free = not is_kept_away(member, vote.day)
+  match standing {
+    :aye => is_free and member.instruction_for(vote) == :aye
+    :no => is_free and member.instruction_for(vote) == :no
+    :abstain => is_free and member.instruction_for(vote) == :abstain
+    :uninstructed => is_free and member.instruction_for(vote) is none
+    :suspended => is_suspended
+    :paired => is_paired and not is_suspended
+    :on_leave => covers(member.leaves, vote.day) and not is_paired and not is_suspended
+    :vacant => false
+  }
+}
+
 pub fn forecast(chamber: Chamber, vote: Vote) -> Forecast {
   // Every seat has exactly one line, and is in exactly one of the totals.
   claim result.lines.size == chamber.seats.size
-  claim every at, seat in chamber.seats { result.lines[at].seat_id == seat.id }
+  claim every at, seat in chamber.seats { describes(result.lines[at], chamber, seat, vote) }
   claim total(result.tally) == chamber.seats.size
+
+  // Each total counts the lines of its own standing.
+  claim every standing: Standing {
+    total_for(result.tally, standing) == result.lines.count(line => line.standing == standing)
+  }
 
   claim result.margin == expected_margin(chamber, vote)
 
@@ -57,7 +91,7 @@ pub fn forecast(chamber: Chamber, vote: Vote) -> Forecast {
 }
 
 fn line_for(chamber: Chamber, seat: Seat, vote: Vote) -> Line {
-  claim result.seat_id == seat.id
+  claim describes(result, chamber, seat, vote)
   claim (result.standing is :aye) == will_say(chamber, seat, vote, :aye)
   claim (result.standing is :no) == will_say(chamber, seat, vote, :no)
 
@@ -94,6 +128,19 @@ spec fn total(tally: Tally) -> Int {
     + tally.paired
     + tally.on_leave
     + tally.vacant
+}
+
+spec fn total_for(tally: Tally, standing: Standing) -> Int {
+  match standing {
+    :aye => tally.aye
+    :no => tally.no
+    :abstain => tally.abstain
+    :uninstructed => tally.uninstructed
+    :suspended => tally.suspended
+    :paired => tally.paired
+    :on_leave => tally.on_leave
+    :vacant => tally.vacant
+  }
 }
 
 fn tally_of(lines: [Line]) -> Tally {
