@@ -12,7 +12,8 @@ pub Mark is Json { writes_null = true }
 
 pub fn mark(member: Member, vote: Vote, ballot: Position?) -> Mark {
   claim result.party_id == member.party.on(vote.day)
-  claim result.instruction == member.instruction_for(vote)
+  claim result.instruction == member.instruction_for(vote) and result.ballot == ballot
+  claim (result.verdict is :uninstructed) == (result.instruction is none)
 
   // A ballot is judged by that instruction alone.
   claim (result.verdict is :rebelled)
@@ -22,6 +23,13 @@ pub fn mark(member: Member, vote: Vote, ballot: Position?) -> Mark {
   // Nobody is marked down for staying away while they were suspended, paired or on leave.
   claim if ballot is none and is_kept_away(member, vote.day) {
     result.verdict is :excused | :uninstructed
+  }
+
+  // Nobody else is let off. Staying away only counts as following if they were told to abstain.
+  claim if ballot is none
+      and not is_kept_away(member, vote.day)
+      and result.instruction is some(told) {
+    if told is :abstain { result.verdict is :followed } else { result.verdict is :absent }
   }
 
   instruction = member.instruction_for(vote)
@@ -75,10 +83,26 @@ pub data Score {
 
 pub Score is Json { writes_null = true }
 
+spec fn is_score_of(found: Score, marks: [Mark]) -> Bool {
+  tested = found.followed + found.rebelled + found.absent
+  found.followed == marks.count(each => each.verdict is :followed)
+    and found.rebelled == marks.count(each => each.verdict is :rebelled)
+    and found.absent == marks.count(each => each.verdict is :absent)
+    and found.excused == marks.count(each => each.verdict is :excused)
+    and found.uninstructed == marks.count(each => each.verdict is :uninstructed)
+    and if found.percent is some(percent) {
+      tenths = percent.units
+      tenths * tested <= 1000 * found.followed < (tenths + 1) * tested
+    } else {
+      tested == 0
+    }
+}
+
 pub fn score(marks: [Mark]) -> Score {
-  // Each vote is in exactly one of the totals.
+  // Each vote is in exactly one of the totals, which is the one for its verdict.
   claim result.followed + result.rebelled + result.absent + result.excused + result.uninstructed
     == marks.size
+  claim is_score_of(result, marks)
 
   // The percentage is rounded down, so it's 100 exactly if the member never let their party down.
   claim if result.percent is some(percent) {
@@ -104,6 +128,13 @@ pub PartyScore is Json { writes_null = true }
 
 // The parties come in the order of their first marks. Two spells in one party are added together.
 pub fn score_by_party(marks: [Mark]) -> List<PartyScore> {
+  // Each party's score is made of the votes from the member's time in it, and none is left out.
+  claim every party in result {
+    is_score_of(party.score, marks.filter(each => each.party_id == party.party_id))
+  }
+
+  claim every each in marks { result.any(party => party.party_id == each.party_id) }
+
   marks
     .group_by(each => each.party_id)
     .map((party_id, theirs) => PartyScore { party_id, score: score(theirs) })
