@@ -1,6 +1,6 @@
 // How well a member has followed the party that they belonged to at each vote.
 import json { Json }
-import ./chamber { Member, Position, Vote, is_kept_away }
+import ./chamber { Member, Position, Vote, covers, is_kept_away }
 import ./days { Change, Timeline }
 
 pub type Verdict = followed | rebelled | absent | excused | uninstructed
@@ -53,7 +53,8 @@ fn judge(instruction: Position?, ballot: Position?, is_excused: Bool) -> Verdict
   if told is :abstain { :followed } else { :absent }
 }
 
-// Recording a switch never changes the mark for a vote that came before it.
+// Recording a switch never changes the mark for a vote that came before it. It may end or
+// restore a pair, but not on the vote's day (`pairing.switch_leaves_earlier_days_alone`).
 pub proof fn switch_leaves_the_past_alone(
   before: Member,
   after: Member,
@@ -65,7 +66,8 @@ pub proof fn switch_leaves_the_past_alone(
   require at <= before.party.changes.size and vote.day < switch.from
   require after.party.initial == before.party.initial
   require after.party.changes == before.party.changes[..at] + [switch] + before.party.changes[at..]
-  require after == Member { ..before, party: after.party }
+  require after == Member { ..before, party: after.party, pairs: after.pairs }
+  require covers(after.pairs, vote.day) == covers(before.pairs, vote.day)
 
   claim mark(after, vote, ballot) == mark(before, vote, ballot)
 }

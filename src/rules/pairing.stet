@@ -1,7 +1,7 @@
 // When a pair may be made, and when it ends before its agreed last day.
 import json { Json }
 import sql { Row }
-import ./chamber { Member, Side }
+import ./chamber { Member, Side, covers }
 import ./days { Day, Span, Timeline }
 
 // Each party's side. One that isn't here has never had one.
@@ -52,6 +52,11 @@ pub fn lapse(one: Member, other: Member, sides: Sides, agreed: Span) -> Lapse? {
     agreed.first <= found.day <= agreed.last and not can_bind(one, other, sides, found.day)
   }
 
+  // The cause that's given is the real one. If both apply, it's the lost seat.
+  claim if result is some(found) {
+    (found.cause is :same_side) == (covers(one.terms, found.day) and covers(other.terms, found.day))
+  }
+
   var day: Int = agreed.first
   while day <= agreed.last {
     // The days that are skipped are the same as the last one that was looked at.
@@ -67,6 +72,29 @@ pub fn lapse(one: Member, other: Member, sides: Sides, agreed: Span) -> Lapse? {
   }
 
   none
+}
+
+spec fn is_over_by(found: Lapse?, day: Int) -> Bool { found is some(end) and end.day <= day }
+
+spec fn agree_until(before: Member, after: Member, day: Int) -> Bool {
+  after.terms == before.terms and every earlier: Int {
+    if earlier <= day { after.party.on(earlier) == before.party.on(earlier) }
+  }
+}
+
+// Whether a pair has lapsed by some day doesn't depend on the parties that its members join later.
+// So a switch can't take away the excuse for an absence that came before it.
+pub proof fn switch_leaves_earlier_days_alone(
+  before: (Member, Member),
+  after: (Member, Member),
+  sides: Sides,
+  agreed: Span,
+  day: Day,
+) {
+  require agree_until(before.0, after.0, day) and agree_until(before.1, after.1, day)
+
+  claim is_over_by(lapse(after.0, after.1, sides, agreed), day)
+    == is_over_by(lapse(before.0, before.1, sides, agreed), day)
 }
 
 // The next day on which the member's seat or side may change, or none if they have no seat now.
