@@ -2,8 +2,8 @@ import keys { KeyChecks }
 import tasks
 import server/scenarios
 import ./helpers {
-  add_member, add_seated, align, ask_leave, created, during, end_on, join, open_house, pair_up,
-  refusal, standings, test_keys, whip, with_server,
+  add_member, add_seated, align, ask_leave, created, during, elect, end_on, join, open_house,
+  pair_up, refusal, standings, test_keys, whip, with_server,
 }
 
 with scenarios
@@ -83,6 +83,38 @@ test "a pair ends when a party crosses over or a seat is lost, unless that's cor
 
     _ = whip().patch("/terms/1", `{"last_day":null}`)
     _ = whip().delete("/parties/{house.blues}/sides/2027-03-31")
+    expect first_lapse() == "null null"
+  })
+}
+
+test "a new term restores a pair if it leaves no gap, and removing it ends the pair again" {
+  with_server(() => {
+    id = open_house(1, 1).schedule("2027-03-20")
+    _ = (pair_up(1, 2, during("2027-03-01")), end_on("/terms/2", "2027-03-14"))
+    expect first_lapse() == "2027-03-15 seat_lost" and standings(id) == "aye vacant"
+
+    returned = created(elect(2, 2, during("2027-03-15")))
+    expect first_lapse() == "null null" and standings(id) == "paired paired"
+
+    expect whip().delete("/terms/{returned}").status() == 204
+    expect first_lapse() == "2027-03-15 seat_lost" and standings(id) == "aye vacant"
+
+    _ = created(elect(2, 2, during("2027-03-16")))
+    expect first_lapse() == "2027-03-15 seat_lost" and standings(id) == "aye no"
+  })
+}
+
+test "a pair that's extended past a switch lapses there, and one that's cut short doesn't" {
+  with_server(() => {
+    house = open_house(1, 1)
+    id = house.schedule("2027-03-20")
+    _ = (pair_up(1, 2, during("2027-03-01", "2027-03-09")), join(2, house.reds, "2027-03-10"))
+    expect first_lapse() == "null null"
+
+    expect end_on("/pairs/1", "2027-03-31").text_at("lapsed_on") == "2027-03-10"
+    expect first_lapse() == "2027-03-10 same_side" and standings(id) == "aye aye"
+
+    expect end_on("/pairs/1", "2027-03-09").json_at("lapsed_on") == "null"
     expect first_lapse() == "null null"
   })
 }
