@@ -7,6 +7,7 @@ import ./leaves
 import ./members { Membership }
 import ./pairs
 import ./parties { Alignment }
+import ./register
 import ./rules/chamber { Chamber, Member, Seat, Term }
 import ./rules/days { Span, Timeline }
 import ./rules/pairing { Sides }
@@ -17,7 +18,7 @@ import ./terms
 // Every seat, and everyone who holds one on any of these days.
 pub fn load_chamber(edit tx: Tx, from: Date, to: Date) -> Chamber {
   held = tx.all<terms.Term>("""
-    select * from {terms.rows()}
+    select * from {register.term_rows()}
     where first_day <= {to} and (last_day is null or last_day >= {from})
     """)
   by_seat = held.group_by(term => term.seat_id)
@@ -41,7 +42,7 @@ pub fn load_members(edit tx: Tx, ids: [Int], from: Date, to: Date) -> Map<Int, M
   var loaded = Map.of(ids, id => (id, Member {}))
 
   memberships = tx.all<Membership>(
-    "select * from {members.memberships()} where member_id = any({ids}) order by first_day"
+    "select * from {register.membership_rows()} where member_id = any({ids}) order by first_day"
   )
   for joined in memberships {
     edit member = loaded.get(joined.member_id) else panic("only these members were selected")
@@ -50,7 +51,7 @@ pub fn load_members(edit tx: Tx, ids: [Int], from: Date, to: Date) -> Map<Int, M
 
   spells = tx.all<Spell>("""
     select * from (
-      select 'term' as kind, member_id, first_day, last_day from {terms.rows()}
+      select 'term' as kind, member_id, first_day, last_day from {register.term_rows()}
       union all
       select 'suspension', member_id, first_day, last_day from {suspensions.rows()}
       union all
@@ -80,7 +81,7 @@ pub fn member_in(loaded: Map<Int, Member>, id: Int) -> read Member {
 
 pub fn load_sides(edit tx: Tx) -> Sides {
   var sides: Sides = Map()
-  for aligned in tx.all<Alignment>("select * from {parties.alignments()} order by first_day") {
+  for aligned in tx.all<Alignment>("select * from {register.alignment_rows()} order by first_day") {
     edit timeline = sides.get_or_insert(aligned.party_id, Timeline { initial: none })
     timeline.add(aligned.first_day.day_number(), aligned.side)
   }

@@ -11,7 +11,7 @@ import server/tables
 import server/verbs { Verbs }
 import ./access { Clerk }
 import ./inputs { Name, Paging }
-import ./pairs
+import ./register
 
 pub fn add_routes(edit router: http.Router<Text>) {
   router.read("GET /members", list)
@@ -55,11 +55,6 @@ pub fn find(edit tx: Tx, id: Int) -> Person { error.found(tx.find<Person>(Member
 
 // ## Memberships
 
-pub type Memberships {}
-Memberships is tables.Shared { name = "membership" }
-
-pub fn memberships() -> sql.Rows<Memberships> { Memberships.rows().read_only() }
-
 // It lasts until the member's next one, so two can't overlap. An independent has no party.
 pub data Membership is Row { member_id: Int, first_day: Date, party_id: Int? }
 Membership is Json { writes_null = true }
@@ -69,23 +64,22 @@ data NewMembership is Json { party_id: Int?? }
 
 fn list_memberships(_: Clerk, edit tx: Tx, id: Int, paging: Paging) -> Page<Membership> {
   _ = find(edit tx, id)
-  tx.page<Membership>(Memberships.rows().where("member_id = {id}"), "first_day", paging.page())
+  theirs = register.membership_rows().where("member_id = {id}")
+  tx.page<Membership>(theirs, "first_day", paging.page())
 }
 
 fn set_membership(_: Clerk, edit tx: Tx, id: Int, first_day: Date, new: NewMembership) {
   party_id = error.check_field("party_id", new.party_id, "is needed")
   _ = find(edit tx, id)
-  tx.execute("""
-    insert into {Memberships.rows()} (member_id, first_day, party_id)
+  register.write_membership(edit tx, memberships => """
+    insert into {memberships} (member_id, first_day, party_id)
     values ({id}, {first_day}, {party_id})
-    on conflict (member_id, first_day) do update set party_id = excluded.party_id
+    on conflict (member_id, first_day) do update set party_id = excluded.party_id returning *
     """)
-  pairs.settle_member(edit tx, id)
 }
 
 fn remove_membership(_: Clerk, edit tx: Tx, id: Int, first_day: Date) {
-  tx.must_change(
-    "delete from {Memberships.rows()} where member_id = {id} and first_day = {first_day}"
-  )
-  pairs.settle_member(edit tx, id)
+  register.write_membership(edit tx, memberships => {
+    "delete from {memberships} where member_id = {id} and first_day = {first_day} returning *"
+  })
 }

@@ -11,7 +11,7 @@ import server/tables
 import server/verbs { Verbs }
 import ./access { Clerk }
 import ./inputs { Name, Paging }
-import ./pairs
+import ./register
 import ./rules/chamber { Side }
 
 pub fn add_routes(edit router: http.Router<Text>) {
@@ -54,11 +54,6 @@ fn find(edit tx: Tx, id: Int) -> Party { error.found(tx.find<Party>(Parties.rows
 
 // ## Sides
 
-pub type Alignments {}
-Alignments is tables.Shared { name = "alignment" }
-
-pub fn alignments() -> sql.Rows<Alignments> { Alignments.rows().read_only() }
-
 // It lasts until the party's next one. A party on the crossbench has no side.
 pub data Alignment is Row { party_id: Int, first_day: Date, side: Side? }
 Alignment is Json { writes_null = true }
@@ -68,22 +63,21 @@ data NewAlignment is Json { side: Side?? }
 
 fn list_alignments(_: Clerk, edit tx: Tx, id: Int, paging: Paging) -> Page<Alignment> {
   _ = find(edit tx, id)
-  tx.page<Alignment>(Alignments.rows().where("party_id = {id}"), "first_day", paging.page())
+  theirs = register.alignment_rows().where("party_id = {id}")
+  tx.page<Alignment>(theirs, "first_day", paging.page())
 }
 
 fn set_alignment(_: Clerk, edit tx: Tx, id: Int, first_day: Date, new: NewAlignment) {
   side = error.check_field("side", new.side, "is needed")
   _ = find(edit tx, id)
-  tx.execute("""
-    insert into {Alignments.rows()} (party_id, first_day, side) values ({id}, {first_day}, {side})
-    on conflict (party_id, first_day) do update set side = excluded.side
+  register.write_alignment(edit tx, alignments => """
+    insert into {alignments} (party_id, first_day, side) values ({id}, {first_day}, {side})
+    on conflict (party_id, first_day) do update set side = excluded.side returning *
     """)
-  pairs.settle_from(edit tx, first_day)
 }
 
 fn remove_alignment(_: Clerk, edit tx: Tx, id: Int, first_day: Date) {
-  tx.must_change(
-    "delete from {Alignments.rows()} where party_id = {id} and first_day = {first_day}"
-  )
-  pairs.settle_from(edit tx, first_day)
+  register.write_alignment(edit tx, alignments => {
+    "delete from {alignments} where party_id = {id} and first_day = {first_day} returning *"
+  })
 }

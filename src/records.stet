@@ -10,10 +10,10 @@ import ./access { Clerk }
 import ./history
 import ./inputs { Paging, Period }
 import ./members { Person }
+import ./register
 import ./results
 import ./rules/chamber { Position }
 import ./rules/loyalty { Mark, PartyScore, Score }
-import ./terms
 import ./votes
 
 pub fn add_routes(edit router: http.Router<Text>) {
@@ -68,7 +68,7 @@ fn list_marks(_: Clerk, edit tx: Tx, id: Int, period: Period, paging: Paging) ->
   _ = members.find(edit tx, id)
   seated_for = held_in(period).where("""
     exists (
-      select 1 from {terms.rows()}
+      select 1 from {register.term_rows()}
       where term.member_id = {id}
         and vote.day between term.first_day and coalesce(term.last_day, vote.day))
     """)

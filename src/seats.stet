@@ -10,7 +10,7 @@ import server/tables
 import server/verbs { Verbs }
 import ./access { Clerk }
 import ./inputs { Name, Paging }
-import ./terms
+import ./register
 
 pub fn add_routes(edit router: http.Router<Text>) {
   router.read("GET /seats", list)
@@ -42,7 +42,7 @@ fn add(_: Clerk, edit tx: Tx, new: NewSeat) -> Created<Seat> {
 }
 
 fn remove(_: Clerk, edit tx: Tx, id: Int) {
-  if tx.one<Int>("select id from {terms.rows()} where seat_id = {id} limit 1") is not none {
+  if tx.one<Int>("select id from {register.term_rows()} where seat_id = {id} limit 1") is not none {
     fail error.conflict("A seat that has been held can't be removed.", code: "seat_has_terms")
   }
 
