@@ -85,6 +85,17 @@ fn ask(_: Clerk, edit tx: Tx, new: NewLeave) -> Created<Asked> {
 }
 
 fn weigh(edit tx: Tx, member_id: Int, first_day: Date, last_day: Date) -> Weighing {
+  // The answer is that of the proved rule, for this member, with the chamber as it is on these
+  // days.
+  claim before weighing.weigh(house, _, who, days) {
+    who == member_id
+      and days == Span.of(first_day, last_day)
+      and last history.load_chamber(_, first_day, last_day) returned loaded
+      and identical(house, loaded)
+  }
+
+  claim if succeeds { last weighing.weigh returned found and found == result }
+
   affected = votes.all(edit tx, votes.in_period(Period { from: first_day, to: last_day }))
   weighing.weigh(
     history.load_chamber(edit tx, first_day, last_day),

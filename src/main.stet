@@ -25,6 +25,14 @@ import ./suspensions
 import ./terms
 import ./votes
 
+// Whichever route adds a leave, it's only granted if it was found safe in the same transaction.
+claim before leaves.insert(_, saved, status) inside db.change {
+  if status is :granted {
+    last leaves.weigh(_, saved.member_id, saved.first_day, saved.last_day) returned found
+      and found.is_safe
+  }
+}
+
 fn add_routes(edit router: http.Router<Text>) {
   // Only the health check is open to a stranger.
   claim before http.Router.adds(_, route, _) {

@@ -38,6 +38,13 @@ pub fn weigh(before: Chamber, votes: [Vote], member_id: Int, days: Span) -> Weig
     }
   }
 
+  // The whip is shown each of those votes, with its real margins.
+  spec affected = votes.filter(vote => days.first <= vote.day <= days.last)
+  claim result.effects.size == affected.size
+  claim every at, vote in affected {
+    shows(result.effects[at], vote, before, with_leave(before, member_id, days))
+  }
+
   after = with_leave(before, member_id, days)
   effects = votes.filter(vote => days.has(vote.day)).map(vote => effect_on(vote, before, after))
   Weighing { is_safe: effects.all(effect => effect.finding is :keeps_margin), effects }
@@ -61,7 +68,18 @@ fn with_leave(before: Chamber, member_id: Int, days: Span) -> Chamber {
   after
 }
 
+spec fn shows(effect: Effect, vote: Vote, before: Chamber, after: Chamber) -> Bool {
+  effect.vote_id == vote.id
+    and effect.required_margin == vote.required_margin
+    and effect.margin_before == expected_margin(before, vote)
+    and effect.margin_after == expected_margin(after, vote)
+    and (effect.finding is :already_held) == vote.is_held
+    and (effect.finding is :short_of_margin)
+      == (not vote.is_held and effect.margin_after < vote.required_margin)
+}
+
 fn effect_on(vote: Vote, before: Chamber, after: Chamber) -> Effect {
+  claim shows(result, vote, before, after)
   claim (result.finding is :keeps_margin)
     == (not vote.is_held and expected_margin(after, vote) >= vote.required_margin)
 
