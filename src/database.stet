@@ -194,5 +194,16 @@ pub Migrations is db.Schema {
         create index pair_by_partner on pair (partner_id)
         """,
     ),
+    // leave_grows_only_by_whip only asks that some account is named, as a refused leave's already
+    // is.
+    db_rules.on_update(
+      "leave_granted_only_by_whip",
+      "leave",
+      """
+        new.status <> 'granted' or old.status = 'granted' or (
+          old.status = 'pending' and exists (
+            select 1 from account where account.id = new.decided_by and account.role = 'whip'))
+        """,
+    ),
   ]
 }

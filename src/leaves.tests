@@ -162,3 +162,25 @@ test "the database itself refuses leave that was neither weighed nor decided" {
     expect whip().get("/leaves?status=pending").text_at("items.0.last_day") == friday
   })
 }
+
+test "the database takes no grant but a whip's, of a pending leave" {
+  with_server(() => {
+    _ = (open_house(3, 0).schedule(tuesday, 3), add_clerk("ann"))
+    for member_id in 1..=2 { expect outcome(member_id, monday, friday) == "pending" }
+    expect whip().post("/leaves/2/refuse", "").status() == 200
+    with db.Pool = db.new_pool(), db.Db = test_db.of_scene() {
+      // Account 1 is a whip's, and account 2 is the clerk's.
+      expect grant_in_sql(1, decided_by: 2) fails error.Error { status: 500, .. }
+      expect grant_in_sql(2, decided_by: 1) fails error.Error { status: 500, .. }
+      expect grant_in_sql(1, decided_by: 1) == 1
+    }
+
+    expect standings(1) == "on_leave aye aye"
+  })
+}
+
+fn grant_in_sql(id: Int, decided_by: Int) -> Int {
+  db.execute(
+    "update {Leaves.rows()} set status = 'granted', decided_by = {decided_by} where id = {id}"
+  )
+}
