@@ -6,7 +6,7 @@ import keys { KeyChecks }
 import random { Rng }
 import server/scenarios { Reply }
 import ./helpers {
-  align, ask_leave, during, end_on, hold, join, motion, open_house, pair_up, suspend, test_keys,
+  add_member, ask_leave, during, elect, hold, join, motion, open_house, pair_up, suspend, test_keys,
   whip, with_server,
 }
 
@@ -15,14 +15,25 @@ with Keys, KeyChecks = test_keys()
 
 // ## The model
 
-// Members 1 to 3 begin as Reds (party 1), and the others as Blues.
-const everyone = [1, 2, 3, 4, 5]
+// Members 1 to 3 begin as Reds (party 1), and the others as Blues. All but the last have a seat.
+const everyone = [1, 2, 3, 4, 5, 6]
+const seats = [1, 2, 3, 4, 5]
+
+// Everything is dated on a day of this week, so one more day can stand for all those after it.
 const week = [1, 2, 3, 4]
+const forever = 5
+const all_days = [1, 2, 3, 4, 5]
 
 fn date(day: Int) -> Text { "2027-03-0{day}" }
 
+data Days { first: Int, last: Int }
+
+fn Days.has(self, day: Int) -> Bool { @first <= day <= @last }
+
+data Term { id: Int, seat: Int, member: Int, days: Days }
+data Suspension { id: Int, member: Int, days: Days }
 data Leave { member: Int, first: Int, last: Int, is_granted: Bool }
-data Pair { one: Int, other: Int, first: Int, last: Int }
+data Pair { id: Int, one: Int, other: Int, days: Days }
 
 data Vote {
   id: Int,
@@ -35,10 +46,10 @@ data Vote {
 }
 
 data Model {
-  switches: Map<(Int, Int), Int?> = Map(),   // By member and day.
-  crossings: Map<(Int, Int), Text> = Map(),  // By party and day.
-  last_seated: Map<Int, Int> = Map(),
-  suspended: Set<(Int, Int)> = Set(),
+  switches: Map<(Int, Int), Int?> = Map(),    // By member and day.
+  crossings: Map<(Int, Int), Text?> = Map(),  // By party and day.
+  terms: List<Term> = [],
+  suspensions: List<Suspension> = [],
   leaves: List<Leave> = [],
   pairs: List<Pair> = [],
   votes: List<Vote> = [],
@@ -52,29 +63,53 @@ fn Model.party(self, member: Int, day: Int) -> Int? {
   if @switches.get((member, day)) is some(party) { party } else { @party(member, day - 1) }
 }
 
-fn Model.side_of(self, party: Int, day: Int) -> Text {
+fn Model.side_of(self, party: Int, day: Int) -> Text? {
   if day == 0 {
     return if party == 1 { "government" } else { "opposition" }
   }
 
-  @crossings.get((party, day)) else @side_of(party, day - 1)
+  if @crossings.get((party, day)) is some(side) { side } else { @side_of(party, day - 1) }
 }
 
 fn Model.side(self, member: Int, day: Int) -> Text? { @side_of(try @party(member, day), day) }
 
-fn Model.is_seated(self, member: Int, day: Int) -> Bool { day <= (@last_seated.get(member) else 9) }
-
-fn Model.binds(self, pair: Pair, day: Int) -> Bool {
-  pair.first <= day <= pair.last and week.all(each => {
-    are_together =
-      @side(pair.one, each) is not none and @side(pair.one, each) == @side(pair.other, each)
-    not (pair.first <= each <= day)
-      or (@is_seated(pair.one, each) and @is_seated(pair.other, each) and not are_together)
-  })
+fn Model.are_opposed(self, one: Int, other: Int, day: Int) -> Bool {
+  @side(one, day) is some(side) and @side(other, day) is some(theirs) and side != theirs
 }
 
-fn Model.pairs_of(self, member: Int, day: Int) -> Int {
-  @pairs.count(pair => (pair.one == member or pair.other == member) and @binds(pair, day))
+fn Model.holder(self, seat: Int, day: Int) -> Int? {
+  @terms.first_where(term => term.seat == seat and term.days.has(day))?.member
+}
+
+fn Model.is_seated(self, member: Int, day: Int) -> Bool {
+  @terms.any(term => term.member == member and term.days.has(day))
+}
+
+fn Model.is_suspended(self, member: Int, day: Int) -> Bool {
+  @suspensions.any(each => each.member == member and each.days.has(day))
+}
+
+// The first of a pair's days on which it doesn't bind, and why.
+fn Model.lapse(self, pair: Pair) -> (Int, Text)? {
+  for day in pair.days.first..=pair.days.last {
+    if not @is_seated(pair.one, day) or not @is_seated(pair.other, day) {
+      return (day, "seat_lost")
+    }
+
+    if @side(pair.one, day) is some(side) and @side(pair.other, day) == side {
+      return (day, "same_side")
+    }
+  }
+
+  none
+}
+
+fn Model.pairs_of(self, member: Int, day: Int) -> List<Pair> {
+  @pairs.filter(pair => {
+    (pair.one == member or pair.other == member)
+      and pair.days.has(day)
+      and (@lapse(pair) is not some((lapsed, _)) or day < lapsed)
+  })
 }
 
 fn Model.told(self, member: Int, vote: Vote) -> Text? {
@@ -83,9 +118,8 @@ fn Model.told(self, member: Int, vote: Vote) -> Text? {
 
 fn Model.standing(self, member: Int, vote: Vote) -> Text {
   day = vote.day
-  if not @is_seated(member, day) { return "vacant" }
-  if @suspended.has((member, day)) { return "suspended" }
-  if @pairs_of(member, day) > 0 { return "paired" }
+  if @is_suspended(member, day) { return "suspended" }
+  if not @pairs_of(member, day).is_empty() { return "paired" }
   if @leaves.any(
     each => each.is_granted and each.member == member and each.first <= day <= each.last
   ) {
@@ -96,7 +130,8 @@ fn Model.standing(self, member: Int, vote: Vote) -> Text {
 }
 
 fn Model.margin(self, vote: Vote) -> Int {
-  everyone.sum(member => match @standing(member, vote) {
+  seated = seats.filter_map(seat => @holder(seat, vote.day))
+  seated.sum(member => match @standing(member, vote) {
     "aye" | "no" => if @told(member, vote) == vote.wanted { 1 } else { -1 }
     else => 0
   })
@@ -120,32 +155,43 @@ fn Model.verdict(self, member: Int, vote: Vote) -> Text {
 fn Model.votes_in_order(self) -> List<Vote> { @votes.sorted_by(vote => (vote.day, vote.id)) }
 
 fn Model.may_vote(self, member: Int, day: Int) -> Bool {
-  @is_seated(member, day) and not @suspended.has((member, day))
+  @is_seated(member, day) and not @is_suspended(member, day)
 }
 
 fn Model.is_possible(self) -> Bool {
   @votes.all(vote => vote.ballots.all((member, _) => @may_vote(member, vote.day)))
-    and everyone.all(member => week.all(day => {
-      @pairs_of(member, day) <= 1
+    and seats.all(seat => all_days.all(day => {
+      @terms.count(term => term.seat == seat and term.days.has(day)) <= 1
+    }))
+    and everyone.all(member => all_days.all(day => {
+      @terms.count(term => term.member == member and term.days.has(day)) <= 1
+        and @pairs_of(member, day).size <= 1
         and @leaves.count(each => each.member == member and each.first <= day <= each.last) <= 1
     }))
 }
 
 // ## Steps
 
-table Step       | weight: Size {
-  switch_party   | 4
-  undo_switch    | 2
-  change_side    | 2
-  end_term       | 2
-  add_suspension | 2
-  add_pair       | 6
-  add_leave      | 4
-  add_vote       | 1
-  revise_vote    | 2
-  cancel_vote    | 1
-  record_result  | 3
-  remove_result  | 1
+table Step          | weight: Size {
+  switch_party      | 4
+  undo_switch       | 2
+  change_side       | 2
+  undo_side         | 1
+  add_term          | 4
+  end_term          | 3
+  remove_term       | 1
+  add_suspension    | 2
+  end_suspension    | 1
+  remove_suspension | 1
+  add_pair          | 6
+  end_pair          | 3
+  remove_pair       | 1
+  add_leave         | 4
+  add_vote          | 1
+  revise_vote       | 2
+  cancel_vote       | 1
+  record_result     | 3
+  remove_result     | 1
 }
 
 // Makes one random change to both. The server has to refuse it exactly if the model does.
@@ -155,9 +201,16 @@ fn take_step(edit model: Model, edit rng: Rng, step: Step) {
     :switch_party => switch_party(edit next, edit rng)
     :undo_switch => undo_switch(edit next, edit rng)
     :change_side => change_side(edit next, edit rng)
+    :undo_side => undo_side(edit next, edit rng)
+    :add_term => add_term(edit next, edit rng)
     :end_term => end_term(edit next, edit rng)
+    :remove_term => remove_term(edit next, edit rng)
     :add_suspension => add_suspension(edit next, edit rng)
+    :end_suspension => end_suspension(edit next, edit rng)
+    :remove_suspension => remove_suspension(edit next, edit rng)
     :add_pair => add_pair(edit next, edit rng)
+    :end_pair => end_pair(edit next, edit rng)
+    :remove_pair => remove_pair(edit next, edit rng)
     :add_leave => add_leave(edit next, edit rng)
     :add_vote => add_vote(edit next, edit rng)
     :revise_vote => revise_vote(edit next, edit rng)
@@ -181,11 +234,38 @@ data Attempt { reply: Reply, is_allowed: Bool = true }
 
 fn pick<T: Copy + Owned>(edit rng: Rng, choices: [T]) -> T { choices[rng.below(choices.size)] }
 
+// Usually one of those that are likely to be accepted, if there are any.
+fn pick_mostly<T: Copy + Owned>(edit rng: Rng, choices: [T], is_likely: fn(T) -> Bool) -> T {
+  likely = choices.filter(is_likely)
+  if likely.is_empty() or rng.below(4) == 0 {
+    pick(edit rng, choices)
+  } else {
+    pick(edit rng, likely)
+  }
+}
+
 fn pick_index<T>(edit rng: Rng, items: [T]) -> Int? {
   if items.is_empty() { none } else { rng.below(items.size) }
 }
 
 fn day_from(edit rng: Rng, first: Int) -> Int { pick(edit rng, week.filter(day => day >= first)) }
+
+// Some days that begin on this one, and may have no end.
+fn days_from(edit rng: Rng, first: Int) -> Days {
+  Days { first, last: pick(edit rng, all_days.filter(day => day >= first)) }
+}
+
+fn Days.last_date(self) -> Text? {
+  if @last == forever { none } else { date(@last) }
+}
+
+fn Days.body(self) -> json.Writer { during(date(@first), @last_date()) }
+
+// Gives the term, suspension or pair at this path another last day.
+fn move_end(path: Str, edit days: Days, edit rng: Rng) -> Attempt {
+  days = days_from(edit rng, days.first)
+  Attempt { reply: whip().patch(path, "\{\"last_day\":{json.encode(days.last_date())}}") }
+}
 
 // A refused row's id doesn't matter, as the model then drops it.
 fn id_in(reply: Reply, path: Str = "id") -> Int {
@@ -209,39 +289,78 @@ fn undo_switch(edit model: Model, edit rng: Rng) -> Attempt? {
 fn change_side(edit model: Model, edit rng: Rng) -> Attempt? {
   party = pick(edit rng, [1, 2])
   day = pick(edit rng, week)
-  side = pick<Text>(edit rng, ["government", "opposition"])
+  side = pick<Text?>(edit rng, ["government", "government", "opposition", "opposition", none])
   model.crossings[(party, day)] = side
-  Attempt { reply: align(party, side, date(day)) }
+  Attempt {
+    reply: whip().put("/parties/{party}/sides/{date(day)}", "\{\"side\":{json.encode(side)}}"),
+  }
+}
+
+fn undo_side(edit model: Model, edit rng: Rng) -> Attempt? {
+  (party, day) = try rng.choice(model.crossings.keys())
+  _ = model.crossings.swap_remove((party, day))
+  Attempt { reply: whip().delete("/parties/{party}/sides/{date(day)}") }
+}
+
+fn add_term(edit model: Model, edit rng: Rng) -> Attempt? {
+  seat = pick_mostly(edit rng, seats, each => week.any(day => model.holder(each, day) is none))
+  first = pick_mostly(edit rng, week, day => model.holder(seat, day) is none)
+  member = pick_mostly(edit rng, everyone, each => not model.is_seated(each, first))
+  days = days_from(edit rng, first)
+  reply = elect(member, seat, days.body())
+  model.terms.push(Term { id: id_in(reply), seat, member, days })
+  Attempt { reply }
 }
 
 fn end_term(edit model: Model, edit rng: Rng) -> Attempt? {
-  member = pick(edit rng, everyone)
-  last = day_from(edit rng, 1)
-  model.last_seated[member] = last
-  Attempt { reply: end_on("/terms/{member}", date(last)) }
+  edit term = model.terms[try pick_index(edit rng, model.terms)]
+  move_end("/terms/{term.id}", edit term.days, edit rng)
+}
+
+fn remove_term(edit model: Model, edit rng: Rng) -> Attempt? {
+  term = model.terms.remove(try pick_index(edit rng, model.terms))
+  Attempt { reply: whip().delete("/terms/{term.id}") }
 }
 
 fn add_suspension(edit model: Model, edit rng: Rng) -> Attempt? {
   member = pick(edit rng, everyone)
-  day = pick(edit rng, week)
-  model.suspended.add((member, day))
-  Attempt { reply: suspend(member, during(date(day), date(day))) }
+  first = pick(edit rng, week)
+  days = days_from(edit rng, first)
+  reply = suspend(member, days.body())
+  model.suspensions.push(Suspension { id: id_in(reply), member, days })
+  Attempt { reply }
+}
+
+fn end_suspension(edit model: Model, edit rng: Rng) -> Attempt? {
+  edit suspension = model.suspensions[try pick_index(edit rng, model.suspensions)]
+  move_end("/suspensions/{suspension.id}", edit suspension.days, edit rng)
+}
+
+fn remove_suspension(edit model: Model, edit rng: Rng) -> Attempt? {
+  suspension = model.suspensions.remove(try pick_index(edit rng, model.suspensions))
+  Attempt { reply: whip().delete("/suspensions/{suspension.id}") }
 }
 
 fn add_pair(edit model: Model, edit rng: Rng) -> Attempt? {
-  one = pick(edit rng, everyone)
-  other = pick(edit rng, everyone.filter(member => member != one))
   first = pick(edit rng, week)
-  last = day_from(edit rng, first)
-  model.pairs.push(Pair { one, other, first, last })
-  Attempt {
-    reply: pair_up(one, other, during(date(first), date(last))),
-    is_allowed: model.is_seated(one, first)
-      and model.is_seated(other, first)
-      and model.side(one, first) is some(side)
-      and model.side(other, first) is some(theirs)
-      and side != theirs,
-  }
+  one = pick_mostly(edit rng, everyone, member => model.is_seated(member, first))
+  others = everyone.filter(member => member != one)
+  other = pick_mostly(edit rng, others, member => model.are_opposed(one, member, first))
+  days = days_from(edit rng, first)
+  reply = pair_up(one, other, days.body())
+  model.pairs.push(Pair { id: id_in(reply), one, other, days })
+  are_seated = model.is_seated(one, first) and model.is_seated(other, first)
+  Attempt { reply, is_allowed: are_seated and model.are_opposed(one, other, first) }
+}
+
+fn end_pair(edit model: Model, edit rng: Rng) -> Attempt? {
+  edit pair = model.pairs[try pick_index(edit rng, model.pairs)]
+  move_end("/pairs/{pair.id}", edit pair.days, edit rng)
+}
+
+fn remove_pair(edit model: Model, edit rng: Rng) -> Attempt? {
+  pair = model.pairs.remove(try pick_index(edit rng, model.pairs))
+  Attempt { reply: whip().delete("/pairs/{pair.id}") }
 }
 
 data Effect is Json { vote_id: Int, margin_before: Int, margin_after: Int }
@@ -345,13 +464,24 @@ fn list_in<T: Json + Owned>(reply: Reply, field: Str) -> List<T> {
 
 fn listed<T: Json + Owned>(path: Str) -> List<T> { list_in<T>(whip().get(path), "items") }
 
-data Line is Json { standing: Text }
+data Line is Json { seat_id: Int, member_id: Int?, party_id: Int?, standing: Text }
 data Outlook is Json { vote_id: Int, margin: Int, has_majority: Bool, keeps_margin: Bool }
+
+fn Model.line(self, seat_id: Int, vote: Vote) -> Line {
+  member_id = @holder(seat_id, vote.day)
+    else return Line { seat_id, member_id: none, party_id: none, standing: "vacant" }
+  Line {
+    seat_id,
+    member_id,
+    party_id: @party(member_id, vote.day),
+    standing: @standing(member_id, vote),
+  }
+}
 
 fn compare_forecasts(model: Model) {
   for vote in model.votes {
     expect list_in<Line>(whip().get("/votes/{vote.id}/forecast"), "seats")
-      == everyone.map(member => Line { standing: model.standing(member, vote) })
+      == seats.map(seat => model.line(seat, vote))
   }
 
   expect listed<Outlook>("/forecasts")
@@ -366,14 +496,39 @@ fn compare_forecasts(model: Model) {
     })
 }
 
-data Breach is Json { vote_id: Int, member_id: Int, ballot: Text }
+data Lapse is Json { id: Int, lapsed_on: Text?, lapse_cause: Text? }
+
+fn compare_lapses(model: Model) {
+  expect listed<Lapse>("/pairs") == model.pairs.map(pair => match model.lapse(pair) {
+    some((day, cause)) => Lapse { id: pair.id, lapsed_on: date(day), lapse_cause: cause }
+    none => Lapse { id: pair.id, lapsed_on: none, lapse_cause: none }
+  })
+}
+
+data Breach is Json {
+  pair_id: Int,
+  vote_id: Int,
+  member_id: Int,
+  ballot: Text,
+  partner_id: Int,
+  partner_stayed_away: Bool,
+}
 
 fn compare_broken_pairs(model: Model) {
   var broken = List<Breach>()
   for vote in model.votes_in_order() {
     for member_id in everyone {
-      if vote.ballots.get(member_id) is some(ballot) and model.pairs_of(member_id, vote.day) > 0 {
-        broken.push(Breach { vote_id: vote.id, member_id, ballot })
+      ballot = vote.ballots.get(member_id) else continue
+      for pair in model.pairs_of(member_id, vote.day) {
+        partner_id = if pair.one == member_id { pair.other } else { pair.one }
+        broken.push(Breach {
+          pair_id: pair.id,
+          vote_id: vote.id,
+          member_id,
+          ballot,
+          partner_id,
+          partner_stayed_away: not vote.ballots.has(partner_id),
+        })
       }
     }
   }
@@ -418,23 +573,35 @@ fn compare_records(model: Model, member: Int) {
   expect listed<Mark>("/members/{member}/votes") == model.marks(member)
 }
 
+// Sets the server up with five seated members, one more without a seat, and a vote on each day.
+fn open_model() -> Model {
+  house = open_house(3, 2)
+  _ = add_member("Candidate", house.blues)
+  told = Map<Int, Text>.of_pairs([(house.reds, "aye"), (house.blues, "no")])
+  Model {
+    terms: seats.map(id => Term {
+      id,
+      seat: id,
+      member: id,
+      days: Days { first: 1, last: forever },
+    }),
+    votes: week.map(day => {
+      Vote { id: house.schedule(date(day), 0), day, wanted: "aye", required_margin: 0, told }
+    }),
+  }
+}
+
 test "the server agrees with a model that goes day by day" {
   set_time_limit(5m)
   seed = u64(each(0..48))
   steps = Step.all.flat_map(step => List.filled(step.weight, step))
   with_server(() => {
-    house = open_house(3, 2)
-    var model = Model {}, rng = random.new(seed)
-    for day in week {
-      told = Map<Int, Text>.of_pairs([(house.reds, "aye"), (house.blues, "no")])
-      id = house.schedule(date(day), 0)
-      model.votes.push(Vote { id, day, wanted: "aye", required_margin: 0, told })
-    }
-
-    for _ in 0..40 {
+    var model = open_model(), rng = random.new(seed)
+    for _ in 0..55 {
       step = pick(edit rng, steps)
       take_step(edit model, edit rng, step)
       compare_forecasts(model)
+      compare_lapses(model)
       compare_broken_pairs(model)
       compare_records(model, pick(edit rng, everyone))
     }
