@@ -6,8 +6,8 @@ import keys { KeyChecks }
 import random { Rng }
 import server/scenarios { Reply }
 import ./helpers {
-  add_member, ask_leave, during, elect, hold, join, motion, open_house, pair_up, suspend, test_keys,
-  whip, with_server,
+  add_member, ask_leave, during, elect, end_on, hold, join, motion, open_house, pair_up, suspend,
+  test_keys, whip, with_server,
 }
 
 with scenarios
@@ -32,8 +32,10 @@ fn Days.has(self, day: Int) -> Bool { @first <= day <= @last }
 
 data Term { id: Int, seat: Int, member: Int, days: Days }
 data Suspension { id: Int, member: Int, days: Days }
-data Leave { member: Int, first: Int, last: Int, is_granted: Bool }
+data Leave { id: Int, member: Int, days: Days, status: Text }
 data Pair { id: Int, one: Int, other: Int, days: Days }
+
+fn Leave.is_open(self) -> Bool { @status == "pending" or @status == "granted" }
 
 data Vote {
   id: Int,
@@ -89,6 +91,10 @@ fn Model.is_suspended(self, member: Int, day: Int) -> Bool {
   @suspensions.any(each => each.member == member and each.days.has(day))
 }
 
+fn Model.is_on_leave(self, member: Int, day: Int) -> Bool {
+  @leaves.any(each => each.status == "granted" and each.member == member and each.days.has(day))
+}
+
 // The first of a pair's days on which it doesn't bind, and why.
 fn Model.lapse(self, pair: Pair) -> (Int, Text)? {
   for day in pair.days.first..=pair.days.last {
@@ -120,12 +126,7 @@ fn Model.standing(self, member: Int, vote: Vote) -> Text {
   day = vote.day
   if @is_suspended(member, day) { return "suspended" }
   if not @pairs_of(member, day).is_empty() { return "paired" }
-  if @leaves.any(
-    each => each.is_granted and each.member == member and each.first <= day <= each.last
-  ) {
-    return "on_leave"
-  }
-
+  if @is_on_leave(member, day) { return "on_leave" }
   @told(member, vote) else "uninstructed"
 }
 
@@ -166,7 +167,8 @@ fn Model.is_possible(self) -> Bool {
     and everyone.all(member => all_days.all(day => {
       @terms.count(term => term.member == member and term.days.has(day)) <= 1
         and @pairs_of(member, day).size <= 1
-        and @leaves.count(each => each.member == member and each.first <= day <= each.last) <= 1
+        and @leaves.count(each => each.is_open() and each.member == member and each.days.has(day))
+          <= 1
     }))
 }
 
@@ -186,7 +188,10 @@ table Step          | weight: Size {
   add_pair          | 6
   end_pair          | 3
   remove_pair       | 1
-  add_leave         | 4
+  add_leave         | 6
+  decide_leave      | 3
+  shorten_leave     | 2
+  withdraw_leave    | 1
   add_vote          | 1
   revise_vote       | 2
   cancel_vote       | 1
@@ -212,6 +217,9 @@ fn take_step(edit model: Model, edit rng: Rng, step: Step) {
     :end_pair => end_pair(edit next, edit rng)
     :remove_pair => remove_pair(edit next, edit rng)
     :add_leave => add_leave(edit next, edit rng)
+    :decide_leave => decide_leave(edit next, edit rng)
+    :shorten_leave => shorten_leave(edit next, edit rng)
+    :withdraw_leave => withdraw_leave(edit next, edit rng)
     :add_vote => add_vote(edit next, edit rng)
     :revise_vote => revise_vote(edit next, edit rng)
     :cancel_vote => cancel_vote(edit next, edit rng)
@@ -369,15 +377,16 @@ fn add_leave(edit model: Model, edit rng: Rng) -> Attempt? {
   member = pick(edit rng, everyone)
   first = pick(edit rng, week)
   last = day_from(edit rng, first)
-  leave = Leave { member, first, last, is_granted: true }
+  leave = Leave { id: 0, member, days: Days { first, last }, status: "granted" }
   if_granted = Model { ..model, leaves: model.leaves + [leave] }
   affected = model.votes_in_order().filter(vote => first <= vote.day <= last)
   is_granted =
     affected.all(vote => not vote.is_held and if_granted.margin(vote) >= vote.required_margin)
+  status = if is_granted { "granted" } else { "pending" }
 
   reply = ask_leave(member, date(first), date(last))
   if reply.status() == 201 {
-    expect (reply.text_at("leave.status") == "granted") == is_granted
+    expect reply.text_at("leave.status") == status
     expect list_in<Effect>(reply, "effects") == affected.map(vote => Effect {
       vote_id: vote.id,
       margin_before: model.margin(vote),
@@ -385,8 +394,36 @@ fn add_leave(edit model: Model, edit rng: Rng) -> Attempt? {
     })
   }
 
-  model.leaves.push(Leave { ..leave, is_granted })
+  model.leaves.push(Leave { ..leave, id: id_in(reply, "leave.id"), status })
   Attempt { reply }
+}
+
+fn decide_leave(edit model: Model, edit rng: Rng) -> Attempt? {
+  if model.leaves.is_empty() { return none }
+
+  places = List.filled_by(model.leaves.size, at => at)
+  at = pick_mostly(edit rng, places, each => model.leaves[each].status == "pending")
+  edit leave = model.leaves[at]
+  is_allowed = leave.status == "pending"
+  (verb, status) = pick<(Text, Text)>(edit rng, [("grant", "granted"), ("refuse", "refused")])
+  leave.status = status
+  Attempt { reply: whip().post("/leaves/{leave.id}/{verb}", ""), is_allowed }
+}
+
+// The new last day may be a later one, which has to be refused.
+fn shorten_leave(edit model: Model, edit rng: Rng) -> Attempt? {
+  edit leave = model.leaves[try pick_index(edit rng, model.leaves)]
+  last = day_from(edit rng, leave.days.first)
+  is_allowed = leave.is_open() and last <= leave.days.last
+  leave.days.last = last
+  Attempt { reply: end_on("/leaves/{leave.id}", date(last)), is_allowed }
+}
+
+fn withdraw_leave(edit model: Model, edit rng: Rng) -> Attempt? {
+  edit leave = model.leaves[try pick_index(edit rng, model.leaves)]
+  is_allowed = leave.is_open()
+  leave.status = "withdrawn"
+  Attempt { reply: whip().post("/leaves/{leave.id}/withdraw", ""), is_allowed }
 }
 
 // It has no id yet. The parties usually disagree, but either may abstain or have a free vote.
@@ -496,6 +533,14 @@ fn compare_forecasts(model: Model) {
     })
 }
 
+data Request is Json { id: Int, last_day: Text, status: Text }
+
+fn compare_leaves(model: Model) {
+  expect listed<Request>("/leaves") == model.leaves.map(leave => {
+    Request { id: leave.id, last_day: date(leave.days.last), status: leave.status }
+  })
+}
+
 data Lapse is Json { id: Int, lapsed_on: Text?, lapse_cause: Text? }
 
 fn compare_lapses(model: Model) {
@@ -597,10 +642,11 @@ test "the server agrees with a model that goes day by day" {
   steps = Step.all.flat_map(step => List.filled(step.weight, step))
   with_server(() => {
     var model = open_model(), rng = random.new(seed)
-    for _ in 0..55 {
+    for _ in 0..65 {
       step = pick(edit rng, steps)
       take_step(edit model, edit rng, step)
       compare_forecasts(model)
+      compare_leaves(model)
       compare_lapses(model)
       compare_broken_pairs(model)
       compare_records(model, pick(edit rng, everyone))
