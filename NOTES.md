@@ -42,6 +42,7 @@
 - A member's pending and granted leaves can't overlap.
 - A pair needs one government and one opposition member, both seated, on its first day. It covers
   every vote on its days, and a leave or a suspension doesn't end it.
+- If a pair lapses for both reasons on one day, the cause that's given is `seat_lost`.
 - Correcting the switch or the term that ended a pair restores it. If that would put someone in two
   pairs, the change is refused until one of them is shortened.
 - Any ballot breaks a pair, even an abstention. The ballot is still scored like any other.

@@ -79,24 +79,44 @@ the routes marked *whip*. In the table, `?` marks a field that may be left out.
 - A write that's sent again with the same `Idempotency-Key` header is done only once.
 
 ## How sure we are
-**Proved,** of the calculations in src/rules, for any history that they're given:
-- A forecast has exactly one line for each seat, and its tally adds up to the number of seats.
+**Proved of the calculations** in src/rules, for any history that they're given:
+- A forecast has exactly one line for each seat. It names the seat's holder on that day, their party
+  and their standing. Each total counts the lines of its own standing, so they add up to the seats.
 - Its margin counts just the members who have a seat and an instruction to vote aye or no, and who
-  aren't suspended, paired or on leave.
+  aren't suspended, paired or on leave. It's the margin for the answer that the whip wants.
 - A leave is found safe exactly if every vote on its days is still to come, and keeps its required
-  margin without that member. It changes the margin of no vote on any other day. A new request is
-  saved as granted exactly if it was found safe.
+  margin without that member. Each of those votes is listed, with its margin before and after. It
+  changes the margin of no vote on any other day.
 - A pair lapses on the first of its days on which both are on one side or either has no seat, and
-  for no other reason.
-- A ballot is judged by the instruction of the member's party on the vote's day, and a later switch
-  doesn't change the verdict. Nobody is marked down for staying away while suspended, paired or on
-  leave.
+  for no other reason. The cause that's given is the real one.
+- A ballot is judged by the instruction of the member's party on the vote's day. A later switch
+  changes neither that verdict nor whether a pair had lapsed by that day.
+- Nobody is marked down for staying away while suspended, paired or on leave. Anyone else who was
+  told to vote aye or no, and stayed away, is marked absent.
+- A score counts each verdict in its own total, and its percentage is the one in NOTES.md. A score
+  for one party counts just the votes from the member's time in it.
 
-**Checked by the database on every write:** a member is in one pair at a time, a seat has one holder
-and a member one seat, every ballot is from a seated member who isn't suspended, and a leave's last
-day never moves later, nor is a pending one granted without a whip.
+**Proved of the server.** A proof sees which functions are called, but not what their SQL does, so
+each of these stops somewhere.
 
-**Only tested:** loading the history from the tables, storing each pair's lapse after a change,
-finding broken pairs, choosing the votes in a member's record, the percentages, who may call what,
-and requests that arrive together. The tests compare the server with a day-by-day model on random
-histories, and race two built servers on a chamber of 650 seats.
+| What's proved | What's only tested |
+|-|-|
+| Turning a stored vote into the one that the calculations take keeps its day, wanted answer, required margin and instructions | Reading it, and the rest of the history, from the tables |
+| Each write to a term, a membership, a side or a pair is followed by settling the pairs for that row, unless the write fails. Only src/register.stet can write those tables, which the compiler checks | That settling finds the right pairs, and stores their lapses. Nothing settles them after another program's write |
+| `POST /leaves` saves a request as granted exactly if it was found safe. No route can have `leaves.insert` add a granted leave unless it was found safe in the same transaction | That every vote on its days is loaded, and requests that arrive together. The proof wouldn't cover a second insert statement in src/leaves.stet |
+| Every route but `GET /healthz` asks for a token, and the two under `/accounts` are for whips | Whose a token is, which role counts as a whip's, and that only a whip decides leave |
+
+**Checked by the database on every write:**
+- A member is in one pair at a time, going by the stored lapses.
+- A seat has one holder at a time, and a member one seat.
+- Every ballot is from a seated member who isn't suspended.
+- A leave's last day never moves later. One that wasn't granted when it was added can only be
+  granted while it's pending, and in the name of a whip.
+
+**Also only tested:** finding broken pairs, choosing the votes in a member's record, refusing a pair
+whose members aren't seated, and keeping a held vote fixed.
+- src/model.tests compares the server with a day-by-day model on 48 random histories, of six members
+  and five seats over four days. They use every route that writes a term, membership, side,
+  suspension, pair, leave, vote or result.
+- src/main.tests tries every route as a clerk and as a stranger, and searches for a 500.
+- test/full_house.py races two built servers on a chamber of 650 seats.
