@@ -1,6 +1,5 @@
 // Runs random histories through the server and through a slow model that goes day by day. The model
 // is written from SPEC.md and NOTES.md, and calls nothing of the server's.
-import arrays
 import json { Json }
 import keys { KeyChecks }
 import random { Rng }
@@ -480,11 +479,12 @@ fn record_result(edit model: Model, edit rng: Rng) -> Attempt? {
   }
 
   model.votes[at] = Vote { ..model.votes[at], is_held: true, ballots }
-  [aye, no, abstain] = arrays.map(["aye", "no", "abstain"], cast => {
-    everyone.filter(member => ballots.get(member) == cast)
-  })
+  vote = model.votes[at]
+  Attempt { reply: hold(vote.id, vote.who("aye"), vote.who("no"), vote.who("abstain")) }
+}
 
-  Attempt { reply: hold(model.votes[at].id, aye, no, abstain) }
+fn Vote.who(self, cast: Str) -> List<Int> {
+  everyone.filter(member => @ballots.get(member) == cast)
 }
 
 fn remove_result(edit model: Model, edit rng: Rng) -> Attempt? {
