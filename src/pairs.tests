@@ -2,8 +2,8 @@ import keys { KeyChecks }
 import tasks
 import server/scenarios
 import ./helpers {
-  add_member, add_seated, align, ask_leave, created, during, elect, end_on, join, open_house,
-  pair_up, refusal, standings, test_keys, whip, with_server,
+  add_member, add_seated, align, ask_leave, created, during, elect, end_on, hold, join, motion,
+  named, open_house, pair_up, refusal, standings, test_keys, whip, with_server,
 }
 
 with scenarios
@@ -69,6 +69,20 @@ test "a switch ends a pair for good, and frees both members" {
       == "paired aye paired no, aye aye aye no, aye aye no no"
     expect refusal(pair_up(1, 4, during("2027-03-09"))) == "409 already_paired"
     expect pair_up(1, 4, during("2027-03-10")).status() == 201
+  })
+}
+
+test "a pair ends when both join one party, even if that party has no side" {
+  with_server(() => {
+    _ = (open_house(1, 1), pair_up(1, 2, during("2027-03-01")))
+    centre = created(whip().post("/parties", named("Centre").finish()))
+    _ = (join(1, centre, "2027-03-05"), join(2, centre, "2027-03-10"))
+    expect first_lapse() == "2027-03-10 same_side"
+
+    id = created(whip().post("/votes", motion("2027-03-10", 1, [(centre, "aye")])))
+    expect standings(id) == "aye aye"
+    expect hold(id, [1, 2], []).status() == 204
+    expect whip().get("/broken-pairs").int_at("items.size") == 0
   })
 }
 
