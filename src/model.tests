@@ -104,6 +104,10 @@ fn Model.lapse(self, pair: Pair) -> (Int, Text)? {
     if @side(pair.one, day) is some(side) and @side(pair.other, day) == side {
       return (day, "same_side")
     }
+
+    if @party(pair.one, day) is some(party) and @party(pair.other, day) == party {
+      return (day, "same_side")
+    }
   }
 
   none

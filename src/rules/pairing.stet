@@ -47,6 +47,13 @@ pub fn lapse(one: Member, other: Member, sides: Sides, agreed: Span) -> Lapse? {
     if not can_bind(one, other, sides, day) { result is some(found) and found.day <= day }
   }
 
+  // Nobody is kept away to cancel out a colleague, who takes the same instructions as they do.
+  claim every day in agreed.first..=agreed.last {
+    if one.party.on(day) is some(party_id) and other.party.on(day) == party_id {
+      is_over_by(result, day)
+    }
+  }
+
   // It ends for no other reason.
   claim if result is some(found) {
     agreed.first <= found.day <= agreed.last and not can_bind(one, other, sides, found.day)
