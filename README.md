@@ -87,8 +87,8 @@ the routes marked *whip*. In the table, `?` marks a field that may be left out.
 - A leave is found safe exactly if every vote on its days is still to come, and keeps its required
   margin without that member. Each of those votes is listed, with its margin before and after. It
   changes the margin of no vote on any other day.
-- A pair lapses on the first of its days on which both are on one side or either has no seat, and
-  for no other reason. The cause that's given is the real one.
+- A pair lapses on the first of its days on which both are on one side or in one party, or either
+  has no seat, and for no other reason. The cause that's given is the real one.
 - A ballot is judged by the instruction of the member's party on the vote's day. A later switch
   changes neither that verdict nor whether a pair had lapsed by that day.
 - Nobody is marked down for staying away while suspended, paired or on leave. Anyone else who was

@@ -205,5 +205,27 @@ pub Migrations is db.Schema {
             select 1 from account where account.id = new.decided_by and account.role = 'whip'))
         """,
     ),
+    // A stored lapse is only worked out again when something changes, so the pairs that were
+    // settled by sides alone are ended here.
+    db.step(
+      "end_pairs_within_one_party",
+      """
+        with spell as (
+          select member_id, party_id,
+            daterange(first_day, lead(first_day) over (partition by member_id order by first_day))
+              as days
+          from membership),
+        together as (
+          select pair.id,
+            min(lower(one.days * other.days
+              * daterange(pair.first_day, least(pair.last_day + 1, pair.lapsed_on)))) as first_day
+          from pair
+            join spell one on one.member_id = pair.member_id
+            join spell other on other.member_id = pair.partner_id and other.party_id = one.party_id
+          group by pair.id)
+        update pair set lapsed_on = together.first_day, lapse_cause = 'same_side'
+        from together where together.id = pair.id and together.first_day is not null
+        """,
+    ),
   ]
 }

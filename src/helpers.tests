@@ -1,6 +1,7 @@
 // What the scenes share. They run the real server beside an empty database, on a simulated network.
 import json
 import keys { FakeKeys }
+import sql
 import server/db { Schema }
 import server/scenarios { Reply, TestClient, as_user }
 import server/test_db
@@ -15,6 +16,11 @@ pub fn test_keys() -> FakeKeys {
 }
 
 pub fn with_server(scene: fn()) { test_db.run(main.main, database.Migrations.steps, scene) }
+
+// Starts the server on rows that were stored when only the first few migrations had run.
+pub fn with_upgrade(steps_run: Size, old_rows: Sql, scene: fn()) {
+  test_db.run(main.main, database.Migrations.steps[..steps_run], inserts: [old_rows], scene)
+}
 
 fn with_token(name: Str, token: Str) -> TestClient {
   as_user(name).with_header("authorization", "Bearer {token}")

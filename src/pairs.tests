@@ -3,17 +3,19 @@ import tasks
 import server/scenarios
 import ./helpers {
   add_member, add_seated, align, ask_leave, created, during, elect, end_on, hold, join, motion,
-  named, open_house, pair_up, refusal, standings, test_keys, whip, with_server,
+  named, open_house, pair_up, refusal, standings, test_keys, whip, with_server, with_upgrade,
 }
 
 with scenarios
 with Keys, KeyChecks = test_keys()
 
-// When and why the first pair lapses.
-fn first_lapse() -> Text {
-  listed = whip().get("/pairs")
-  "{listed.json_at("items.0.lapsed_on")} {listed.json_at("items.0.lapse_cause")}".replace(`"`, "")
+// When and why the pair at this place in the list lapses.
+fn lapse_at(at: Int) -> Text {
+  (listed, pair) = (whip().get("/pairs"), "items.{at}")
+  "{listed.json_at("{pair}.lapsed_on")} {listed.json_at("{pair}.lapse_cause")}".replace(`"`, "")
 }
+
+fn first_lapse() -> Text { lapse_at(0) }
 
 test "a pair keeps both away, and leaves the margin as it was" {
   with_server(() => {
@@ -83,6 +85,32 @@ test "a pair ends when both join one party, even if that party has no side" {
     expect standings(id) == "aye aye"
     expect hold(id, [1, 2], []).status() == 204
     expect whip().get("/broken-pairs").int_at("items.size") == 0
+  })
+}
+
+test "an upgrade ends the stored pairs whose members share a party, and no others" {
+  old_rows: Sql = """
+    insert into party (name) values ('Reds'), ('Blues'), ('Centre');
+    insert into member (name) values ('Ann'), ('Bo');
+    insert into membership (member_id, first_day, party_id) values
+      (1, '2027-01-01', 1), (1, '2027-02-01', null), (1, '2027-03-05', 3),
+      (2, '2027-01-01', 2), (2, '2027-02-01', null), (2, '2027-03-10', 3), (2, '2027-04-01', 2),
+      (2, '2027-05-10', 3);
+    insert into pair (member_id, partner_id, first_day, last_day, lapsed_on, lapse_cause) values
+      (1, 2, '2027-01-01', '2027-03-08', null, null),
+      (1, 2, '2027-03-09', '2027-03-10', null, null),
+      (1, 2, '2027-04-01', null, '2027-04-20', 'seat_lost'),
+      (2, 1, '2027-05-01', null, '2027-06-01', 'seat_lost'),
+      (2, 1, '2027-07-01', null, null, null)
+    """
+  with_upgrade(steps_run: 17, old_rows, () => {
+    expect List.filled_by(5, at => lapse_at(at)) == [
+      "null null",
+      "2027-03-10 same_side",
+      "2027-04-20 seat_lost",
+      "2027-05-10 same_side",
+      "2027-07-01 same_side",
+    ]
   })
 }
 

@@ -33,10 +33,17 @@ pub fn are_opposed(one: Member, other: Member, sides: Sides, day: Day) -> Bool {
   side_on(one, sides, day) is some(a) and side_on(other, sides, day) is some(b) and a != b
 }
 
-// Whether both have seats that day, and aren't on one side.
+// Two members of one party are on one side, even if it's with neither government nor opposition.
+fn are_on_one_side(one: Member, other: Member, sides: Sides, day: Day) -> Bool {
+  (one.party.on(day) is some(party_id) and other.party.on(day) == party_id)
+    or (side_on(one, sides, day) is some(side) and side_on(other, sides, day) == side)
+}
+
+// Whether both have seats that day, and share neither a party nor a side.
 spec fn can_bind(one: Member, other: Member, sides: Sides, day: Int) -> Bool {
   (any term in one.terms { term.first <= day <= term.last })
     and (any term in other.terms { term.first <= day <= term.last })
+    and (one.party.on(day) is none or one.party.on(day) != other.party.on(day))
     and (side_on(one, sides, day) is none or side_on(one, sides, day) != side_on(other, sides, day))
 }
 
@@ -71,9 +78,7 @@ pub fn lapse(one: Member, other: Member, sides: Sides, agreed: Span) -> Lapse? {
 
     one_steady = steady_until(one, sides, day) else return Lapse { day, cause: :seat_lost }
     other_steady = steady_until(other, sides, day) else return Lapse { day, cause: :seat_lost }
-    if side_on(one, sides, day) is some(side) and side_on(other, sides, day) == side {
-      return Lapse { day, cause: :same_side }
-    }
+    if are_on_one_side(one, other, sides, day) { return Lapse { day, cause: :same_side } }
 
     day = min(one_steady, other_steady)
   }
@@ -104,12 +109,13 @@ pub proof fn switch_leaves_earlier_days_alone(
     == is_over_by(lapse(before.0, before.1, sides, agreed), day)
 }
 
-// The next day on which the member's seat or side may change, or none if they have no seat now.
+// The next day on which the member's seat, party or side may change, or none if they have no seat.
 fn steady_until(member: Member, sides: Sides, day: Day) -> Int? {
   claim (result is none) == not any term in member.terms { term.first <= day <= term.last }
   claim if result is some(next) {
     next > day and every later in day..next {
-      side_on(member, sides, later) == side_on(member, sides, day)
+      member.party.on(later) == member.party.on(day)
+        and side_on(member, sides, later) == side_on(member, sides, day)
         and any term in member.terms { term.first <= later <= term.last }
     }
   }

@@ -41,6 +41,13 @@ test "it survives a swap of sides, and a spell with no party" {
   expect lapse_of(member(reds, [(12, none)]), member(blues, [(13, none)])) is none
 }
 
+test "it ends in one party that has no side, but not in two such parties" {
+  (centre, fringe) = (4, 5)
+  expect lapse_of(member(reds, [(12, centre)]), member(blues, [(13, centre)]))
+    == Lapse { day: 13, cause: :same_side }
+  expect lapse_of(member(reds, [(12, centre)]), member(blues, [(13, fringe)])) is none
+}
+
 test "it ends with a member's seat, unless they're returned at once" {
   next_term = each(13, 14)
   returned = Member {
