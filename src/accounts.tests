@@ -2,7 +2,7 @@ import keys { KeyChecks }
 import server/scenarios { anonymous }
 import server/test_db
 import ./helpers {
-  add_with_role, add_clerk, ask_leave, named, open_house, test_keys, whip, with_server,
+  add_with_role, add_clerk, ask_leave, named, open_house, refusal, test_keys, whip, with_server,
 }
 
 with scenarios
@@ -15,6 +15,14 @@ test "only a whip hands out tokens, and a new token ends the last one" {
     expect ann.post("/accounts/2/token", "").status() == 403
     expect whip().post("/accounts/2/token", "").status() == 201
     expect ann.get("/seats").status() == 401
+  })
+}
+
+test "the admin's token is a setting, so a whip isn't told that it has been replaced" {
+  with_server(() => {
+    bo = add_with_role("bo", "whip")
+    expect refusal(bo.post("/accounts/1/token", "")) == "409 admin_token"
+    expect whip().get("/seats").status() == 200
   })
 }
 
