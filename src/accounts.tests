@@ -1,8 +1,9 @@
 import keys { KeyChecks }
-import server/scenarios { anonymous }
+import server/scenarios { TestClient, anonymous }
 import server/test_db
 import ./helpers {
   add_with_role, add_clerk, ask_leave, named, open_house, refusal, test_keys, whip, with_server,
+  with_token,
 }
 
 with scenarios
@@ -15,6 +16,23 @@ test "only a whip hands out tokens, and a new token ends the last one" {
     expect ann.post("/accounts/2/token", "").status() == 403
     expect whip().post("/accounts/2/token", "").status() == 201
     expect ann.get("/seats").status() == 401
+  })
+}
+
+test "each account has one token that works, which is the last that it was given" {
+  with_server(() => {
+    // Accounts 1 to 3, which are one of each kind.
+    first_holders = [whip(), add_with_role("bo", "whip"), add_clerk("ann")]
+    operator = add_with_role("cy", "whip")
+    for at, first in first_holders {
+      var holders: List<TestClient> = [first]
+      for _ in 0..2 {
+        reply = operator.post("/accounts/{at + 1}/token", "")
+        if reply.status() == 201 { holders.push(with_token("next", reply.text_at("token"))) }
+        expect holders.map(holder => holder.get("/seats").status())
+          == List.filled(holders.size - 1, 401) + [200]
+      }
+    }
   })
 }
 

@@ -22,7 +22,7 @@ pub fn with_upgrade(steps_run: Size, old_rows: Sql, scene: fn()) {
   test_db.run(main.main, database.Migrations.steps[..steps_run], inserts: [old_rows], scene)
 }
 
-fn with_token(name: Str, token: Str) -> TestClient {
+pub fn with_token(name: Str, token: Str) -> TestClient {
   as_user(name).with_header("authorization", "Bearer {token}")
 }
 
