@@ -26,6 +26,7 @@
 6. A past vote is scored by the party that the member belonged to on that day. A later switch never
    changes it.
 7. Nobody is marked down for an absence that was agreed or imposed.
+8. An account has at most one token that works.
 
 ## Other rules
 - The service keeps one chamber, and every account sees all of it.

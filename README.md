@@ -50,7 +50,7 @@ the routes marked *whip*. In the table, `?` marks a field that may be left out.
 | Route | What it takes or gives |
 |-|-|
 | `POST /accounts` (*whip*) | `name`, and `role`: `clerk` or `whip` |
-| `POST /accounts/:id/token` (*whip*) | Gives a new token, and ends the last one |
+| `POST /accounts/:id/token` (*whip*) | Gives a new token, and ends the last one. It's refused for account 1, whose token is ADMIN_TOKEN |
 | `GET`, `POST /seats`; `DELETE /seats/:id` | `name` |
 | `GET`, `POST /parties`; `PUT /parties/:id` | `name` |
 | `GET /parties/:id/sides`; `PUT`, `DELETE …/sides/:first_day` | `side`: `government`, `opposition` or null |
@@ -109,6 +109,7 @@ each of these stops somewhere.
 **Checked by the database on every write:**
 - A member is in one pair at a time, going by the stored lapses.
 - A seat has one holder at a time, and a member one seat.
+- The admin has no token but ADMIN_TOKEN.
 - Every ballot is from a seated member who isn't suspended.
 - A leave's last day never moves later. One that wasn't granted when it was added can only be
   granted while it's pending, and in the name of a whip.

@@ -3,7 +3,7 @@ import server/scenarios { TestClient, anonymous }
 import server/test_db
 import ./helpers {
   add_with_role, add_clerk, ask_leave, named, open_house, refusal, test_keys, whip, with_server,
-  with_token,
+  with_token, with_upgrade,
 }
 
 with scenarios
@@ -41,6 +41,16 @@ test "the admin's token is a setting, so a whip isn't told that it has been repl
     bo = add_with_role("bo", "whip")
     expect refusal(bo.post("/accounts/1/token", "")) == "409 admin_token"
     expect whip().get("/seats").status() == 200
+  })
+}
+
+test "an upgrade ends a token that was stored for the admin, and nobody else's" {
+  old_rows: Sql = """
+    update account set token_hash = 'first';
+    insert into account (name, role, token_hash) values ('bo', 'whip', 'second')
+    """
+  with_upgrade(steps_run: 18, old_rows, () => {
+    expect test_db.rows("select id from account where token_hash is not null") == [["2"]]
   })
 }
 

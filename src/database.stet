@@ -227,5 +227,13 @@ pub Migrations is db.Schema {
         from together where together.id = pair.id and together.first_day is not null
         """,
     ),
+    // The admin's token is a setting, which a stored one couldn't end.
+    db.step(
+      "admin_has_no_stored_token",
+      """
+        update account set token_hash = null where id = 1;
+        alter table account add constraint admin_token check (id <> 1 or token_hash is null)
+        """,
+    ),
   ]
 }

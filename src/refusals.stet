@@ -9,6 +9,8 @@ pub fn respond(request: http.Request, e: error.Error) -> http.Response {
 fn explained(e: error.Error) -> error.Error {
   (:duplicate(name) | :foreign_key(name) | :constraint(name)) = e.cause else return e
   match name {
+    "admin_token" =>
+      error.conflict("To replace the admin's token, change ADMIN_TOKEN.", code: "admin_token")
     "seat_name_taken" => error.conflict("Another seat has that name.", code: "name_taken")
     "party_name_taken" => error.conflict("Another party has that name.", code: "name_taken")
     "unknown_party" => error.new(422, "There is no such party.", code: "unknown_party")
