@@ -33,6 +33,16 @@ claim before leaves.insert(_, saved, status) inside db.change {
   }
 }
 
+// A route that adds several leaves can't give them all the same spare vote, since each one that's
+// granted was weighed after those before it were added.
+claim before leaves.insert(_, saved, status) inside db.change {
+  if status is :granted {
+    after leaves.insert returned _ {
+      leaves.weigh(_, saved.member_id, saved.first_day, saved.last_day) returned _
+    }
+  }
+}
+
 fn add_routes(edit router: http.Router<Text>) {
   // Only the health check is open to a stranger.
   claim before http.Router.adds(_, route, _) {
