@@ -103,7 +103,7 @@ each of these stops somewhere.
 |-|-|
 | Turning a stored vote into the one that the calculations take keeps its day, wanted answer, required margin and instructions | Reading it, and the rest of the history, from the tables |
 | Each write to a term, a membership, a side or a pair is followed by settling the pairs for that row, unless the write fails. Only src/register.stet can write those tables, which the compiler checks | That settling finds the right pairs, and stores their lapses. A new way to write in that module needs a claim of its own, and nothing settles the pairs after another program's write |
-| `POST /leaves` saves a request as granted exactly if it was found safe. No route can have `leaves.insert` add a granted leave unless it was found safe in the same transaction, after any other leave that the route added | That every vote on its days is loaded, and requests that arrive together. The proof wouldn't cover a second insert statement in src/leaves.stet |
+| `POST /leaves` saves a request as granted exactly if it was found safe, against every vote that was loaded. No route can have `leaves.insert` add a granted leave unless it was found safe in the same transaction, after any other leave that the route added | That every vote on its days is loaded, and requests that arrive together. The proof wouldn't cover a second insert statement in src/leaves.stet |
 | Every route but `GET /healthz` asks for a token, and the two under `/accounts` are for whips | Whose a token is, which role counts as a whip's, and that only a whip decides leave |
 
 **Checked by the database on every write:**

@@ -94,6 +94,14 @@ fn weigh(edit tx: Tx, member_id: Int, first_day: Date, last_day: Date) -> Weighi
       and identical(house, loaded)
   }
 
+  // Every vote that was loaded for these days is weighed.
+  claim before votes.in_period(period) { period == Period { from: first_day, to: last_day } }
+  claim before weighing.weigh(_, weighed, _, _) {
+    last votes.all returned loaded
+      and weighed.size == loaded.size
+      and every at, vote in loaded { weighed[at].id == vote.id.value }
+  }
+
   claim if succeeds { last weighing.weigh returned found and found == result }
 
   affected = votes.all(edit tx, votes.in_period(Period { from: first_day, to: last_day }))

@@ -16,7 +16,7 @@ from concurrent.futures import ThreadPoolExecutor
 
 TOKEN = secrets.token_hex(16)
 PORTS = [int(os.environ["PORT"]), int(os.environ["PORT"]) + 1]
-VOTES = int(os.environ.get("VOTES", 100))
+VOTES = int(os.environ.get("VOTES", 120))  # More than a page, so that a list cut short is seen.
 GOVERNMENT, OPPOSITION, PAIRS = 340, 310, 100
 
 
