@@ -14,6 +14,18 @@
   same side. Staff can end it by hand. It does end if either loses their seat.
 - **Is a suspension from the chamber or from the party?** From the chamber, so the member can't
   vote. Record a suspension from a party as a spell with no party.
+- **May a clerk do what gets around a whip?** Today, yes. A clerk can lower a vote's required margin,
+  have a leave granted automatically, and put the margin back. They can also excuse a past absence
+  with a backdated pair or suspension. The alternative is to keep those changes for whips.
+- **Should a leave be weighed again when the numbers change?** Today it isn't. A paired member's
+  leave costs nothing, so it's granted, and it stands if the pair then ends. Only the forecast shows
+  that the vote is short. The alternative is to send such leaves back to the whip.
+- **Should a term's first day be correctable?** Today only its last day is, and it can't be deleted
+  once the member has voted in it. So one that starts too early marks them absent from the earlier
+  votes, until staff remove every result that they voted in, replace the term and enter those again.
+- **How does someone lose their access?** A whip replaces their token, and discards the new one.
+  Accounts can't be listed or removed, and any whip can add one or take another's token. So when a
+  whip leaves, every account's token needs replacing.
 
 ## Rules that must always hold
 1. Leave is granted automatically only if every vote on its days keeps its required margin, even
@@ -43,8 +55,9 @@
   again by itself, and nor is a granted one taken back if the numbers change.
 - A leave that covers a held vote always waits for a whip. One that covers no vote is granted.
 - A member's pending and granted leaves can't overlap.
-- A pair needs one government and one opposition member, both seated, on its first day. It covers
-  every vote on its days, and a leave or a suspension doesn't end it.
+- A new pair needs one government and one opposition member, both seated, on its first day. If one
+  later turns out to have been on neither side that day, it still binds.
+- A pair covers every vote on its days, and a leave or a suspension doesn't end it.
 - If a pair lapses for both reasons on one day, the cause that's given is `seat_lost`.
 - Correcting the switch or the term that ended a pair restores it. If that would put someone in two
   pairs, the change is refused until one of them is shortened.
@@ -52,4 +65,5 @@
 - A held vote can't be revised or canceled until its result is removed.
 - Loyalty is followed ÷ (followed + rebelled + absent), rounded down to a tenth of a percent.
   Excused and uninstructed votes are left out, as are those for which the member had no seat.
-- Abstaining against an instruction is a rebellion. Staying away when told to abstain is following.
+- Abstaining against an instruction is a rebellion. Staying away when told to abstain is following,
+  unless the absence is excused.

@@ -77,6 +77,8 @@ the routes marked *whip*. In the table, `?` marks a field that may be left out.
   broken pairs take `member_id`, and leaves take `status`.
 - A refusal is JSON with an `error`, and often a `code`.
 - A write that's sent again with the same `Idempotency-Key` header is done only once.
+- A request gets 500 if it needs over 5 seconds of CPU time, as a leave across 10,000 votes in a
+  chamber of 650 can.
 
 ## How sure we are
 **Proved of the calculations** in src/rules, for any history that they're given:
@@ -109,13 +111,13 @@ each of these stops somewhere.
 **Checked by the database on every write:**
 - A member is in one pair at a time, going by the stored lapses.
 - A seat has one holder at a time, and a member one seat.
-- The admin has no token but ADMIN_TOKEN.
+- No token is stored for the admin, whose only one is ADMIN_TOKEN.
 - Every ballot is from a seated member who isn't suspended.
 - A leave's last day never moves later. One that wasn't granted when it was added can only be
   granted while it's pending, and in the name of a whip.
 
 **Also only tested:** finding broken pairs, choosing the votes in a member's record, refusing a pair
-whose members aren't seated, and keeping a held vote fixed.
+whose members aren't seated, keeping a held vote fixed, and ending a token when it's replaced.
 - src/model.tests compares the server with a day-by-day model on 48 random histories, of six members
   and five seats over four days. They use every route that writes a term, membership, side,
   suspension, pair, leave, vote or result.
