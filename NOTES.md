@@ -1,32 +1,5 @@
 # Notes
 
-## Open questions about the spec
-- **Whose margin is it?** The service works for one whip's office. Each vote says which answer that
-  whip wants, and by how much. The margin is the members expected to give that answer, less those
-  expected to give the other. Members with no instruction count for neither.
-- **Which votes does a leave affect?** Every vote on its days, even one whose margin it doesn't
-  lower. So while a vote is short, even an opponent's request waits for the whip.
-- **What is a side?** On each day a party is with the government, with the opposition or with
-  neither, and its members are on its side. A member with no party is on neither. Two members of one
-  party always count as being on the same side. Two who are merely both on neither don't, so their
-  pair goes on.
-- **Does a pair end if one member just leaves their party?** No, since the two haven't joined the
-  same side. Staff can end it by hand. It does end if either loses their seat.
-- **Is a suspension from the chamber or from the party?** From the chamber, so the member can't
-  vote. Record a suspension from a party as a spell with no party.
-- **May a clerk do what gets around a whip?** Today, yes. A clerk can lower a vote's required margin,
-  have a leave granted automatically, and put the margin back. They can also excuse a past absence
-  with a backdated pair or suspension. The alternative is to keep those changes for whips.
-- **Should a leave be weighed again when the numbers change?** Today it isn't. A paired member's
-  leave costs nothing, so it's granted, and it stands if the pair then ends. Only the forecast shows
-  that the vote is short. The alternative is to send such leaves back to the whip.
-- **Should a term's first day be correctable?** Today only its last day is, and it can't be deleted
-  once the member has voted in it. So one that starts too early marks them absent from the earlier
-  votes, until staff remove every result that they voted in, replace the term and enter those again.
-- **How does someone lose their access?** A whip replaces their token, and discards the new one.
-  Accounts can't be listed or removed, and any whip can add one or take another's token. So when a
-  whip leaves, every account's token needs replacing.
-
 ## Rules that must always hold
 1. Leave is granted automatically only if every vote on its days keeps its required margin, even
    when several members ask at once.
@@ -39,6 +12,10 @@
    changes it.
 7. Nobody is marked down for an absence that was agreed or imposed.
 8. An account has at most one token that works.
+9. A correction to a term never leaves a seat with two holders, a ballot without a seat, or a member
+   in two pairs.
+10. A closed account has no token that works, even if one is asked for just as it's closed.
+11. Nobody but the admin can get a token for an account that isn't their own.
 
 ## Other rules
 - The service keeps one chamber, and every account sees all of it.
@@ -47,17 +24,34 @@
 - Forecasts and reports follow the records as they stand, so a backdated correction changes them. To
   end something early, set its last day. Deleting or withdrawing it says that it never applied.
 - A seat has no dates. On a day with no holder it's vacant, even if it was added later.
+- A term's first day can be moved earlier or later. If a pair's member then has no seat on the
+  pair's first day, it lapses on that day as `seat_lost`, and so excuses neither member from any
+  vote.
+- On each day a party is with the government, with the opposition or with neither, and its members
+  are on its side. A member with no party is on neither.
+- Two members of one party are on the same side, even if that party has none. Two who are merely
+  both on neither aren't, so their pair goes on.
 - A membership or a side lasts until the next one begins. Before the first, there's none.
+- A suspension is from the chamber, so the member can't vote. One from a party is recorded as a
+  spell with no party.
+- The service works for one whip's office. Each vote says which answer that whip wants, and by how
+  much. The margin is the members expected to give that answer, less those expected to give the
+  other. Members with no instruction count for neither.
 - A tie isn't a majority. A required margin can be 0, but not less.
 - A party with no instruction has a free vote. Its members, and independents, are `uninstructed`.
 - An absent member with several reasons is shown as suspended, or else as paired.
-- A leave that isn't safe is `pending`, and doesn't count until a whip grants it. It isn't weighed
-  again by itself, and nor is a granted one taken back if the numbers change.
+- A leave affects every vote on its days, even one whose margin it doesn't lower. So while a vote is
+  short, even an opponent's request waits for a whip.
+- A leave that isn't safe is `pending`, and doesn't count until a whip grants it.
+- A leave is never weighed again or taken back by itself, even when its member's pair ends. Only the
+  forecast then shows that a vote is short.
 - A leave that covers a held vote always waits for a whip. One that covers no vote is granted.
 - A member's pending and granted leaves can't overlap.
 - A new pair needs one government and one opposition member, both seated, on its first day. If one
   later turns out to have been on neither side that day, it still binds.
 - A pair covers every vote on its days, and a leave or a suspension doesn't end it.
+- A pair ends if either member loses their seat. It goes on if one just leaves their party, though
+  staff can end it by hand.
 - If a pair lapses for both reasons on one day, the cause that's given is `seat_lost`.
 - Correcting the switch or the term that ended a pair restores it. If that would put someone in two
   pairs, the change is refused until one of them is shortened.
@@ -67,3 +61,9 @@
   Excused and uninstructed votes are left out, as are those for which the member had no seat.
 - Abstaining against an instruction is a rebellion. Staying away when told to abstain is following,
   unless the absence is excused.
+- Clerks are trusted with votes and with backdated records, even where that gets around a whip.
+- Only the admin, account 1, may add an account, close one or issue another's token. Any other whip
+  may replace their own token, but a clerk may not. Every other attempt gets 403, whether or not the
+  account exists.
+- A closed account is never reopened. It stays in the list, and the leaves that it decided keep
+  their status and `decided_by`. The admin's account can't be closed.
