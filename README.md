@@ -59,7 +59,8 @@ the routes marked *whip*. In the table, `?` marks a field that may be left out.
 | `GET`, `POST /terms` | `seat_id`, `member_id`, `first_day`, `last_day?` |
 | `GET`, `POST /suspensions` | `member_id`, `first_day`, `last_day?` |
 | `GET`, `POST /pairs` | `member_id`, `partner_id`, `first_day`, `last_day?` |
-| `PATCH`, `DELETE /terms/:id`, `/suspensions/:id`, `/pairs/:id` | `last_day`, or null for no end |
+| `PATCH`, `DELETE /terms/:id` | `first_day`, `last_day` or both. One that's left out keeps its value, and a null `last_day` means no end |
+| `PATCH`, `DELETE /suspensions/:id`, `/pairs/:id` | `last_day`, or null for no end |
 | `GET`, `POST /votes`; `GET`, `PUT`, `DELETE /votes/:id` | `title`, `day`, `wanted` (`aye` or `no`), `required_margin`, and `instructions`, each a `party_id` and a `position` (`aye`, `no` or `abstain`) |
 | `GET /forecasts` | Gives the margin and tally of each vote that hasn't been held |
 | `GET /votes/:id/forecast` | Gives one vote's, with every seat's standing |

@@ -77,6 +77,10 @@ pub fn during(first_day: Str, last_day: Str? = none) -> json.Writer {
   if last_day is some(day) { body.put("last_day", day) } else { body }
 }
 
+pub fn start_on(path: Str, first_day: Str) -> Reply {
+  whip().patch(path, during(first_day).finish())
+}
+
 pub fn end_on(path: Str, last_day: Str) -> Reply {
   whip().patch(path, json.object().put("last_day", last_day).finish())
 }

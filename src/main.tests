@@ -39,6 +39,8 @@ fn set_up_office(name: Str) -> Customer {
     during("2026-01-01", "2026-12-31"),
   )
   _ = whip().delete("/terms/{created(former)}")
+  term = whip().get("/terms?member_id={one}").int_at("items.0.id")
+  _ = whip().patch("/terms/{term}", during("2027-01-02", "2027-12-31").finish())
   both = [one, other]
   _ = (hold(held, both, []), hold(held, [], both), hold(held, [], [], both))
   _ = hold(held, [one], [other])

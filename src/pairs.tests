@@ -3,7 +3,8 @@ import tasks
 import server/scenarios
 import ./helpers {
   add_member, add_seated, align, ask_leave, created, during, elect, end_on, hold, join, motion,
-  named, open_house, pair_up, refusal, standings, test_keys, whip, with_server, with_upgrade,
+  named, open_house, pair_up, refusal, standings, start_on, test_keys, whip, with_server,
+  with_upgrade,
 }
 
 with scenarios
@@ -171,6 +172,24 @@ test "a correction can't restore a pair on top of a later one" {
 
     _ = end_on("/pairs/1", "2027-03-09")
     expect whip().delete("/members/2/memberships/2027-03-10").status() == 204
+  })
+}
+
+test "a pair lapses on its first day if a term is moved past that, and comes back with the term" {
+  with_server(() => {
+    id = open_house(3, 2).schedule("2027-02-10")
+    _ = created(pair_up(1, 4, during("2027-02-01", "2027-02-28")))
+    expect start_on("/terms/1", "2027-02-02").status() == 200
+    expect first_lapse() == "2027-02-01 seat_lost" and standings(id) == "aye aye aye no no"
+
+    second = created(pair_up(2, 4, during("2027-02-10", "2027-02-10")))
+    expect refusal(start_on("/terms/1", "2027-01-01")) == "409 already_paired"
+    expect whip().get("/terms").text_at("items.0.first_day") == "2027-02-02"
+    expect first_lapse() == "2027-02-01 seat_lost"
+
+    expect whip().delete("/pairs/{second}").status() == 204
+    expect start_on("/terms/1", "2027-01-01").status() == 200
+    expect first_lapse() == "null null" and standings(id) == "paired aye aye paired no"
   })
 }
 

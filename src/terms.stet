@@ -1,4 +1,5 @@
 // Who holds each seat, and when.
+import error
 import json { Json }
 import sql { Row }
 import time { Date }
@@ -6,13 +7,13 @@ import server/db { Page, Tx }
 import server/http { Created }
 import server/verbs { Verbs }
 import ./access { Clerk }
-import ./inputs { Ending, OfMember, Paging }
+import ./inputs { OfMember, Paging }
 import ./register
 
 pub fn add_routes(edit router: http.Router<Text>) {
   router.read("GET /terms", list)
   router.change("POST /terms", add)
-  router.change("PATCH /terms/:id", set_ending)
+  router.change("PATCH /terms/:id", correct)
   router.change("DELETE /terms/:id", remove)
 }
 
@@ -34,10 +35,22 @@ fn add(_: Clerk, edit tx: Tx, new: NewTerm) -> Created<Term> {
     """))
 }
 
-fn set_ending(_: Clerk, edit tx: Tx, id: Int, ending: Ending) -> Term {
-  last_day = ending.date()
+// A day that's left out keeps its value. Only the last may be null, which means no end.
+data Correction { first_day: Date?, last_day: Date?? }
+Correction is Json { null_is_none = false }
+
+// Both days move in one statement, so the constraints never see one without the other.
+fn correct(_: Clerk, edit tx: Tx, id: Int, new: Correction) -> Term {
+  error.check(
+    new.first_day is not none or new.last_day is not none,
+    "Send first_day, last_day or both.",
+  )
+
+  term = error.found(tx.find<Term>(register.term_rows(), id))
+  first_day = new.first_day else term.first_day
+  last_day = if new.last_day is some(sent) { sent } else { term.last_day }
   register.write_term(edit tx, terms => {
-    "update {terms} set last_day = {last_day} where id = {id} returning *"
+    "update {terms} set first_day = {first_day}, last_day = {last_day} where id = {id} returning *"
   })
 }
 

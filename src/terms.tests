@@ -1,7 +1,8 @@
 import keys { KeyChecks }
-import server/scenarios
+import server/scenarios { Reply }
 import ./helpers {
-  add_member, add_seat, created, during, elect, end_on, refusal, test_keys, whip, with_server,
+  add_clerk, add_member, add_seat, created, during, elect, end_on, hold, margin_of, open_house,
+  pair_up, refusal, standings, start_on, suspend, test_keys, whip, with_server,
 }
 
 with scenarios
@@ -39,5 +40,116 @@ test "a seat can't be removed while it has terms" {
     expect refusal(whip().delete("/seats/{north}")) == "409 seat_has_terms"
     expect whip().delete("/terms/{term}").status() == 204
     expect whip().delete("/seats/{north}").status() == 204
+  })
+}
+
+// ## Corrections
+
+// The days of the term at this place in a reply, as in "2027-01-01 null".
+fn days_in(reply: Reply, at: Str = "") -> Text {
+  expect reply.status() == 200
+  "{reply.json_at("{at}first_day")} {reply.json_at("{at}last_day")}".replace(`"`, "")
+}
+
+fn stored_days(term_id: Int) -> Text { days_in(whip().get("/terms"), "items.{term_id - 1}.") }
+
+// How often a member followed and was absent, and their percentage.
+fn score_of(member_id: Int) -> Text {
+  record = whip().get("/members/{member_id}/loyalty")
+  ["followed", "absent", "percent"].map(field => record.json_at("score.{field}")).join(" ")
+}
+
+// Member 3 misses vote 1 on January 12, and votes on January 26.
+fn hold_january_votes() {
+  house = open_house(3, 2)
+  expect hold(house.schedule("2027-01-12"), [1, 2], [4, 5]).status() == 204
+  expect hold(house.schedule("2027-01-26"), [1, 2, 3], [4, 5]).status() == 204
+}
+
+test "loyalty and forecasts follow a corrected first day, whichever way it moves" {
+  with_server(() => {
+    hold_january_votes()
+    expect score_of(3) == "1 1 50.0"
+
+    expect days_in(start_on("/terms/3", "2027-01-20")) == "2027-01-20 null"
+    expect score_of(3) == "1 0 100.0"
+    expect standings(1) == "aye aye vacant no no" and margin_of(1) == 0
+
+    expect days_in(start_on("/terms/3", "2027-01-12")) == "2027-01-12 null"
+    expect score_of(3) == "1 1 50.0" and margin_of(1) == 1
+  })
+}
+
+test "a first day can't move past a ballot, and a day that's left out keeps its value" {
+  with_server(() => {
+    hold_january_votes()
+    _ = start_on("/terms/3", "2027-01-20")
+    refused = start_on("/terms/3", "2027-01-27")
+    expect refused.status() == 409 and refused.body == whip().delete("/terms/3").body
+    expect stored_days(3) == "2027-01-20 null"
+
+    expect days_in(start_on("/terms/3", "2027-01-26")) == "2027-01-26 null"
+    expect days_in(end_on("/terms/3", "2027-03-31")) == "2027-01-26 2027-03-31"
+    expect days_in(start_on("/terms/3", "2027-01-25")) == "2027-01-25 2027-03-31"
+    expect days_in(whip().patch("/terms/3", `{"last_day":null}`)) == "2027-01-25 null"
+  })
+}
+
+test "a correction needs a real term and a day, and its first day can't be null" {
+  with_server(() => {
+    _ = open_house(1, 0)
+    for body in [
+      `{}`,
+      `{"first_day":null}`,
+      `{"first_day":null,"last_day":"2027-03-31"}`,
+      `{"first_day":"2027-02-30"}`,
+      `{"first_day":"2027-01-02","seat_id":2}`,
+    ] {
+      expect whip().patch("/terms/1", body).status() == 400
+    }
+
+    expect start_on("/terms/99", "2027-01-02").status() == 404
+    expect stored_days(1) == "2027-01-01 null"
+  })
+}
+
+test "a corrected term can't overlap its seat's or its member's others, or end before it starts" {
+  with_server(() => {
+    hold_january_votes()
+    _ = whip().patch("/terms/3", during("2027-01-25", "2027-03-31").finish())
+    expect created(elect(add_member("Six", none), 3, during("2027-01-01", "2027-01-19"))) == 6
+    expect refusal(start_on("/terms/3", "2027-01-19")) == "409 seat_taken"
+    expect days_in(start_on("/terms/3", "2027-01-20")) == "2027-01-20 2027-03-31"
+    expect refusal(start_on("/terms/6", "2027-01-20")) == "400 days_in_order"
+
+    expect created(elect(6, add_seat("Spare"), during("2027-02-01"))) == 7
+    expect refusal(start_on("/terms/7", "2027-01-19")) == "409 already_seated"
+    expect stored_days(6) == "2027-01-01 2027-01-19" and stored_days(7) == "2027-02-01 null"
+  })
+}
+
+test "a clerk can move both days at once, and a refusal moves neither" {
+  with_server(() => {
+    (_, ann) = (open_house(1, 0), add_clerk("ann"))
+    _ = end_on("/terms/1", "2027-01-31")
+    for (first, last) in [("2027-03-01", "2027-03-31"), ("2026-06-01", "2026-06-01")] {
+      expect days_in(ann.patch("/terms/1", during(first, last).finish())) == "{first} {last}"
+    }
+
+    _ = created(elect(add_member("Bo", none), 1, during("2027-01-01")))
+    expect refusal(ann.patch("/terms/1", during("2026-01-01", "2027-01-01").finish()))
+      == "409 seat_taken"
+    expect stored_days(1) == "2026-06-01 2026-06-01"
+  })
+}
+
+test "suspensions and pairs take no first day" {
+  with_server(() => {
+    _ = open_house(1, 1)
+    _ = (created(suspend(1, during("2027-03-01"))), created(pair_up(1, 2, during("2027-03-01"))))
+    for path in ["/suspensions/1", "/pairs/1"] {
+      expect start_on(path, "2027-03-02").status() == 400
+      expect whip().patch(path, during("2027-03-02", "2027-03-09").finish()).status() == 400
+    }
   })
 }
