@@ -5,8 +5,8 @@ import keys { KeyChecks }
 import random { Rng }
 import server/scenarios { Reply }
 import ./helpers {
-  add_member, ask_leave, during, elect, end_on, hold, join, motion, open_house, pair_up, suspend,
-  test_keys, whip, with_server,
+  add_member, ask_leave, during, elect, end_on, hold, join, motion, open_house, pair_up, start_on,
+  suspend, test_keys, whip, with_server,
 }
 
 with scenarios
@@ -184,6 +184,7 @@ table Step          | weight: Size {
   undo_side         | 1
   add_term          | 4
   end_term          | 3
+  correct_term      | 4
   remove_term       | 1
   add_suspension    | 2
   end_suspension    | 1
@@ -212,6 +213,7 @@ fn take_step(edit model: Model, edit rng: Rng, step: Step) {
     :undo_side => undo_side(edit next, edit rng)
     :add_term => add_term(edit next, edit rng)
     :end_term => end_term(edit next, edit rng)
+    :correct_term => correct_term(edit next, edit rng)
     :remove_term => remove_term(edit next, edit rng)
     :add_suspension => add_suspension(edit next, edit rng)
     :end_suspension => end_suspension(edit next, edit rng)
@@ -235,13 +237,13 @@ fn take_step(edit model: Model, edit rng: Rng, step: Step) {
     expect attempt.reply.status() < 300
     model = next
   } else {
-    expect attempt.reply.status() == 409
+    expect attempt.reply.status() == attempt.status_if_refused
   }
 }
 
 // Each step below changes the model, and sends the server the same change. It gives none if there's
 // nothing for it to change.
-data Attempt { reply: Reply, is_allowed: Bool = true }
+data Attempt { reply: Reply, is_allowed: Bool = true, status_if_refused: Int = 409 }
 
 fn pick<T: Copy + Owned>(edit rng: Rng, choices: [T]) -> T { choices[rng.below(choices.size)] }
 
@@ -326,6 +328,24 @@ fn add_term(edit model: Model, edit rng: Rng) -> Attempt? {
 fn end_term(edit model: Model, edit rng: Rng) -> Attempt? {
   edit term = model.terms[try pick_index(edit rng, model.terms)]
   move_end("/terms/{term.id}", edit term.days, edit rng)
+}
+
+// Moves a term's first day, and half the time its last too. The days may end up out of order.
+fn correct_term(edit model: Model, edit rng: Rng) -> Attempt? {
+  edit term = model.terms[try pick_index(edit rng, model.terms)]
+  term.days.first = pick(edit rng, week)
+  var fields = "\"first_day\":{json.encode(date(term.days.first))}"
+  if rng.below(2) == 0 {
+    term.days.last = pick_mostly(edit rng, all_days, day => day >= term.days.first)
+    fields.add(",\"last_day\":{json.encode(term.days.last_date())}")
+  }
+
+  reply = whip().patch("/terms/{term.id}", "\{{fields}}")
+  if term.days.first <= term.days.last {
+    Attempt { reply }
+  } else {
+    Attempt { reply, is_allowed: false, status_if_refused: 400 }
+  }
 }
 
 fn remove_term(edit model: Model, edit rng: Rng) -> Attempt? {
@@ -537,6 +557,14 @@ fn compare_forecasts(model: Model) {
     })
 }
 
+data Tenure is Json { id: Int, first_day: Text, last_day: Text? }
+
+fn compare_terms(model: Model) {
+  expect listed<Tenure>("/terms") == model.terms.map(term => {
+    Tenure { id: term.id, first_day: date(term.days.first), last_day: term.days.last_date() }
+  })
+}
+
 data Request is Json { id: Int, last_day: Text, status: Text }
 
 fn compare_leaves(model: Model) {
@@ -626,6 +654,7 @@ fn compare_records(model: Model, member: Int) {
 fn open_model() -> Model {
   house = open_house(3, 2)
   _ = add_member("Candidate", house.blues)
+  for id in seats { expect start_on("/terms/{id}", date(1)).status() == 200 }
   told = Map<Int, Text>.of_pairs([(house.reds, "aye"), (house.blues, "no")])
   Model {
     terms: seats.map(id => Term {
@@ -646,9 +675,10 @@ test "the server agrees with a model that goes day by day" {
   steps = Step.all.flat_map(step => List.filled(step.weight, step))
   with_server(() => {
     var model = open_model(), rng = random.new(seed)
-    for _ in 0..65 {
+    for _ in 0..70 {
       step = pick(edit rng, steps)
       take_step(edit model, edit rng, step)
+      compare_terms(model)
       compare_forecasts(model)
       compare_leaves(model)
       compare_lapses(model)

@@ -1,4 +1,5 @@
 import keys { KeyChecks }
+import tasks
 import server/scenarios { Reply }
 import ./helpers {
   add_clerk, add_member, add_seat, created, during, elect, end_on, hold, margin_of, open_house,
@@ -151,5 +152,66 @@ test "suspensions and pairs take no first day" {
       expect start_on(path, "2027-03-02").status() == 400
       expect whip().patch(path, during("2027-03-02", "2027-03-09").finish()).status() == 400
     }
+  })
+}
+
+// ## Corrections that race another change
+
+// Sends two requests at once, either of them first, and returns their statuses.
+fn race(one: fn() -> Reply, other: fn() -> Reply) -> (Int, Int) {
+  first = each(0, 1)
+  statuses = tasks.map_index(2, at => if at == first { one().status() } else { other().status() })
+  (statuses[first], statuses[1 - first])
+}
+
+test "when two clerks each correct one of a term's days, both are kept" {
+  with_server(() => {
+    _ = open_house(1, 0)
+    expect race(() => start_on("/terms/1", "2027-01-20"), () => end_on("/terms/1", "2027-03-31"))
+      == (200, 200)
+    expect stored_days(1) == "2027-01-20 2027-03-31"
+  })
+}
+
+test "two terms can't both be stretched over the days between them" {
+  with_server(() => {
+    _ = open_house(1, 0)
+    _ = end_on("/terms/1", "2027-01-10")
+    _ = created(elect(add_member("Bo", none), 1, during("2027-01-20")))
+    expect race(
+      () => end_on("/terms/1", "2027-01-15"),
+      () => start_on("/terms/2", "2027-01-15"),
+    ) is (200, 409) | (409, 200)
+  })
+}
+
+test "a first day can't move past a ballot that's being recorded" {
+  with_server(() => {
+    id = open_house(1, 0).schedule("2027-01-12")
+    expect race(() => start_on("/terms/1", "2027-01-20"), () => hold(id, [1], [])) is (200, 409)
+      | (409, 204)
+  })
+}
+
+test "a pair can't be restored while its partner is being paired again" {
+  with_server(() => {
+    _ = open_house(2, 1)
+    _ = created(pair_up(1, 3, during("2027-02-01")))
+    _ = start_on("/terms/1", "2027-02-02")
+    expect race(
+      () => start_on("/terms/1", "2027-01-01"),
+      () => pair_up(2, 3, during("2027-02-10")),
+    ) is (200, 409) | (409, 201)
+  })
+}
+
+test "a pair that's made while a term is moved past its first day doesn't bind" {
+  with_server(() => {
+    id = open_house(1, 1).schedule("2027-02-10")
+    expect race(
+      () => start_on("/terms/1", "2027-02-02"),
+      () => pair_up(1, 2, during("2027-02-01")),
+    ) is (200, 201) | (200, 409)
+    expect standings(id) == "aye no"
   })
 }
