@@ -44,13 +44,14 @@ Three Reds govern and one Blue opposes them. The budget on Tuesday needs a margi
     api GET /members/4/loyalty # still 100% for the Blues
 
 ## Routes
-Every route but `GET /healthz` takes a bearer token. ADMIN_TOKEN is a whip's. A clerk may use all but
-the routes marked *whip*. In the table, `?` marks a field that may be left out.
+Every route but `GET /healthz` takes a bearer token. ADMIN_TOKEN is the admin's, who is account 1 and a
+whip. A clerk may use all but the routes marked *whip* or *admin*. In the table, `?` marks a field
+that may be left out.
 
 | Route | What it takes or gives |
 |-|-|
-| `POST /accounts` (*whip*) | `name`, and `role`: `clerk` or `whip` |
-| `POST /accounts/:id/token` (*whip*) | Gives a new token, and ends the last one. It's refused for account 1, whose token is ADMIN_TOKEN |
+| `POST /accounts` (*admin*) | `name`, and `role`: `clerk` or `whip` |
+| `POST /accounts/:id/token` (*whip*) | Gives a new token, and ends the last one. Only the admin may ask for another account's. It's refused for account 1, whose token is ADMIN_TOKEN |
 | `GET`, `POST /seats`; `DELETE /seats/:id` | `name` |
 | `GET`, `POST /parties`; `PUT /parties/:id` | `name` |
 | `GET /parties/:id/sides`; `PUT`, `DELETE …/sides/:first_day` | `side`: `government`, `opposition` or null |

@@ -1,12 +1,15 @@
 // Who is calling. Everyone with an account works in one whip's office, and shares all of its
 // records. A handler that takes a Clerk is open to them all, and one that takes a Whip isn't.
+// Only an Admin or a TokenIssuer can write to the accounts.
 
+import error
 import json { Json }
 import keys
 import sql { Row }
 import server/auth
 import server/http { SignedIn, Staff }
 import server/tables
+import server/verbs { NoDatabase }
 
 pub type Clerk = SignedIn<Text>
 pub type Whip = Staff<Text>
@@ -44,10 +47,59 @@ Accounts is tables.OfMember {
   member_column = "id"
 }
 
-pub fn accounts(whip: Whip) -> sql.Writable<Accounts, sql.Everyone> {
-  Accounts.whole().for_staff(whip)
-}
-
 pub fn account_id(whip: Whip) -> Int {
   whip.id.to_int() else panic("sign_in gives each caller their account's id")
+}
+
+// ## Who may change an account
+
+// The one whip who may add accounts.
+pub check Admin { whip: Whip }
+
+pub Admin is verbs.Caller<Text> {
+  checks = ["admin"]
+  fn admit(take by: Whip, _: (), edit _tx: NoDatabase) -> Admin {
+    claim succeeds == ((old by).id == "1")
+
+    if by.id != admin_id { fail error.forbidden("Only the admin may do that.") }
+    Admin { whip: by }
+  }
+}
+
+pub fn Admin.accounts(self) -> sql.Writable<Accounts, sql.Everyone> {
+  Accounts.whole().for_staff(@whip)
+}
+
+// A whip who may issue a token for the account in the path.
+pub check TokenIssuer { whip: Whip, account_id: Int }
+
+// The id is text, so that a whip is refused even if it's one that no account could have.
+data AccountPath { id: Text }
+
+pub TokenIssuer is verbs.Caller<Text> {
+  checks = ["admin or own account"]
+  fn admit(take by: Whip, given: AccountPath, edit _tx: NoDatabase) -> TokenIssuer {
+    // Nobody but the admin gets a token for an account that isn't their own.
+    claim if succeeds {
+      (old by).id == "1" or (old by).id.to_int() == result.account_id
+    }
+
+    // It's the account that was asked for, and a whip is never refused their own.
+    claim if succeeds { given.id.to_int() == result.account_id }
+    claim if given.id.to_int() is some(id) and ((old by).id == "1" or (old by).id.to_int() == id) {
+      succeeds
+    }
+
+    asked = given.id.to_int()
+    if by.id != admin_id and asked != account_id(by) {
+      fail error.forbidden("Only the admin may issue another account's token.")
+    }
+
+    TokenIssuer { whip: by, account_id: error.found(asked) }
+  }
+}
+
+// Just the account in the path, if there is one.
+pub fn TokenIssuer.account(self) -> sql.Writable<Accounts, sql.Everyone> {
+  Accounts.whole().for_staff(@whip).where("id = {@account_id}")
 }

@@ -1,4 +1,4 @@
-// A whip adds accounts, and hands out their tokens.
+// The admin adds accounts, and hands out their tokens. Any other whip may replace their own.
 import json { Json }
 import sql { Row }
 import server/auth
@@ -6,7 +6,7 @@ import server/db { Tx }
 import server/http { Created }
 import server/row
 import server/verbs { Verbs }
-import ./access { Role, Whip }
+import ./access { Admin, Role, TokenIssuer }
 import ./inputs { Name }
 
 pub fn add_routes(edit router: http.Router<Text>) {
@@ -22,16 +22,16 @@ pub fn add_routes(edit router: http.Router<Text>) {
 data NewAccount is Json { name: Name, role: Role }
 data Added is Json, Row { id: Int }
 
-fn add_account(whip: Whip, edit tx: Tx, new: NewAccount) -> Created<Added> {
+fn add_account(admin: Admin, edit tx: Tx, new: NewAccount) -> Created<Added> {
   Created(row.required(tx.execute_one<Added>("""
-    insert into {access.accounts(whip)} (name, role) values ({new.name}, {new.role})
+    insert into {admin.accounts()} (name, role) values ({new.name}, {new.role})
     returning *
     """)))
 }
 
 // The account's last token stops working. `must_change` fails with 404 if no row matches.
-fn replace_token(whip: Whip, edit tx: Tx, id: Int) -> http.Response {
+fn replace_token(issuer: TokenIssuer, edit tx: Tx) -> http.Response {
   token = auth.new_token()
-  tx.must_change("update {access.accounts(whip)} set token_hash = {token.hash} where id = {id}")
+  tx.must_change("update {issuer.account()} set token_hash = {token.hash}")
   http.json_with_token(201, "token", token)
 }

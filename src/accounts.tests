@@ -23,11 +23,10 @@ test "each account has one token that works, which is the last that it was given
   with_server(() => {
     // Accounts 1 to 3, which are one of each kind.
     first_holders = [whip(), add_with_role("bo", "whip"), add_clerk("ann")]
-    operator = add_with_role("cy", "whip")
     for at, first in first_holders {
       var holders: List<TestClient> = [first]
       for _ in 0..2 {
-        reply = operator.post("/accounts/{at + 1}/token", "")
+        reply = whip().post("/accounts/{at + 1}/token", "")
         if reply.status() == 201 { holders.push(with_token("next", reply.text_at("token"))) }
         expect holders.map(holder => holder.get("/seats").status())
           == List.filled(holders.size - 1, 401) + [200]
@@ -36,10 +35,9 @@ test "each account has one token that works, which is the last that it was given
   })
 }
 
-test "the admin's token is a setting, so a whip isn't told that it has been replaced" {
+test "the admin's token is a setting, so they aren't told that it has been replaced" {
   with_server(() => {
-    bo = add_with_role("bo", "whip")
-    expect refusal(bo.post("/accounts/1/token", "")) == "409 admin_token"
+    expect refusal(whip().post("/accounts/1/token", "")) == "409 admin_token"
     expect whip().get("/seats").status() == 200
   })
 }
@@ -68,11 +66,49 @@ test "a clerk can't add an account of either role, or take a whip's token" {
   })
 }
 
-test "a new whip can add accounts, and decides leave in their own name" {
+// Accounts 2, 3 and 4.
+fn add_wyn_vi_and_cy() -> (TestClient, TestClient, TestClient) {
+  (add_with_role("Wyn", "whip"), add_with_role("Vi", "whip"), add_clerk("Cy"))
+}
+
+test "a whip who isn't the admin can't add an account, whatever they send" {
+  with_server(() => {
+    wyn = add_with_role("Wyn", "whip")
+    for role in ["whip", "clerk", "king"] {
+      expect wyn.post("/accounts", named("Mallory").put("role", role).finish()).status() == 403
+    }
+
+    expect wyn.post("/accounts", "").status() == 403
+    expect test_db.rows("select id from account").size == 2
+  })
+}
+
+test "a whip can replace their own token, but nobody else's" {
+  with_server(() => {
+    (wyn, vi, cy) = add_wyn_vi_and_cy()
+    for id in ["1", "3", "4", "99", "0", "-2", "03", "99999999999999999999", "vi"] {
+      expect wyn.post("/accounts/{id}/token", "").status() == 403
+    }
+
+    reply = wyn.post("/accounts/2/token", "")
+    expect reply.status() == 201
+    renewed = with_token("Wyn", reply.text_at("token"))
+    expect [wyn, renewed, vi, cy].map(each => each.get("/seats").status()) == [401, 200, 200, 200]
+    expect renewed.post("/accounts/3/token", "").status() == 403
+  })
+}
+
+test "the admin is told if there's no account to issue a token for" {
+  with_server(() => {
+    for id in ["2", "0", "vi"] {
+      expect whip().post("/accounts/{id}/token", "").status() == 404
+    }
+  })
+}
+
+test "a new whip decides leave in their own name" {
   with_server(() => {
     bo = add_with_role("bo", "whip")
-    expect bo.post("/accounts", named("Cy").put("role", "clerk").finish()).status() == 201
-
     _ = open_house(1, 0).schedule("2027-03-09")
     expect ask_leave(1, "2027-03-09", "2027-03-09").text_at("leave.status") == "pending"
     expect bo.post("/leaves/1/grant", "").int_at("decided_by") == 2

@@ -3,8 +3,8 @@ import server/request_search
 import server/scenarios
 import server/test_db
 import ./helpers {
-  add_clerk, add_member, add_party, add_seat, elect, end_on, ask_leave, created, during, hold,
-  motion, opening, pair_up, suspend, test_keys, whip, with_server,
+  add_clerk, add_member, add_party, add_seat, add_with_role, align, join, elect, end_on, ask_leave,
+  created, during, hold, motion, opening, pair_up, suspend, test_keys, whip, with_server,
 }
 
 with scenarios
@@ -19,7 +19,8 @@ fn add_elected(name: Str, party_id: Int) -> Int {
 
 // Sends each route a request that works, for the generated tests below to start from.
 fn set_up_office(name: Str) -> Customer {
-  clerk = add_clerk(name)
+  deputy_name = "{name} deputy"
+  (clerk, deputy) = (add_clerk(name), add_with_role(deputy_name, "whip"))
   (ours, theirs) = (add_party("{name}'s", "government"), add_party("{name}'s rivals", "opposition"))
   (one, other) = (add_elected("{name} one", ours), add_elected("{name} other", theirs))
   body = motion("2027-03-09", 1, [(ours, "aye"), (theirs, "no")])
@@ -39,6 +40,9 @@ fn set_up_office(name: Str) -> Customer {
     during("2026-01-01", "2026-12-31"),
   )
   _ = whip().delete("/terms/{created(former)}")
+  _ = whip().delete("/seats/{add_seat("{name} unused")}")
+  _ = (join(one, none, "2027-06-01"), whip().delete("/members/{one}/memberships/2027-06-01"))
+  _ = (align(ours, "opposition", "2027-06-01"), whip().delete("/parties/{ours}/sides/2027-06-01"))
   term = whip().get("/terms?member_id={one}").int_at("items.0.id")
   _ = whip().patch("/terms/{term}", during("2027-01-02", "2027-12-31").finish())
   both = [one, other]
@@ -46,17 +50,20 @@ fn set_up_office(name: Str) -> Customer {
   _ = hold(held, [one], [other])
   _ = clerk.get("/leaves/weighing?member_id={one}&first_day=2027-03-08&last_day=2027-03-10")
   Customer {
-    people: [whip(), clerk],
+    people: [whip(), deputy, clerk],
     refused: [(clerk, "POST /accounts/* /leaves/:id/grant /leaves/:id/refuse")],
     never_changes: [
       ([clerk], "select id, role, token_hash::text from account"),
+      ([deputy], "select id, role from account"),
+      ([deputy], "select id, token_hash::text from account where name <> {deputy_name}"),
       ([clerk], "select id, decided_by from leave where decided_by is not null"),
     ],
   }
 }
 
+// A clerk can't change an account or decide a leave, and a whip can only replace their own token.
 // This finds the routes by itself, so it also covers any that are added later.
-test "no route lets a stranger in, or lets a clerk change an account or decide a leave" {
+test "no route lets a stranger in, or lets anyone go beyond their role" {
   set_time_limit(5m)
   access_test.run(with_server, set_up_office, [:shared("/*")], read_rows: test_db.rows)
 }
