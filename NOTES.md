@@ -67,3 +67,5 @@
   account exists.
 - A closed account is never reopened. It stays in the list, and the leaves that it decided keep
   their status and `decided_by`. The admin's account can't be closed.
+- A request that had been let in when its account was closed, or its token replaced, may still
+  finish. If its body takes over 3 seconds to arrive, it does nothing and gets 503.

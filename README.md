@@ -13,6 +13,8 @@ It needs a database on Postgres 14 or later, where it creates its own tables.
     DATABASE_URL=postgres://user:password@localhost/whip out/main &
 
 It listens on 127.0.0.1:8080, unless HOST or PORT is set. Several copies can share one database.
+A build from before accounts could be closed won't start on an upgraded database. Stop any that's
+still running, since it lets a whip take another's token.
 
 ## An example
 Three Reds govern and one Blue opposes them. The budget on Tuesday needs a margin of one.
@@ -50,8 +52,10 @@ that may be left out.
 
 | Route | What it takes or gives |
 |-|-|
+| `GET /accounts` (*whip*) | Gives each account's `id`, `name`, `role` and `is_closed` |
 | `POST /accounts` (*admin*) | `name`, and `role`: `clerk` or `whip` |
-| `POST /accounts/:id/token` (*whip*) | Gives a new token, and ends the last one. Only the admin may ask for another account's. It's refused for account 1, whose token is ADMIN_TOKEN |
+| `POST /accounts/:id/close` (*admin*) | Ends the account's access for good, and gives the account. It's refused for account 1 |
+| `POST /accounts/:id/token` (*whip*) | Gives a new token, and ends the last one. Only the admin may ask for another account's. It's refused for a closed account, and for account 1, whose token is ADMIN_TOKEN |
 | `GET`, `POST /seats`; `DELETE /seats/:id` | `name` |
 | `GET`, `POST /parties`; `PUT /parties/:id` | `name` |
 | `GET /parties/:id/sides`; `PUT`, `DELETE …/sides/:first_day` | `side`: `government`, `opposition` or null |

@@ -8,6 +8,7 @@ import keys
 import sql { Row }
 import server/auth
 import server/http { SignedIn, Staff }
+import server/row_ids
 import server/tables
 import server/verbs { NoDatabase }
 
@@ -47,13 +48,22 @@ Accounts is tables.OfMember {
   member_column = "id"
 }
 
+pub Accounts is row_ids.Table {
+  Key = Int
+  fn column() -> row_ids.Column { Accounts.whole().ids_in("id") }
+}
+
+pub fn account_rows(whip: Whip) -> sql.Rows<Accounts> {
+  Accounts.whole().for_staff(whip).read_only()
+}
+
 pub fn account_id(whip: Whip) -> Int {
   whip.id.to_int() else panic("sign_in gives each caller their account's id")
 }
 
 // ## Who may change an account
 
-// The one whip who may add accounts.
+// The one whip who may add and close accounts.
 pub check Admin { whip: Whip }
 
 pub Admin is verbs.Caller<Text> {

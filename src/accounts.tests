@@ -1,5 +1,8 @@
+import error
 import keys { KeyChecks }
-import server/scenarios { TestClient, anonymous }
+import tasks
+import server/db
+import server/scenarios { Reply, TestClient, anonymous, wait }
 import server/test_db
 import ./helpers {
   add_with_role, add_clerk, ask_leave, named, open_house, refusal, test_keys, whip, with_server,
@@ -112,5 +115,132 @@ test "a new whip decides leave in their own name" {
     _ = open_house(1, 0).schedule("2027-03-09")
     expect ask_leave(1, "2027-03-09", "2027-03-09").text_at("leave.status") == "pending"
     expect bo.post("/leaves/1/grant", "").int_at("decided_by") == 2
+  })
+}
+
+// ## Listing and closing
+
+fn close_account(id: Int) -> Reply { whip().post("/accounts/{id}/close", "") }
+
+test "a whip can list the accounts, a page at a time, and a clerk can't" {
+  with_server(() => {
+    (wyn, _, cy) = add_wyn_vi_and_cy()
+    listed = [
+      `{"id":1,"name":"admin","role":"whip","is_closed":false}`,
+      `{"id":2,"name":"Wyn","role":"whip","is_closed":false}`,
+      `{"id":3,"name":"Vi","role":"whip","is_closed":false}`,
+      `{"id":4,"name":"Cy","role":"clerk","is_closed":false}`,
+    ]
+    expect wyn.get("/accounts").json_at("items") == "[{listed.join(",")}]"
+    after = wyn.get("/accounts?limit=3").text_at("next")
+    expect wyn.get("/accounts?after={after}").json_at("items") == "[{listed[3]}]"
+    expect cy.get("/accounts").status() == 403
+  })
+}
+
+test "nobody but the admin can close an account, even their own" {
+  with_server(() => {
+    (wyn, vi, cy) = add_wyn_vi_and_cy()
+    for id in ["1", "2", "3", "4", "99", "vi"] {
+      expect [wyn, cy].map(each => each.post("/accounts/{id}/close", "").status()) == [403, 403]
+    }
+
+    expect [wyn, vi, cy].all(each => each.get("/seats").status() == 200)
+  })
+}
+
+test "a closed account's token stops working for good, and its decisions stand" {
+  with_server(() => {
+    (wyn, vi, cy) = add_wyn_vi_and_cy()
+    _ = open_house(3, 2).schedule("2027-03-02")
+    expect ask_leave(1, "2027-03-02", "2027-03-02").text_at("leave.status") == "pending"
+    expect wyn.post("/leaves/1/grant", "").status() == 200
+
+    closed = `{"id":2,"name":"Wyn","role":"whip","is_closed":true}`
+    for _ in 0..2 {
+      reply = close_account(2)
+      expect reply.status() == 200 and reply.body == closed
+      expect wyn.get("/seats").status() == 401 and wyn.post("/accounts/2/token", "").status() == 401
+      expect refusal(whip().post("/accounts/2/token", "")) == "409 account_closed"
+    }
+
+    expect vi.get("/accounts").json_at("items.1") == closed
+    leaves = cy.get("/leaves")
+    expect leaves.text_at("items.0.status") == "granted"
+      and leaves.int_at("items.0.decided_by") == 2
+
+    expect close_account(4).status() == 200 and cy.get("/seats").status() == 401
+    expect vi.post("/accounts/4/token", "").status() == 403
+  })
+}
+
+test "the admin's account can't be closed, and nor can one that isn't there" {
+  with_server(() => {
+    expect refusal(close_account(1)) == "409 admin_account"
+    expect close_account(99).status() == 404
+    expect whip().get("/accounts").json_at("items.0.is_closed") == "false"
+  })
+}
+
+test "a token that's asked for just as its account is closed doesn't work" {
+  with_server(() => {
+    wyn = add_with_role("Wyn", "whip")
+    asker = each(wyn, whip())
+    first = each(0, 1)
+    replies = simulate(only: [], () => tasks.map_index(2, at => {
+      if at == first { close_account(2) } else { asker.post("/accounts/2/token", "") }
+    }))
+
+    (closed, asked) = (replies[first], replies[1 - first])
+    expect closed.status() == 200 and wyn.get("/seats").status() == 401
+    if asked.status() == 201 {
+      expect with_token("Wyn", asked.text_at("token")).get("/seats").status() == 401
+    } else {
+      expect asked.status() == 401 or refusal(asked) == "409 account_closed"
+    }
+  })
+}
+
+// The library signs a caller in again if their body took over 3 s. If they've gone by then, it
+// answers 503, and it's their retry that gets 401.
+test "a slow request can't be held open to outlast its account" {
+  with_server(() => {
+    slow = add_with_role("Wyn", "whip").with_slow_body(10s)
+    statuses = tasks.map_index(2, at => {
+      if at == 0 { return slow.post("/seats", named("North").finish()).status() }
+      wait(5s)
+      close_account(2).status()
+    })
+
+    expect statuses == [503, 200] and whip().get("/seats").int_at("items.size") == 0
+    expect slow.post("/seats", named("North").finish()).status() == 401
+  })
+}
+
+test "the database itself refuses to reopen an account" {
+  with_server(() => {
+    _ = (add_clerk("Cy"), close_account(2))
+    with db.Pool = db.new_pool(), db.Db = test_db.of_scene() {
+      expect db.execute("update account set is_closed = false") fails error.Error {
+        status: 500,
+        ..,
+      }
+    }
+  })
+}
+
+test "an upgrade leaves every account open, and its token working" {
+  old_rows: Sql = """
+    insert into account (name, role, token_hash)
+    values ('Wyn', 'whip', sha256('old-whip')), ('Cy', 'clerk', sha256('old-clerk'))
+    """
+  with_upgrade(steps_run: 19, old_rows, () => {
+    expect with_token("Cy", "old-clerk").get("/seats").status() == 200
+    listed = with_token("Wyn", "old-whip").get("/accounts")
+    expect listed.int_at("items.size") == 3
+    for at, name in ["admin", "Wyn", "Cy"] {
+      expect listed.text_at("items.{at}.name") == name
+      expect listed.json_at("items.{at}.is_closed") == "false"
+    }
   })
 }

@@ -235,5 +235,16 @@ pub Migrations is db.Schema {
         alter table account add constraint admin_token check (id <> 1 or token_hash is null)
         """,
     ),
+    // An older build would let any whip take another's token, so it must not start.
+    db.step(
+      "add_account_is_closed",
+      """
+        alter table account
+          add column is_closed boolean not null default false,
+          add constraint account_closed check (not is_closed or token_hash is null),
+          add constraint admin_account check (id <> 1 or not is_closed)
+        """,
+    ).block_rollback(),
+    db_rules.on_update("account_stays_closed", "account", "new.is_closed or not old.is_closed"),
   ]
 }

@@ -4,7 +4,7 @@ import server/scenarios
 import server/test_db
 import ./helpers {
   add_clerk, add_member, add_party, add_seat, add_with_role, align, join, elect, end_on, ask_leave,
-  created, during, hold, motion, opening, pair_up, suspend, test_keys, whip, with_server,
+  created, during, hold, motion, named, opening, pair_up, suspend, test_keys, whip, with_server,
 }
 
 with scenarios
@@ -21,6 +21,8 @@ fn add_elected(name: Str, party_id: Int) -> Int {
 fn set_up_office(name: Str) -> Customer {
   deputy_name = "{name} deputy"
   (clerk, deputy) = (add_clerk(name), add_with_role(deputy_name, "whip"))
+  leaver = created(whip().post("/accounts", named("{name} leaver").put("role", "whip").finish()))
+  _ = whip().post("/accounts/{leaver}/close", "")
   (ours, theirs) = (add_party("{name}'s", "government"), add_party("{name}'s rivals", "opposition"))
   (one, other) = (add_elected("{name} one", ours), add_elected("{name} other", theirs))
   body = motion("2027-03-09", 1, [(ours, "aye"), (theirs, "no")])
@@ -51,10 +53,10 @@ fn set_up_office(name: Str) -> Customer {
   _ = clerk.get("/leaves/weighing?member_id={one}&first_day=2027-03-08&last_day=2027-03-10")
   Customer {
     people: [whip(), deputy, clerk],
-    refused: [(clerk, "POST /accounts/* /leaves/:id/grant /leaves/:id/refuse")],
+    refused: [(clerk, "/accounts/*"), (clerk, "POST /leaves/:id/grant /leaves/:id/refuse")],
     never_changes: [
-      ([clerk], "select id, role, token_hash::text from account"),
-      ([deputy], "select id, role from account"),
+      ([clerk], "select id, role, is_closed, token_hash::text from account"),
+      ([deputy], "select id, role, is_closed from account"),
       ([deputy], "select id, token_hash::text from account where name <> {deputy_name}"),
       ([clerk], "select id, decided_by from leave where decided_by is not null"),
     ],

@@ -11,6 +11,8 @@ fn explained(e: error.Error) -> error.Error {
   match name {
     "admin_token" =>
       error.conflict("To replace the admin's token, change ADMIN_TOKEN.", code: "admin_token")
+    "admin_account" => error.conflict("The admin's account can't be closed.", code: "admin_account")
+    "account_closed" => error.conflict("The account is closed.", code: "account_closed")
     "seat_name_taken" => error.conflict("Another seat has that name.", code: "name_taken")
     "party_name_taken" => error.conflict("Another party has that name.", code: "name_taken")
     "unknown_party" => error.new(422, "There is no such party.", code: "unknown_party")
