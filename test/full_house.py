@@ -3,6 +3,7 @@
 
 Set VOTES for a longer history, and see the times that it prints.
 """
+import collections
 import contextlib
 import datetime
 import json
@@ -24,18 +25,24 @@ def day(number):
     return str(datetime.date(2027, 1, 1) + datetime.timedelta(number))
 
 
-def call(method, path, body=None, port=PORTS[0]):
+def send(method, path, body=None, port=PORTS[0], token=TOKEN):
     request = urllib.request.Request(
         f"http://127.0.0.1:{port}{path}",
         None if body is None else json.dumps(body).encode(),
-        {"authorization": f"Bearer {TOKEN}", "content-type": "application/json"},
+        {"authorization": f"Bearer {token}", "content-type": "application/json"},
         method=method,
     )
     try:
         with urllib.request.urlopen(request, timeout=60) as reply:
-            return json.loads(reply.read() or "null")
+            return reply.status, json.loads(reply.read() or "null")
     except urllib.error.HTTPError as refusal:
-        raise AssertionError(f"{method} {path}: {refusal.code} {refusal.read()}") from None
+        return refusal.code, json.loads(refusal.read())
+
+
+def call(method, path, body=None, port=PORTS[0]):
+    status, reply = send(method, path, body, port)
+    assert status < 300, f"{method} {path}: {status} {reply}"
+    return reply
 
 
 def timed(method, path, body=None):
@@ -90,6 +97,20 @@ def ask_leave(member):
     return call("POST", "/leaves", body, PORTS[member % 2])["leave"]["status"]
 
 
+def close_during_renewal(pool):
+    """A new whip replaces their token on one server, as their account is closed on the other."""
+    account = call("POST", "/accounts", {"name": "Wyn", "role": "whip"})["id"]
+    old = call("POST", f"/accounts/{account}/token")["token"]
+    renewal = pool.submit(send, "POST", f"/accounts/{account}/token", None, PORTS[1], old)
+    closing = pool.submit(call, "POST", f"/accounts/{account}/close")
+    assert closing.result()["is_closed"]
+    status, reply = renewal.result()
+    assert status in (201, 401) or (status, reply["code"]) == (409, "account_closed"), reply
+    for token in [old, reply["token"]] if status == 201 else [old]:
+        assert [send("GET", "/seats", None, port, token)[0] for port in PORTS] == [401, 401]
+    return status
+
+
 with server(PORTS[0]), server(PORTS[1]):
     reds, red = add_party("Reds", "government", GOVERNMENT)
     blues, blue = add_party("Blues", "opposition", OPPOSITION)
@@ -120,12 +141,29 @@ with server(PORTS[0]), server(PORTS[1]):
         statuses = list(pool.map(ask_leave, red[-40:]))
     assert (statuses.count("granted"), statuses.count("pending")) == (10, 30), statuses
 
+    with ThreadPoolExecutor(2) as pool:
+        print("renewals:", collections.Counter(close_during_renewal(pool) for _ in range(120)))
+    after = timed("GET", "/accounts")["next"]
+    rest = call("GET", f"/accounts?after={after}")["items"]
+    assert [each["id"] for each in rest] == list(range(101, 122))
+
 # All of it outlasts a kill.
 with server(PORTS[0]):
     forecast = timed("GET", f"/votes/{crucial}/forecast")
     assert forecast["margin"] == 20 and forecast["tally"]["paired"] == 2 * PAIRS
     assert len({each["seat_id"] for each in forecast["seats"]}) == 650
     assert sum(forecast["tally"].values()) == 650
+
+    # A term can begin as early as there is, but not after the first of its member's ballots.
+    timed("PATCH", "/terms/650", {"first_day": "0001-01-01"})
+    assert send("PATCH", "/terms/650", {"first_day": day(1)})[0] == 409
+
+    # The first Red has never voted. Their pair goes with their seat, and comes back with it.
+    timed("PATCH", "/terms/1", {"first_day": "9999-12-31"})
+    tally = call("GET", f"/votes/{crucial}/forecast")["tally"]
+    assert (tally["vacant"], tally["paired"]) == (1, 2 * PAIRS - 2)
+    timed("PATCH", "/terms/1", {"first_day": day(0)})
+    assert call("GET", f"/votes/{crucial}/forecast") == forecast
 
     timed("PATCH", "/terms/650", {"last_day": day(VOTES)})
     timed("PUT", f"/parties/{blues}/sides/{day(VOTES)}", {"side": "government"})
