@@ -16,6 +16,9 @@ It listens on 127.0.0.1:8080, unless HOST or PORT is set. Several copies can sha
 A build from before accounts could be closed won't start on an upgraded database. Stop any that's
 still running, since it lets a whip take another's token.
 
+Only this service may write its database. A write by anything else, such as psql, doesn't settle the
+pairs, and isn't kept in step with the requests that are being weighed.
+
 ## An example
 Three Reds govern and one Blue opposes them. The budget on Tuesday needs a margin of one.
 
@@ -86,6 +89,19 @@ that may be left out.
 - A request gets 500 if it needs over 5 seconds of CPU time, as a leave across 10,000 votes in a
   chamber of 650 can.
 
+## Who is trusted with what
+Clerks are trusted with votes and with backdated records, which lets them get around a whip:
+- They can lower a vote's required margin, or change its day or instructions, have a leave granted
+  automatically, and then put the vote back. The leave stands.
+- They can pair a member, whose leave then costs nothing and is granted, and then delete the pair.
+  That leave stands too, even if the vote is now short.
+- They can excuse a past absence with a backdated pair or suspension, or take it off the record by
+  moving the member's term. They can also change a score by correcting a result or a membership.
+
+When someone leaves the office, the admin closes their account. Older builds let any whip add an
+account or take another's token, and those tokens still work. So after upgrading from one, close any
+account that nobody knows, and replace any token that may be in the wrong hands.
+
 ## How sure we are
 **Proved of the calculations** in src/rules, for any history that they're given:
 - A forecast has exactly one line for each seat. It names the seat's holder on that day, their party
@@ -112,12 +128,14 @@ each of these stops somewhere.
 | Turning a stored vote into the one that the calculations take keeps its day, wanted answer, required margin and instructions | Reading it, and the rest of the history, from the tables |
 | Each write to a term, a membership, a side or a pair is followed by settling the pairs for that row, unless the write fails. Only src/register.stet can write those tables, which the compiler checks | That settling finds the right pairs, and stores their lapses. A new way to write in that module needs a claim of its own, and nothing settles the pairs after another program's write |
 | `POST /leaves` saves a request as granted exactly if it was found safe, against every vote that was loaded. No route can have `leaves.insert` add a granted leave unless it was found safe in the same transaction, after any other leave that the route added | That every vote on its days is loaded, and requests that arrive together. The proof wouldn't cover a second insert statement in src/leaves.stet |
-| Every route but `GET /healthz` asks for a token, and the two under `/accounts` are for whips | Whose a token is, which role counts as a whip's, and that only a whip decides leave |
+| Every route but `GET /healthz` asks for a token, and those under `/accounts` are for whips | Whose a token is, which role counts as a whip's, and that only a whip decides leave |
+| The check for adding or closing an account passes just account 1. The check for issuing a token passes just account 1, or a whip who asks for their own | That each route makes the right check, and that the token is stored for the account that was checked |
 
 **Checked by the database on every write:**
 - A member is in one pair at a time, going by the stored lapses.
 - A seat has one holder at a time, and a member one seat.
 - No token is stored for the admin, whose only one is ADMIN_TOKEN.
+- A closed account has no token, and is never reopened. The admin's is never closed.
 - Every ballot is from a seated member who isn't suspended.
 - A leave's last day never moves later. One that wasn't granted when it was added can only be
   granted while it's pending, and in the name of a whip.
@@ -127,5 +145,6 @@ whose members aren't seated, keeping a held vote fixed, and ending a token when 
 - src/model.tests compares the server with a day-by-day model on 48 random histories, of six members
   and five seats over four days. They use every route that writes a term, membership, side,
   suspension, pair, leave, vote or result.
-- src/main.tests tries every route as a clerk and as a stranger, and searches for a 500.
-- test/full_house.py races two built servers on a chamber of 650 seats.
+- src/main.tests tries every route as a whip, a clerk and a stranger, and searches for a 500.
+- test/full_house.py races two built servers, for leave in a chamber of 650 seats, and for a token
+  as its account is closed.
