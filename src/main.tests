@@ -50,6 +50,14 @@ fn set_up_office(name: Str) -> Customer {
   both = [one, other]
   _ = (hold(held, both, []), hold(held, [], both), hold(held, [], [], both))
   _ = hold(held, [one], [other])
+
+  // This vote is short, so each of these leaves is pending until it's decided.
+  _ = created(whip().post("/votes", motion("2027-07-01", 9, [(ours, "aye")])))
+  for (member, verb) in [(one, "refuse"), (other, "refuse"), (one, "grant"), (other, "grant")] {
+    asked = ask_leave(member, "2027-07-01", "2027-07-09").int_at("leave.id")
+    _ = (end_on("/leaves/{asked}", "2027-07-02"), deputy.post("/leaves/{asked}/{verb}", ""))
+  }
+
   _ = clerk.get("/leaves/weighing?member_id={one}&first_day=2027-03-08&last_day=2027-03-10")
   Customer {
     people: [whip(), deputy, clerk],
