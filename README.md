@@ -49,9 +49,9 @@ Three Reds govern and one Blue opposes them. The budget on Tuesday needs a margi
     api GET /members/4/loyalty # still 100% for the Blues
 
 ## Routes
-Every route but `GET /healthz` takes a bearer token. ADMIN_TOKEN is the admin's, who is account 1 and a
-whip. A clerk may use all but the routes marked *whip* or *admin*. In the table, `?` marks a field
-that may be left out.
+Every route but `GET /healthz` takes a bearer token. ADMIN_TOKEN signs in the admin, who is account 1
+and a whip. A clerk may use all but the routes marked *whip* or *admin*. In the table, `?` marks a
+field that may be left out.
 
 | Route | What it takes or gives |
 |-|-|
