@@ -4,18 +4,23 @@
 1. Leave is granted automatically only if every vote on its days keeps its required margin, even
    when several members ask at once.
 2. Every seat is counted exactly once in a forecast, and nobody fills two seats.
-3. Nobody is counted on to vote while suspended, on leave or paired.
+3. Nobody is counted on to vote while suspended or paired, or while on leave unless they're recalled
+   for that vote.
 4. A member is in at most one pair at a time.
 5. A pair ends on the day that both members are on the same side or in the same party, and doesn't
    start again if they part.
 6. A past vote is scored by the party that the member belonged to on that day. A later switch never
    changes it.
-7. Nobody is marked down for an absence that was agreed or imposed.
+7. Nobody is marked down for an absence that was agreed or imposed. A recall takes back a leave's
+   agreement for its one vote.
 8. An account has at most one token that works.
 9. A correction to a term never leaves a seat with two holders, a ballot without a seat, or a member
    in two pairs.
 10. A closed account has no token that works, even if one is asked for just as it's closed.
 11. Nobody but the admin can get a token for an account that isn't their own.
+12. A protected leave has no recall, even if it's protected just as its member is recalled.
+13. Leave is never granted automatically on the strength of a recalled member.
+14. A recall changes no other vote, and never makes a suspended or paired member count.
 
 ## Other rules
 - The service keeps one chamber, and every account sees all of it.
@@ -47,6 +52,27 @@
   forecast then shows that a vote is short.
 - A leave that covers a held vote always waits for a whip. One that covers no vote is granted.
 - A member's pending and granted leaves can't overlap.
+- A recall brings one member back from one granted leave for one vote. For that vote alone,
+  forecasts and loyalty treat them as having no leave, so staying away can make them absent.
+- A seat `is_recalled` if its holder is expected, but would be `on_leave` without their recall. That
+  includes one who has since come under another instruction, or none.
+- A vote's candidates for recall are the members whom its forecast shows as `on_leave`, whose party
+  is told to give the wanted answer, and whose leave isn't protected. Only they can be recalled,
+  whether or not the vote is short. A held vote has no plan, and takes no new recall.
+- A request to recall is done whole or not at all. It's refused for the first of these that applies:
+  an empty list or a repeated id (400), an unknown vote (404), a held vote (409), an unknown member
+  (422), and members who aren't candidates (409, naming them).
+- A plan lists first those who have a recall for another vote that day. Within each group, those
+  with recalls on the fewest different days come first, counting held votes and other leaves, and
+  then the highest `leave_id`. It suggests as many of the first as the vote is short by.
+- A recall is removed when a whip removes it or protects its leave, when its vote is canceled or
+  moved to another day, and when its leave is withdrawn or shortened to end before the vote. That
+  goes for held votes too. Nothing else removes one, and none comes back by itself.
+- A pending or a granted leave can be protected. That doesn't change its status, and deciding,
+  shortening or withdrawing it doesn't change its protection.
+- A request for leave that would keep a coming vote's margin, but wouldn't with all of that vote's
+  recalls removed, `relies_on_recall` and waits for a whip. The margins that are shown count recalled
+  members, even when the days that are weighed are a recalled member's own.
 - A new pair needs one government and one opposition member, both seated, on its first day. If one
   later turns out to have been on neither side that day, it still binds.
 - A pair covers every vote on its days, and a leave or a suspension doesn't end it.
