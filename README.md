@@ -76,6 +76,7 @@ field that may be left out.
 | `GET /leaves/weighing` | The same three in the query. Gives the effects, and saves nothing |
 | `POST /leaves/:id/grant`, `…/refuse` (*whip*) | Decides a pending leave |
 | `POST /leaves/:id/withdraw`; `PATCH /leaves/:id` | Withdraws a leave, or takes an earlier `last_day` |
+| `PUT /leaves/:id/protection` (*whip*) | `is_protected`. Gives the leave |
 | `GET`, `PUT`, `DELETE /votes/:id/result` | `aye`, `no` and `abstain?`, each a list of members' ids |
 | `GET /broken-pairs` | Gives each ballot that was cast by a paired member |
 | `GET /loyalty`, `/members/:id/loyalty` | Gives each member's score, in all and by party |

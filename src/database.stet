@@ -246,5 +246,11 @@ pub Migrations is db.Schema {
         """,
     ).block_rollback(),
     db_rules.on_update("account_stays_closed", "account", "new.is_closed or not old.is_closed"),
+    db.step(
+      "add_leave_is_protected",
+      """
+        alter table leave add column is_protected boolean not null default false
+        """,
+    ),
   ]
 }

@@ -157,6 +157,11 @@ pub fn ask_leave(member_id: Int, first_day: Str, last_day: Str) -> Reply {
   whip().post("/leaves", leave_request(member_id, first_day, last_day))
 }
 
+pub fn protect(leave_id: Int, is_protected: Bool = true) -> Reply {
+  body = json.object().put("is_protected", is_protected).finish()
+  whip().put("/leaves/{leave_id}/protection", body)
+}
+
 pub fn pair_up(member_id: Int, partner_id: Int, take days: json.Writer) -> Reply {
   whip().post("/pairs", days.put("member_id", member_id).put("partner_id", partner_id).finish())
 }

@@ -24,6 +24,7 @@ pub fn add_routes(edit router: http.Router<Text>) {
   router.change("POST /leaves/:id/refuse", refuse)
   router.change("POST /leaves/:id/withdraw", withdraw)
   router.change("PATCH /leaves/:id", shorten)
+  router.change("PUT /leaves/:id/protection", set_protection)
 }
 
 pub type Leaves {}
@@ -45,7 +46,8 @@ data Leave is Row {
   first_day: Date,
   last_day: Date,
   status: Status,
-  decided_by: Int?,  // The account of the whip who granted or refused it, if one did.
+  decided_by: Int?,    // The account of the whip who granted or refused it, if one did.
+  is_protected: Bool,  // Whether its member mustn't be called back.
 }
 
 Leave is Json { writes_null = true }
@@ -160,6 +162,17 @@ fn shorten(_: Clerk, edit tx: Tx, id: Int, end: EarlierEnd) -> Leave {
   shortened = Leave { ..leave, last_day: end.last_day }
   tx.save(Leaves.rows(), leave, shortened)
   shortened
+}
+
+data Protection is Json { is_protected: Bool }
+
+fn set_protection(_: Whip, edit tx: Tx, id: Int, new: Protection) -> Leave {
+  leave = find(edit tx, id)
+  if leave.status is :refused | :withdrawn { fail wrong_status(leave) }
+
+  changed = Leave { ..leave, is_protected: new.is_protected }
+  tx.save(Leaves.rows(), leave, changed)
+  changed
 }
 
 fn wrong_status(leave: Leave) -> error.Error {

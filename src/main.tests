@@ -4,7 +4,8 @@ import server/scenarios
 import server/test_db
 import ./helpers {
   add_clerk, add_member, add_party, add_seat, add_with_role, align, join, elect, end_on, ask_leave,
-  created, during, hold, motion, named, opening, pair_up, suspend, test_keys, whip, with_server,
+  created, during, hold, motion, named, opening, pair_up, protect, suspend, test_keys, whip,
+  with_server,
 }
 
 with scenarios
@@ -56,23 +57,29 @@ fn set_up_office(name: Str) -> Customer {
   for (member, verb) in [(one, "refuse"), (other, "refuse"), (one, "grant"), (other, "grant")] {
     asked = ask_leave(member, "2027-07-01", "2027-07-09").int_at("leave.id")
     _ = (end_on("/leaves/{asked}", "2027-07-02"), deputy.post("/leaves/{asked}/{verb}", ""))
+    _ = protect(asked)
   }
 
   _ = clerk.get("/leaves/weighing?member_id={one}&first_day=2027-03-08&last_day=2027-03-10")
   Customer {
     people: [whip(), deputy, clerk],
-    refused: [(clerk, "/accounts/*"), (clerk, "POST /leaves/:id/grant /leaves/:id/refuse")],
+    refused: [
+      (clerk, "/accounts/*"),
+      (clerk, "POST /leaves/:id/grant /leaves/:id/refuse"),
+      (clerk, "PUT /leaves/:id/protection"),
+    ],
     never_changes: [
       ([clerk], "select id, role, is_closed, token_hash::text from account"),
       ([deputy], "select id, role, is_closed from account"),
       ([deputy], "select id, token_hash::text from account where name <> {deputy_name}"),
       ([clerk], "select id, decided_by from leave where decided_by is not null"),
+      ([clerk], "select id from leave where is_protected"),
     ],
   }
 }
 
-// A clerk can't change an account or decide a leave, and a whip can only replace their own token.
-// This finds the routes by itself, so it also covers any that are added later.
+// A clerk can't change an account, or decide or protect a leave, and a whip can only replace their
+// own token. This finds the routes by itself, so it also covers any that are added later.
 test "no route lets a stranger in, or lets anyone go beyond their role" {
   set_time_limit(5m)
   access_test.run(with_server, set_up_office, [:shared("/*")], read_rows: test_db.rows)
