@@ -29,8 +29,9 @@ pub data Member {
   terms: List<Span> = [],
   party: Timeline<Int?> = Timeline { initial: none },
   suspensions: List<Span> = [],
-  leaves: List<Span> = [],  // Only those that were granted.
-  pairs: List<Span> = [],   // The days on which each is in force.
+  leaves: List<Span> = [],    // Only those that were granted.
+  pairs: List<Span> = [],     // The days on which each is in force.
+  recalls: Set<Int> = Set(),  // The ids of the votes for which they're called back from leave.
 }
 
 pub data Term { member_id: Int, days: Span }
@@ -58,17 +59,25 @@ pub fn Member.has_seat_on(self, day: Day) -> Bool {
   @terms.any(term => term.has(day))
 }
 
-pub spec fn is_kept_away(member: Member, day: Int) -> Bool {
-  covers(member.suspensions, day) or covers(member.pairs, day) or covers(member.leaves, day)
+pub fn Member.has_leave_on(self, day: Day) -> Bool {
+  claim result == covers(@leaves, day)
+
+  @leaves.any(span => span.has(day))
 }
 
-// Why the member isn't expected that day. Where several reasons apply, this is the strictest.
-pub fn Member.excuse_on(self, day: Day) -> Excuse? {
-  claim (result is not none) == is_kept_away(self, day)
+pub spec fn is_kept_away(member: Member, vote: Vote) -> Bool {
+  covers(member.suspensions, vote.day)
+    or covers(member.pairs, vote.day)
+    or (covers(member.leaves, vote.day) and not member.recalls.has(vote.id))
+}
 
-  if @suspensions.any(span => span.has(day)) { return :suspended }
-  if @pairs.any(span => span.has(day)) { return :paired }
-  if @leaves.any(span => span.has(day)) { return :on_leave }
+// Why the member isn't expected at the vote. Where several reasons apply, this is the strictest.
+pub fn Member.excuse_for(self, vote: Vote) -> Excuse? {
+  claim (result is not none) == is_kept_away(self, vote)
+
+  if @suspensions.any(span => span.has(vote.day)) { return :suspended }
+  if @pairs.any(span => span.has(vote.day)) { return :paired }
+  if @has_leave_on(vote.day) and not @recalls.has(vote.id) { return :on_leave }
   none
 }
 

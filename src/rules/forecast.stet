@@ -5,7 +5,14 @@ import ./chamber { Chamber, Member, Position, Seat, Vote, covers, is_kept_away }
 pub type Standing = aye | no | abstain | uninstructed | suspended | paired | on_leave | vacant
 pub Standing is Json
 
-pub data Line { seat_id: Int, member_id: Int?, party_id: Int?, standing: Standing }
+pub data Line {
+  seat_id: Int,
+  member_id: Int?,
+  party_id: Int?,
+  standing: Standing,
+  is_recalled: Bool,  // Whether a recall is why the holder is expected.
+}
+
 pub Line is Json { writes_null = true }
 
 // How many seats have each standing.
@@ -28,7 +35,7 @@ pub data Forecast { lines: List<Line>, tally: Tally, margin: Int }
 pub spec fn will_say(chamber: Chamber, seat: Seat, vote: Vote, position: Position) -> Bool {
   seat.holder_on(vote.day) is some(id)
     and chamber.members.get(id) is some(member)
-    and not is_kept_away(member, vote.day)
+    and not is_kept_away(member, vote)
     and member.instruction_for(vote) == position
 }
 
@@ -46,15 +53,16 @@ spec fn describes(line: Line, chamber: Chamber, seat: Seat, vote: Vote) -> Bool 
       chamber.members.get(id) is some(member)
         and line.party_id == member.party.on(vote.day)
         and has_standing(member, vote, line.standing)
+        and line.is_recalled == (covers(member.leaves, vote.day) and not is_kept_away(member, vote))
     } else {
-      line.party_id is none and line.standing is :vacant
+      line.party_id is none and line.standing is :vacant and not line.is_recalled
     }
 }
 
 spec fn has_standing(member: Member, vote: Vote, standing: Standing) -> Bool {
   is_suspended = covers(member.suspensions, vote.day)
   is_paired = covers(member.pairs, vote.day)
-  is_free = not is_kept_away(member, vote.day)
+  is_free = not is_kept_away(member, vote)
   match standing {
     :aye => is_free and member.instruction_for(vote) == :aye
     :no => is_free and member.instruction_for(vote) == :no
@@ -62,7 +70,7 @@ spec fn has_standing(member: Member, vote: Vote, standing: Standing) -> Bool {
     :uninstructed => is_free and member.instruction_for(vote) is none
     :suspended => is_suspended
     :paired => is_paired and not is_suspended
-    :on_leave => covers(member.leaves, vote.day) and not is_paired and not is_suspended
+    :on_leave => not is_free and not is_paired and not is_suspended
     :vacant => false
   }
 }
@@ -95,18 +103,28 @@ fn line_for(chamber: Chamber, seat: Seat, vote: Vote) -> Line {
   claim (result.standing is :aye) == will_say(chamber, seat, vote, :aye)
   claim (result.standing is :no) == will_say(chamber, seat, vote, :no)
 
-  member_id = seat.holder_on(vote.day)
-    else return Line { seat_id: seat.id, member_id: none, party_id: none, standing: :vacant }
+  member_id = seat.holder_on(vote.day) else return Line {
+    seat_id: seat.id,
+    member_id: none,
+    party_id: none,
+    standing: :vacant,
+    is_recalled: false,
+  }
+
   member = chamber.members.get(member_id) else panic("a seat's holders are loaded with it")
   party_id = member.party.on(vote.day)
-  Line { seat_id: seat.id, member_id, party_id, standing: standing_of(member, vote) }
+  standing = standing_of(member, vote)
+  is_expected = standing is :aye | :no | :abstain | :uninstructed
+  is_recalled = is_expected and member.has_leave_on(vote.day)
+  Line { seat_id: seat.id, member_id, party_id, standing, is_recalled }
 }
 
 fn standing_of(member: Member, vote: Vote) -> Standing {
-  // Nobody is expected to be present while they're suspended, paired or on leave.
-  claim (result is :aye | :no | :abstain | :uninstructed) == not is_kept_away(member, vote.day)
+  // Nobody is expected to be present while they're suspended or paired, or on leave and not
+  // recalled.
+  claim (result is :aye | :no | :abstain | :uninstructed) == not is_kept_away(member, vote)
 
-  match member.excuse_on(vote.day) {
+  match member.excuse_for(vote) {
     some(:suspended) => :suspended
     some(:paired) => :paired
     some(:on_leave) => :on_leave

@@ -60,3 +60,22 @@ test "the margin is for the answer that the whip wants" {
 test "a chamber with no seats has no margin" {
   expect forecast(Chamber { seats: [], members: Map() }, vote_on(5)).margin == 0
 }
+
+test "a recall undoes a leave for its own vote, and undoes nothing else" {
+  recalled = Member { ..of_party(reds), leaves: [always], recalls: Set.of([1]) }
+  house = chamber_of([
+    recalled,
+    Member { ..recalled, party: Timeline { initial: blues } },
+    Member { ..recalled, party: Timeline { initial: none } },
+    Member { ..recalled, suspensions: [always] },
+    Member { ..recalled, pairs: [always] },
+    Member { ..recalled, leaves: [] },
+  ])
+  lines = forecast(house, vote_on(5)).lines
+  expect lines.map(line => line.standing.name).join(" ")
+    == "aye no uninstructed suspended paired aye vacant"
+  expect lines.filter(line => line.is_recalled).map(line => line.seat_id) == [0, 1, 2]
+
+  same_day = forecast(house, Vote { ..vote_on(5), id: 2 })
+  expect same_day.tally.on_leave == 3 and not same_day.lines.any(line => line.is_recalled)
+}

@@ -20,15 +20,14 @@ pub fn mark(member: Member, vote: Vote, ballot: Position?) -> Mark {
     == (ballot is not none and result.instruction is not none and ballot != result.instruction)
   claim if ballot is not none and ballot == result.instruction { result.verdict is :followed }
 
-  // Nobody is marked down for staying away while they were suspended, paired or on leave.
-  claim if ballot is none and is_kept_away(member, vote.day) {
+  // Nobody is marked down for staying away while they were suspended or paired, or on a leave from
+  // which they weren't recalled for this vote.
+  claim if ballot is none and is_kept_away(member, vote) {
     result.verdict is :excused | :uninstructed
   }
 
   // Nobody else is let off. Staying away only counts as following if they were told to abstain.
-  claim if ballot is none
-      and not is_kept_away(member, vote.day)
-      and result.instruction is some(told) {
+  claim if ballot is none and not is_kept_away(member, vote) and result.instruction is some(told) {
     if told is :abstain { result.verdict is :followed } else { result.verdict is :absent }
   }
 
@@ -37,7 +36,7 @@ pub fn mark(member: Member, vote: Vote, ballot: Position?) -> Mark {
     party_id: member.party.on(vote.day),
     instruction,
     ballot,
-    verdict: judge(instruction, ballot, member.excuse_on(vote.day) is not none),
+    verdict: judge(instruction, ballot, member.excuse_for(vote) is not none),
   }
 }
 

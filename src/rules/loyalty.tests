@@ -42,3 +42,12 @@ test "the percentage is rounded down, and leaves out excused votes" {
   expect score(marks).percent == 66.6
   expect score([]).percent is none
 }
+
+test "a recalled member who stays away is absent from that vote alone, unless otherwise excused" {
+  away = Span { first: 4, last: 5 }
+  member = Member { party: Timeline { initial: 1 }, leaves: [away], recalls: Set.of([4]) }
+  expect mark(member, vote_on(4), none).verdict is :absent
+  expect mark(member, Vote { ..vote_on(4), id: 9 }, none).verdict is :excused
+  expect mark(Member { ..member, pairs: [away] }, vote_on(4), none).verdict is :excused
+  expect mark(Member { ..member, suspensions: [away] }, vote_on(4), none).verdict is :excused
+}
