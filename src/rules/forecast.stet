@@ -1,6 +1,6 @@
 // What each seat is expected to do in a vote.
 import json { Json }
-import ./chamber { Chamber, Member, Position, Seat, Vote, covers, is_kept_away }
+import ./chamber { Answer, Chamber, Member, Position, Seat, Vote, covers, is_kept_away }
 
 pub type Standing = aye | no | abstain | uninstructed | suspended | paired | on_leave | vacant
 pub Standing is Json
@@ -29,7 +29,7 @@ pub data Tally {
 
 pub Tally is Json
 
-pub data Forecast { lines: List<Line>, tally: Tally, margin: Int }
+pub data Forecast { lines: List<Line>, tally: Tally, margin: Int, margin_without_recalls: Int }
 
 // Whether the seat has a holder who is free to come, and whose party tells them to do this.
 pub spec fn will_say(chamber: Chamber, seat: Seat, vote: Vote, position: Position) -> Bool {
@@ -42,6 +42,26 @@ pub spec fn will_say(chamber: Chamber, seat: Seat, vote: Vote, position: Positio
 pub spec fn expected_margin(chamber: Chamber, vote: Vote) -> Int {
   ayes = chamber.seats.count(seat => will_say(chamber, seat, vote, :aye))
   noes = chamber.seats.count(seat => will_say(chamber, seat, vote, :no))
+  if vote.wanted is :aye { ayes - noes } else { noes - ayes }
+}
+
+// The same two, as they'd be if nobody were recalled.
+pub spec fn will_say_unrecalled(
+  chamber: Chamber,
+  seat: Seat,
+  vote: Vote,
+  position: Position,
+) -> Bool {
+  seat.holder_on(vote.day) is some(id)
+    and chamber.members.get(id) is some(member)
+    and not is_kept_away(member, vote)
+    and not covers(member.leaves, vote.day)
+    and member.instruction_for(vote) == position
+}
+
+pub spec fn unrecalled_margin(chamber: Chamber, vote: Vote) -> Int {
+  ayes = chamber.seats.count(seat => will_say_unrecalled(chamber, seat, vote, :aye))
+  noes = chamber.seats.count(seat => will_say_unrecalled(chamber, seat, vote, :no))
   if vote.wanted is :aye { ayes - noes } else { noes - ayes }
 }
 
@@ -87,15 +107,27 @@ pub fn forecast(chamber: Chamber, vote: Vote) -> Forecast {
   }
 
   claim result.margin == expected_margin(chamber, vote)
+  claim result.margin_without_recalls == unrecalled_margin(chamber, vote)
 
   lines = chamber.seats.map(seat => line_for(chamber, seat, vote))
   tally = tally_of(lines)
-  margin = match vote.wanted {
-    :aye => tally.aye - tally.no
-    :no => tally.no - tally.aye
+  Forecast {
+    lines,
+    tally,
+    margin: margin_for(vote.wanted, tally.aye, tally.no),
+    margin_without_recalls: margin_for(
+      vote.wanted,
+      lines.count(line => line.standing is :aye and not line.is_recalled),
+      lines.count(line => line.standing is :no and not line.is_recalled),
+    ),
   }
+}
 
-  Forecast { lines, tally, margin }
+fn margin_for(wanted: Answer, ayes: Size, noes: Size) -> Int {
+  match wanted {
+    :aye => ayes - noes
+    :no => noes - ayes
+  }
 }
 
 fn line_for(chamber: Chamber, seat: Seat, vote: Vote) -> Line {

@@ -2,11 +2,11 @@
 import json { Json }
 import ./chamber { Chamber, Vote }
 import ./days { Span }
-import ./forecast { expected_margin, forecast, will_say }
+import ./forecast { expected_margin, forecast, unrecalled_margin, will_say, will_say_unrecalled }
 
 // A vote that has been held is `already_held` whatever its margin. Leave for it would excuse an
 // absence after the fact, which is for a whip to decide.
-pub type Finding = keeps_margin | short_of_margin | already_held
+pub type Finding = keeps_margin | short_of_margin | relies_on_recall | already_held
 pub Finding is Json
 
 pub data Effect {
@@ -23,18 +23,30 @@ pub data Weighing { is_safe: Bool, effects: List<Effect> }
 pub Weighing is Json
 
 pub fn weigh(before: Chamber, votes: [Vote], member_id: Int, days: Span) -> Weighing {
-  // It's safe exactly if every vote on those days is still to come, and would keep its margin.
+  // It's safe exactly if every vote on those days is still to come, and would keep its margin
+  // both with its recalls and without them.
   claim result.is_safe == every vote in votes {
     if days.first <= vote.day <= days.last {
       not vote.is_held
         and expected_margin(with_leave(before, member_id, days), vote) >= vote.required_margin
+        and unrecalled_margin(with_leave(before, member_id, days), vote) >= vote.required_margin
     }
   }
 
   // The whip is never told that the numbers are there on the strength of the member who'll be away.
   claim every vote in votes {
-    if result.is_safe and days.first <= vote.day <= days.last {
+    if result.is_safe
+        and days.first <= vote.day <= days.last
+        and not is_recalled(before, vote, member_id) {
       margin_without(before, vote, member_id) >= vote.required_margin
+    }
+  }
+
+  // Nobody is dragged back so that another can go. The numbers are there if this member and
+  // everyone else who has leave all stay away, whoever is recalled.
+  claim every vote in votes {
+    if result.is_safe and days.first <= vote.day <= days.last {
+      unrecalled_margin_without(before, vote, member_id) >= vote.required_margin
     }
   }
 
@@ -76,25 +88,32 @@ spec fn shows(effect: Effect, vote: Vote, before: Chamber, after: Chamber) -> Bo
     and (effect.finding is :already_held) == vote.is_held
     and (effect.finding is :short_of_margin)
       == (not vote.is_held and effect.margin_after < vote.required_margin)
+    and (effect.finding is :relies_on_recall)
+      == (not vote.is_held
+        and unrecalled_margin(after, vote) < vote.required_margin <= effect.margin_after)
 }
 
 fn effect_on(vote: Vote, before: Chamber, after: Chamber) -> Effect {
   claim shows(result, vote, before, after)
   claim (result.finding is :keeps_margin)
-    == (not vote.is_held and expected_margin(after, vote) >= vote.required_margin)
+    == (not vote.is_held
+      and expected_margin(after, vote) >= vote.required_margin
+      and unrecalled_margin(after, vote) >= vote.required_margin)
 
-  margin_after = forecast(after, vote).margin
+  expected = forecast(after, vote)
   Effect {
     vote_id: vote.id,
     required_margin: vote.required_margin,
     margin_before: forecast(before, vote).margin,
-    margin_after,
+    margin_after: expected.margin,
     finding: if vote.is_held {
       :already_held
-    } else if margin_after >= vote.required_margin {
-      :keeps_margin
-    } else {
+    } else if expected.margin < vote.required_margin {
       :short_of_margin
+    } else if expected.margin_without_recalls < vote.required_margin {
+      :relies_on_recall
+    } else {
+      :keeps_margin
     },
   }
 }
@@ -109,10 +128,25 @@ spec fn margin_without(house: Chamber, vote: Vote, member_id: Int) -> Int {
   if vote.wanted is :aye { ayes - noes } else { noes - ayes }
 }
 
-// A leave takes its member out of the votes on its days, and changes no other vote.
+spec fn unrecalled_margin_without(house: Chamber, vote: Vote, member_id: Int) -> Int {
+  ayes = house.seats.count(
+    seat => seat.holder_on(vote.day) != member_id and will_say_unrecalled(house, seat, vote, :aye)
+  )
+  noes = house.seats.count(
+    seat => seat.holder_on(vote.day) != member_id and will_say_unrecalled(house, seat, vote, :no)
+  )
+  if vote.wanted is :aye { ayes - noes } else { noes - ayes }
+}
+
+spec fn is_recalled(house: Chamber, vote: Vote, member_id: Int) -> Bool {
+  house.members.get(member_id) is some(member) and member.recalls.has(vote.id)
+}
+
+// A leave takes its member out of the votes on its days for which they aren't recalled, and changes
+// no other vote.
 pub proof fn leave_removes_one_member(before: Chamber, member_id: Int, days: Span, vote: Vote) {
   claim expected_margin(with_leave(before, member_id, days), vote)
-    == if days.first <= vote.day <= days.last {
+    == if days.first <= vote.day <= days.last and not is_recalled(before, vote, member_id) {
       margin_without(before, vote, member_id)
     } else {
       expected_margin(before, vote)

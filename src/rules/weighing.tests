@@ -40,3 +40,32 @@ test "an opponent's leave is safe only if the margin is there afterward" {
 test "a leave for a vote that has been held is never safe" {
   expect not is_safe([Vote { ..vote_on(6, 0), is_held: true }], 0)
 }
+
+// What a leave would do to the vote on day 6, when another member is on leave and recalled for it.
+fn effect_beside_recall(recalled_id: Int, member_id: Int, required_margin: Int) -> (Int, Finding) {
+  var recalled = house()
+  edit member = recalled.members.get(recalled_id) else panic("the house has that member")
+  member.leaves.push(Span { first: 5, last: 7 })
+  member.recalls.add(6)
+  weighed = weigh(recalled, [vote_on(6, required_margin)], member_id, Span { first: 6, last: 6 })
+  effect = weighed.effects[0]
+  expect weighed.is_safe == (effect.finding is :keeps_margin)
+  (effect.margin_after, effect.finding)
+}
+
+test effect_beside_recall {
+  0, 1, 0 => (1, :keeps_margin)
+  0, 1, 1 => (1, :relies_on_recall)
+  0, 1, 2 => (1, :short_of_margin)
+
+  // An opponent's leave may be enough to do without the recall.
+  0, 3, 2 => (3, :keeps_margin)
+  0, 3, 3 => (3, :relies_on_recall)
+
+  // A member who was recalled, and now votes the other way, counts against the leave.
+  3, 1, 1 => (1, :keeps_margin)
+  3, 1, 2 => (1, :short_of_margin)
+
+  // A recalled member's own days can be weighed, though they can't be asked for twice.
+  0, 0, 2 => (2, :relies_on_recall)
+}
