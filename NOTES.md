@@ -61,7 +61,7 @@
   whether or not the vote is short. A held vote has no plan, and takes no new recall.
 - A request to recall is done whole or not at all. It's refused for the first of these that applies:
   an empty list or a repeated id (400), an unknown vote (404), a held vote (409), an unknown member
-  (422), and members who aren't candidates (409, naming them).
+  (422), and a member who isn't a candidate (409, which names the first).
 - A plan lists first those who have a recall for another vote that day. Within each group, those
   with recalls on the fewest different days come first, counting held votes and other leaves, and
   then the highest `leave_id`. It suggests as many of the first as the vote is short by.

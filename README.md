@@ -71,20 +71,23 @@ field that may be left out.
 | `PATCH`, `DELETE /suspensions/:id`, `/pairs/:id` | `last_day`, or null for no end |
 | `GET`, `POST /votes`; `GET`, `PUT`, `DELETE /votes/:id` | `title`, `day`, `wanted` (`aye` or `no`), `required_margin`, and `instructions`, each a `party_id` and a `position` (`aye`, `no` or `abstain`) |
 | `GET /forecasts` | Gives the margin and tally of each vote that hasn't been held |
-| `GET /votes/:id/forecast` | Gives one vote's, with every seat's standing |
+| `GET /votes/:id/forecast` | Gives one vote's, with every seat's standing and whether it `is_recalled` |
 | `GET`, `POST /leaves` | `member_id`, `first_day`, `last_day`. Gives the leave, and its effect on each vote |
 | `GET /leaves/weighing` | The same three in the query. Gives the effects, and saves nothing |
 | `POST /leaves/:id/grant`, `…/refuse` (*whip*) | Decides a pending leave |
 | `POST /leaves/:id/withdraw`; `PATCH /leaves/:id` | Withdraws a leave, or takes an earlier `last_day` |
 | `PUT /leaves/:id/protection` (*whip*) | `is_protected`. Gives the leave |
+| `POST /votes/:id/recalls` (*whip*) | `member_ids`. Calls all of them back from leave for that vote, or none, and gives the `recalls` |
+| `GET /recalls` | Gives each recall's `id`, `vote_id`, `member_id`, `leave_id`, `recalled_by` and `has_voted`, which is null until the vote is held |
+| `DELETE /recalls/:id` (*whip*) | Removes a recall, even after the vote |
 | `GET`, `PUT`, `DELETE /votes/:id/result` | `aye`, `no` and `abstain?`, each a list of members' ids |
 | `GET /broken-pairs` | Gives each ballot that was cast by a paired member |
 | `GET /loyalty`, `/members/:id/loyalty` | Gives each member's score, in all and by party |
 | `GET /members/:id/votes` | Gives the verdict on each vote behind that score |
 
 - A list gives up to 100 `items`. If it has a `next`, pass that as `after` for more.
-- Lists of votes, forecasts and reports take `from` and `to`. Terms, suspensions, pairs, leaves and
-  broken pairs take `member_id`, and leaves take `status`.
+- Lists of votes, forecasts and reports take `from` and `to`. Terms, suspensions, pairs, leaves,
+  recalls and broken pairs take `member_id`. Leaves also take `status`, and recalls `vote_id`.
 - A refusal is JSON with an `error`, and often a `code`.
 - A write that's sent again with the same `Idempotency-Key` header is done only once.
 - A request gets 500 if it needs over 5 seconds of CPU time, as a leave across 10,000 votes in a

@@ -252,5 +252,19 @@ pub Migrations is db.Schema {
         alter table leave add column is_protected boolean not null default false
         """,
     ),
+    db.step(
+      "create_recall",
+      """
+        create table recall (
+          id bigserial primary key,
+          vote_id bigint not null references vote,
+          member_id bigint not null references member,
+          leave_id bigint not null references leave,
+          recalled_by bigint not null references account,
+          constraint one_recall unique (vote_id, member_id));
+        create index recall_by_member on recall (member_id, id);
+        create index recall_by_leave on recall (leave_id)
+        """,
+    ),
   ]
 }

@@ -162,6 +162,10 @@ pub fn protect(leave_id: Int, is_protected: Bool = true) -> Reply {
   whip().put("/leaves/{leave_id}/protection", body)
 }
 
+pub fn recall_for(vote_id: Int, member_ids: [Int]) -> Reply {
+  whip().post("/votes/{vote_id}/recalls", json.object().put("member_ids", member_ids).finish())
+}
+
 pub fn pair_up(member_id: Int, partner_id: Int, take days: json.Writer) -> Reply {
   whip().post("/pairs", days.put("member_id", member_id).put("partner_id", partner_id).finish())
 }

@@ -7,6 +7,7 @@ import ./leaves
 import ./members { Membership }
 import ./pairs
 import ./parties { Alignment }
+import ./recalls
 import ./register
 import ./rules/chamber { Chamber, Member, Seat, Term }
 import ./rules/days { Span, Timeline }
@@ -14,6 +15,7 @@ import ./rules/pairing { Sides }
 import ./seats
 import ./suspensions
 import ./terms
+import ./votes
 
 // Every seat, and everyone who holds one on any of these days.
 pub fn load_chamber(edit tx: Tx, from: Date, to: Date) -> Chamber {
@@ -37,6 +39,7 @@ type Kind = term | suspension | leave | pair
 Kind is Row
 
 data Spell is Row { kind: Kind, member_id: Int, first_day: Date, last_day: Date? }
+data Recalled is Row { member_id: Int, vote_ids: List<Int> }
 
 pub fn load_members(edit tx: Tx, ids: [Int], from: Date, to: Date) -> Map<Int, Member> {
   var loaded = Map.of(ids, id => (id, Member {}))
@@ -70,6 +73,17 @@ pub fn load_members(edit tx: Tx, ids: [Int], from: Date, to: Date) -> Map<Int, M
       :leave => member.leaves.push(span)
       :pair => member.pairs.push(span)
     }
+  }
+
+  called_back = tx.all<Recalled>("""
+    select member_id, array_agg(vote_id) as vote_ids from {recalls.rows()}
+    where member_id = any({ids})
+      and vote_id in (select id from {votes.vote_rows()} where day between {from} and {to})
+    group by member_id
+    """)
+  for recalled in called_back {
+    edit member = loaded.get(recalled.member_id) else panic("only these members were selected")
+    member.recalls = Set.of(recalled.vote_ids)
   }
 
   loaded

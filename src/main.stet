@@ -17,6 +17,7 @@ import ./leaves
 import ./members
 import ./pairs
 import ./parties
+import ./recalls
 import ./records
 import ./refusals
 import ./results
@@ -59,6 +60,7 @@ fn add_routes(edit router: http.Router<Text>) {
   forecasts.add_routes(edit router)
   results.add_routes(edit router)
   leaves.add_routes(edit router)
+  recalls.add_routes(edit router)
   pairs.add_routes(edit router)
   records.add_routes(edit router)
   breaches.add_routes(edit router)

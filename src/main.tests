@@ -4,8 +4,8 @@ import server/scenarios
 import server/test_db
 import ./helpers {
   add_clerk, add_member, add_party, add_seat, add_with_role, align, join, elect, end_on, ask_leave,
-  created, during, hold, motion, named, opening, pair_up, protect, suspend, test_keys, whip,
-  with_server,
+  created, during, hold, motion, named, opening, pair_up, protect, recall_for, suspend, test_keys,
+  whip, with_server,
 }
 
 with scenarios
@@ -60,6 +60,12 @@ fn set_up_office(name: Str) -> Customer {
     _ = protect(asked)
   }
 
+  // A member on leave is recalled for a vote, and again once that recall is removed.
+  recalling = created(whip().post("/votes", motion("2027-08-02", 0, [(ours, "aye")])))
+  _ = ask_leave(one, "2027-08-01", "2027-08-03")
+  _ = whip().delete("/recalls/{recall_for(recalling, [one]).int_at("recalls.0.id")}")
+  _ = recall_for(recalling, [one])
+
   _ = clerk.get("/leaves/weighing?member_id={one}&first_day=2027-03-08&last_day=2027-03-10")
   Customer {
     people: [whip(), deputy, clerk],
@@ -67,6 +73,8 @@ fn set_up_office(name: Str) -> Customer {
       (clerk, "/accounts/*"),
       (clerk, "POST /leaves/:id/grant /leaves/:id/refuse"),
       (clerk, "PUT /leaves/:id/protection"),
+      (clerk, "POST /votes/:id/recalls"),
+      (clerk, "DELETE /recalls/:id"),
     ],
     never_changes: [
       ([clerk], "select id, role, is_closed, token_hash::text from account"),

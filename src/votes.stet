@@ -29,6 +29,8 @@ pub Votes is row_ids.Table {
   fn column() -> row_ids.Column { Votes.whole().ids_in("id") }
 }
 
+pub fn vote_rows() -> sql.Rows<Votes> { Votes.rows().read_only() }
+
 type Instructions {}
 Instructions is tables.Shared { name = "instruction" }
 

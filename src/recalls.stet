@@ -1,0 +1,125 @@
+// A recall brings one member back from one granted leave for one vote.
+import error
+import json { Json }
+import sql { Row }
+import server/db { Page, Tx }
+import server/http { Created }
+import server/tables
+import server/verbs { Verbs }
+import ./access { Clerk, Whip }
+import ./history
+import ./inputs { OfMember, Paging }
+import ./leaves
+import ./members
+import ./results
+import ./rules/forecast
+import ./rules/recalling { Absentee }
+import ./votes { Vote }
+
+pub fn add_routes(edit router: http.Router<Text>) {
+  // A clerk may only read.
+  claim before http.Router.adds(_, route, _) { route.entry is :staff or not route.writes }
+
+  router.read("GET /recalls", list)
+  router.change("POST /votes/:id/recalls", recall)
+  router.change("DELETE /recalls/:id", remove)
+}
+
+pub type Recalls {}
+
+Recalls is tables.Shared {
+  name = "recall"
+  fixed = ["vote_id", "member_id", "leave_id", "recalled_by"]
+}
+
+pub fn rows() -> sql.Rows<Recalls> { Recalls.rows().read_only() }
+
+data Recall is Row {
+  id: Int,
+  vote_id: Int,
+  member_id: Int,
+  leave_id: Int,
+  recalled_by: Int,  // The whip's account.
+  has_voted: Bool?,  // It's none until the vote is held.
+}
+
+Recall is Json { writes_null = true }
+
+fn with_turnout() -> sql.Rows<Recall> {
+  """
+    select recall.*, (
+      select exists (
+        select 1 from {results.ballots()}
+        where ballot.vote_id = recall.vote_id and ballot.member_id = recall.member_id)
+      from {votes.vote_rows()} where vote.id = recall.vote_id and vote.is_held
+    ) as has_voted
+    from {Recalls.rows()}
+    """
+}
+
+data OfVote is http.Query { vote_id: Int? = none }
+
+fn list(_: Clerk, which: OfVote, whose: OfMember, paging: Paging) -> Page<Recall> {
+  var found = with_turnout()
+  if which.vote_id is some(id) { found = found.where("vote_id = {id}") }
+  if whose.member_id is some(id) { found = found.where("member_id = {id}") }
+  db.page<Recall>(found, "id", paging.page())
+}
+
+// ## Whom to call
+
+fn coming_vote(edit tx: Tx, id: Int) -> Vote {
+  vote = votes.find(edit tx, id)
+  if vote.is_held {
+    fail error.conflict("The vote has been held.", code: "vote_held")
+  }
+
+  vote
+}
+
+fn candidates(edit tx: Tx, vote: Vote) -> List<Absentee> {
+  expected = forecast.forecast(history.load_chamber(edit tx, vote.day, vote.day), vote.plain())
+  absentees = tx.all<Absentee>("""
+    select member_id, id as leave_id, is_protected from {leaves.granted()}
+    where {vote.day} between first_day and last_day
+    """)
+  recalling.candidates(expected, vote.plain(), Map.of(absentees, each => (each.member_id, each)))
+}
+
+// ## Recalling
+
+data NewRecalls is Json { member_ids: List<Int> }
+data Recalled is Json { recalls: List<Recall> }
+
+// The transaction is serializable, so each member is still a candidate when it commits.
+fn recall(whip: Whip, edit tx: Tx, id: Int, new: NewRecalls) -> Created<Recalled> {
+  ids = new.member_ids
+  error.check(not ids.is_empty(), "No member is listed.")
+  error.check(Set.of(ids).size == ids.size, "A member is listed twice.")
+  vote = coming_vote(edit tx, id)
+  if tx.all<Int>("select id from {members.rows()} where id = any({ids})").size < ids.size {
+    fail error.new(422, "There is no such member.", code: "unknown_member")
+  }
+
+  leave_of = Map.of(candidates(edit tx, vote), each => (each.member_id, each.leave_id))
+  leave_ids = ids.map(member_id => {
+    leave_of.get(member_id)
+      else fail error.conflict("Member {member_id} can't be recalled.", code: "cannot_recall")
+  })
+
+  added = tx.execute_all<Int>("""
+    insert into {Recalls.rows()} (vote_id, member_id, leave_id, recalled_by)
+    select {id}, member_id, leave_id, {access.account_id(whip)}
+    from unnest({ids}::bigint[], {leave_ids}::bigint[])
+      with ordinality as sent (member_id, leave_id, place)
+    order by place returning id
+    """)
+  recalls = tx.all<Recall>("select * from {with_turnout()} where id = any({added}) order by id")
+  Created(Recalled { recalls })
+}
+
+// ## Removing
+
+fn remove(_: Whip, edit tx: Tx, id: Int) {
+  tx.must_change("delete from {Recalls.rows()} where id = {id}")
+}

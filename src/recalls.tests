@@ -1,0 +1,174 @@
+import json { Json }
+import keys { KeyChecks }
+import server/scenarios { Reply }
+import ./helpers {
+  House, add_clerk, add_with_role, ask_leave, created, during, hold, join, margin_of, motion,
+  open_house, pair_up, protect, recall_for, refusal, standings, suspend, test_keys, whip,
+  with_server,
+}
+
+with scenarios
+with Keys, KeyChecks = test_keys()
+
+fn march(day: Int) -> Text { "2027-03-0{day}" }
+
+fn grant_first_week(member_ids: [Int]) {
+  for id in member_ids {
+    expect ask_leave(id, march(1), march(5)).text_at("leave.status") == "granted"
+  }
+}
+
+// Members 1 to 8 are Reds, and 9 to 12 Blues. Members 1, 2, 3, 4 and 9 have leaves 1 to 5. Votes 1
+// and 2 are on March 2, and vote 3 on March 4. Each requires a margin of 3, and has 1.
+fn march_chamber() -> House {
+  house = open_house(8, 4)
+  grant_first_week([1, 2, 3, 4, 9])
+  for day in [2, 2, 4] { expect margin_of(house.schedule(march(day), 3)) == 1 }
+  house
+}
+
+fn column(reply: Reply, list: Str, field: Str) -> Text {
+  List.filled_by(reply.int_at("{list}.size"), at => reply.json_at("{list}.{at}.{field}")).join(" ")
+}
+
+// The member of each recall, in order of id.
+fn recalled(query: Str = "") -> Text { column(whip().get("/recalls{query}"), "items", "member_id") }
+
+data Seat is Json { seat_id: Int, is_recalled: Bool }
+
+fn recalled_seats(vote_id: Int) -> List<Int> {
+  json.decode<List<Seat>>(whip().get("/votes/{vote_id}/forecast").json_at("seats"))
+    .filter(seat => seat.is_recalled)
+    .map(seat => seat.seat_id)
+}
+
+fn verdicts(member_id: Int) -> Text {
+  column(whip().get("/members/{member_id}/votes"), "items", "verdict").replace(`"`, "")
+}
+
+// ## Recalling
+
+test "a recall counts its member in one vote, and leaves the leave as it was" {
+  with_server(() => {
+    _ = march_chamber()
+    leaves_before = whip().get("/leaves").body
+    made = recall_for(1, [4, 1])
+    expect made.status() == 201
+    expect made.json_at("recalls.0")
+      == `{"id":1,"vote_id":1,"member_id":4,"leave_id":4,"recalled_by":1,"has_voted":null}`
+    expect made.json_at("recalls.1")
+      == `{"id":2,"vote_id":1,"member_id":1,"leave_id":1,"recalled_by":1,"has_voted":null}`
+
+    expect standings(1) == "aye on_leave on_leave aye aye aye aye aye on_leave no no no"
+    expect recalled_seats(1) == [1, 4] and recalled_seats(2).is_empty()
+    expect [1, 2, 3].map(id => margin_of(id)) == [3, 1, 1]
+    expect column(whip().get("/forecasts"), "items", "margin") == "3 1 1"
+    expect whip().get("/leaves").body == leaves_before
+  })
+}
+
+test "a request recalls all of its members or none, and only a whip's does" {
+  with_server(() => {
+    (_, clerk) = (march_chamber(), add_clerk("ann"))
+    _ = recall_for(1, [4, 1])
+    cases: List<(List<Int>, Int)> = [([3, 9], 9), ([5], 5), ([4], 4)]
+    for (ids, named) in cases {
+      refused = recall_for(1, ids)
+      expect refusal(refused) == "409 cannot_recall"
+      expect refused.text_at("error") == "Member {named} can't be recalled."
+    }
+
+    expect recall_for(1, []).status() == 400 and recall_for(1, [3, 3]).status() == 400
+    expect refusal(recall_for(1, [99])) == "422 unknown_member"
+    expect refusal(recall_for(1, [3, 9, 99])) == "422 unknown_member"
+    expect recall_for(99, [3]).status() == 404 and whip().delete("/recalls/99").status() == 404
+
+    expect clerk.post("/votes/1/recalls", `{"member_ids":[3]}`).status() == 403
+    expect clerk.delete("/recalls/1").status() == 403
+    expect clerk.put("/leaves/1/protection", `{"is_protected":true}`).status() == 403
+    expect column(clerk.get("/recalls"), "items", "member_id") == "4 1"
+  })
+}
+
+test "nobody is recalled who is protected, suspended, paired or not told to help" {
+  with_server(() => {
+    house = march_chamber()
+    _ = (protect(1), suspend(2, during(march(2))), pair_up(3, 10, during(march(2))))
+    _ = join(4, none, march(2))
+    for id in 1..=4 { expect refusal(recall_for(1, [id])) == "409 cannot_recall" }
+
+    // The Blues give the answer that's wanted here.
+    against = motion(march(1), 0, [(house.reds, "aye"), (house.blues, "no")], wanted: "no")
+    id = created(whip().post("/votes", against))
+    expect refusal(recall_for(id, [4])) == "409 cannot_recall"
+    expect recall_for(id, [9]).int_at("recalls.0.leave_id") == 5 and margin_of(id) == 0
+  })
+}
+
+test "recalls name their whip, and are listed by vote and by member" {
+  with_server(() => {
+    (_, wyn) = (march_chamber(), add_with_role("Wyn", "whip"))
+    _ = recall_for(3, [2, 1, 3])
+    expect wyn.post("/votes/1/recalls", `{"member_ids":[1]}`).int_at("recalls.0.recalled_by") == 2
+    expect recalled() == "2 1 3 1" and recalled("?vote_id=3") == "2 1 3"
+    expect column(whip().get("/recalls?member_id=1"), "items", "vote_id") == "3 1"
+    expect recalled("?vote_id=1&member_id=2") == ""
+    expect recalled("?after={whip().get("/recalls?limit=3").text_at("next")}") == "1"
+  })
+}
+
+test "leave isn't granted on the strength of recalled members" {
+  with_server(() => {
+    house = open_house(8, 4)
+    grant_first_week([1, 2, 3])
+    id = house.schedule(march(2), 2)
+    expect margin_of(id) == 1 and recall_for(id, [1, 2]).status() == 201 and margin_of(id) == 3
+
+    answers = [5, 9, 6].map(member_id => {
+      asked = ask_leave(member_id, march(2), march(2))
+      margins = "{asked.int_at("effects.0.margin_before")} {asked.int_at("effects.0.margin_after")}"
+      "{asked.text_at("leave.status")} {margins} {asked.text_at("effects.0.finding")}"
+    })
+
+    expect answers == [
+      "pending 3 2 relies_on_recall",
+      "granted 3 4 keeps_margin",
+      "pending 4 3 relies_on_recall",
+    ]
+  })
+}
+
+// Members 1 to 3 are recalled for vote 1, and 3 is then paired. Only 1 comes, and not to vote 2.
+fn hold_march_second() {
+  _ = (march_chamber(), recall_for(1, [1, 2, 3]))
+  _ = created(pair_up(3, 10, during(march(2), march(2))))
+  expect margin_of(1) == 4 and recalled_seats(1) == [1, 2]
+  expect whip().get("/votes/1/forecast").text_at("seats.2.standing") == "paired"
+  _ = (hold(1, [1, 5, 6, 7, 8], [11, 12]), hold(2, [5, 6, 7, 8], [11, 12]))
+}
+
+fn turnout() -> Text { column(whip().get("/recalls"), "items", "has_voted") }
+
+test "a recalled member who stays away is absent, until the recall is removed" {
+  with_server(() => {
+    hold_march_second()
+    expect [1, 2, 3, 4].map(id => verdicts(id))
+      == ["followed excused", "absent excused", "excused excused", "excused excused"]
+    expect whip().get("/members/2/loyalty").int_at("score.absent") == 1
+    expect turnout() == "true false false"
+
+    expect refusal(recall_for(1, [4])) == "409 vote_held"
+    expect whip().delete("/recalls/2").status() == 204
+    expect verdicts(2) == "excused excused"
+  })
+}
+
+test "any ballot counts as having voted, for as long as the result stands" {
+  with_server(() => {
+    hold_march_second()
+    _ = hold(1, [], [2], abstain: [3])
+    expect turnout() == "false true true"
+    _ = whip().delete("/votes/1/result")
+    expect turnout() == "null null null"
+  })
+}
