@@ -266,5 +266,17 @@ pub Migrations is db.Schema {
         create index recall_by_leave on recall (leave_id)
         """,
     ),
+    db_rules.always(
+      "recall_fits_leave",
+      "recall",
+      """
+        exists (
+          select 1 from leave, vote
+          where leave.id = recall.leave_id and vote.id = recall.vote_id
+            and leave.member_id = recall.member_id
+            and leave.status = 'granted' and not leave.is_protected
+            and vote.day between leave.first_day and leave.last_day)
+        """,
+    ),
   ]
 }

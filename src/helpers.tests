@@ -2,6 +2,7 @@
 import json
 import keys { FakeKeys }
 import sql
+import tasks
 import server/db { Schema }
 import server/scenarios { Reply, TestClient, as_user }
 import server/test_db
@@ -168,4 +169,11 @@ pub fn recall_for(vote_id: Int, member_ids: [Int]) -> Reply {
 
 pub fn pair_up(member_id: Int, partner_id: Int, take days: json.Writer) -> Reply {
   whip().post("/pairs", days.put("member_id", member_id).put("partner_id", partner_id).finish())
+}
+
+// Sends two requests at once, either of them first, and returns their statuses.
+pub fn race(one: fn() -> Reply, other: fn() -> Reply) -> (Int, Int) {
+  first = each(0, 1)
+  statuses = tasks.map_index(2, at => if at == first { one().status() } else { other().status() })
+  (statuses[first], statuses[1 - first])
 }

@@ -12,6 +12,7 @@ import ./access { Clerk, Whip }
 import ./history
 import ./inputs { OfMember, Paging, Period }
 import ./members
+import ./recalls
 import ./rules/days { Span }
 import ./rules/weighing { Effect, Weighing }
 import ./votes
@@ -147,6 +148,7 @@ fn withdraw(_: Clerk, edit tx: Tx, id: Int) -> Leave {
 
   withdrawn = Leave { ..leave, status: :withdrawn }
   tx.save(Leaves.rows(), leave, withdrawn)
+  recalls.remove_for_leave(edit tx, id)
   withdrawn
 }
 
@@ -161,6 +163,7 @@ fn shorten(_: Clerk, edit tx: Tx, id: Int, end: EarlierEnd) -> Leave {
 
   shortened = Leave { ..leave, last_day: end.last_day }
   tx.save(Leaves.rows(), leave, shortened)
+  recalls.remove_for_leave_after(edit tx, id, end.last_day)
   shortened
 }
 
@@ -172,6 +175,7 @@ fn set_protection(_: Whip, edit tx: Tx, id: Int, new: Protection) -> Leave {
 
   changed = Leave { ..leave, is_protected: new.is_protected }
   tx.save(Leaves.rows(), leave, changed)
+  if changed.is_protected { recalls.remove_for_leave(edit tx, id) }
   changed
 }
 

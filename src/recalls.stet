@@ -2,6 +2,7 @@
 import error
 import json { Json }
 import sql { Row }
+import time { Date }
 import server/db { Page, Tx }
 import server/http { Created }
 import server/tables
@@ -68,15 +69,6 @@ fn list(_: Clerk, which: OfVote, whose: OfMember, paging: Paging) -> Page<Recall
 
 // ## Whom to call
 
-fn coming_vote(edit tx: Tx, id: Int) -> Vote {
-  vote = votes.find(edit tx, id)
-  if vote.is_held {
-    fail error.conflict("The vote has been held.", code: "vote_held")
-  }
-
-  vote
-}
-
 fn candidates(edit tx: Tx, vote: Vote) -> List<Absentee> {
   expected = forecast.forecast(history.load_chamber(edit tx, vote.day, vote.day), vote.plain())
   absentees = tx.all<Absentee>("""
@@ -96,7 +88,7 @@ fn recall(whip: Whip, edit tx: Tx, id: Int, new: NewRecalls) -> Created<Recalled
   ids = new.member_ids
   error.check(not ids.is_empty(), "No member is listed.")
   error.check(Set.of(ids).size == ids.size, "A member is listed twice.")
-  vote = coming_vote(edit tx, id)
+  vote = votes.find_not_held(edit tx, id)
   if tx.all<Int>("select id from {members.rows()} where id = any({ids})").size < ids.size {
     fail error.new(422, "There is no such member.", code: "unknown_member")
   }
@@ -122,4 +114,21 @@ fn recall(whip: Whip, edit tx: Tx, id: Int, new: NewRecalls) -> Created<Recalled
 
 fn remove(_: Whip, edit tx: Tx, id: Int) {
   tx.must_change("delete from {Recalls.rows()} where id = {id}")
+}
+
+pub fn remove_for_vote(edit tx: Tx, vote_id: Int) {
+  tx.execute("delete from {Recalls.rows()} where vote_id = {vote_id}")
+}
+
+pub fn remove_for_leave(edit tx: Tx, leave_id: Int) {
+  tx.execute("delete from {Recalls.rows()} where leave_id = {leave_id}")
+}
+
+pub fn remove_for_leave_after(edit tx: Tx, leave_id: Int, last_day: Date) {
+  tx.execute("""
+    delete from {Recalls.rows()}
+    where leave_id = {leave_id}
+      and exists (
+        select 1 from {votes.vote_rows()} where vote.id = recall.vote_id and vote.day > {last_day})
+    """)
 }

@@ -1,10 +1,11 @@
 import json { Json }
 import keys { KeyChecks }
 import server/scenarios { Reply }
+import server/test_db
 import ./helpers {
-  House, add_clerk, add_with_role, ask_leave, created, during, hold, join, margin_of, motion,
-  open_house, pair_up, protect, recall_for, refusal, standings, suspend, test_keys, whip,
-  with_server,
+  House, add_clerk, add_with_role, ask_leave, created, during, end_on, hold, join, margin_of,
+  motion, open_house, pair_up, protect, race, recall_for, refusal, standings, suspend, test_keys,
+  whip, with_server,
 }
 
 with scenarios
@@ -170,5 +171,126 @@ test "any ballot counts as having voted, for as long as the result stands" {
     expect turnout() == "false true true"
     _ = whip().delete("/votes/1/result")
     expect turnout() == "null null null"
+  })
+}
+
+// ## What removes a recall
+
+fn House.move(self, vote_id: Int, day: Int) -> Reply {
+  whip().put("/votes/{vote_id}", motion(march(day), 3, [(@reds, "aye"), (@blues, "no")]))
+}
+
+test "a recall goes when its leave no longer covers its vote, or the vote is moved or canceled" {
+  with_server(() => {
+    house = march_chamber()
+    _ = recall_for(3, [1, 2, 3])
+    expect margin_of(3) == 4
+    retitled =
+      motion(march(4), 3, [(house.reds, "aye"), (house.blues, "no")]).replace("Budget", "Tax")
+    expect whip().put("/votes/3", retitled).text_at("title") == "Tax" and recalled() == "1 2 3"
+    expect end_on("/leaves/1", march(4)).status() == 200 and recalled() == "1 2 3"
+    expect end_on("/leaves/1", march(3)).status() == 200 and recalled() == "2 3"
+    expect whip().post("/leaves/2/withdraw", "").status() == 200 and recalled() == "3"
+    expect margin_of(3) == 4
+
+    for day in [5, 4] {
+      expect house.move(3, day).status() == 200 and recalled() == "" and margin_of(3) == 3
+    }
+
+    expect recall_for(3, [4]).status() == 201
+    expect whip().delete("/votes/3").status() == 204 and recalled() == ""
+  })
+}
+
+test "protecting a leave removes all of its recalls for good, even for a held vote" {
+  with_server(() => {
+    hold_march_second()
+    _ = recall_for(3, [2, 1])
+    expect protect(2, false).status() == 200 and recalled() == "1 2 3 2 1"
+    expect protect(2).text_at("status") == "granted" and recalled() == "1 3 1"
+    expect verdicts(2) == "excused excused"
+    expect protect(2, false).status() == 200 and recalled() == "1 3 1"
+  })
+}
+
+test "no other change removes a recall, and nor does one that's refused" {
+  with_server(() => {
+    house = march_chamber()
+    _ = (recall_for(1, [1, 2, 3, 4]), recall_for(3, [1]))
+    _ = (created(suspend(2, during(march(1)))), join(3, house.blues, march(1)))
+    expect whip().delete("/terms/4").status() == 204 and recalled_seats(1) == [1, 3]
+    expect whip().put("/votes/1", motion(march(2), 0, [], wanted: "no")).status() == 200
+    expect whip().delete("/votes/2").status() == 204
+
+    expect whip().put("/votes/1", motion(march(3), 0, [(99, "aye")])).status() == 422
+    expect end_on("/leaves/1", "2027-02-28").status() == 400
+    expect recalled() == "1 2 3 4 1"
+    expect end_on("/leaves/1", march(3)).status() == 200 and recalled() == "1 2 3 4"
+  })
+}
+
+test "the database itself keeps each recall within its member's granted, unprotected leave" {
+  with_server(() => {
+    _ = (march_chamber(), recall_for(3, [1]), protect(2))
+    with db.Pool = db.new_pool(), db.Db = test_db.of_scene() {
+      expect recall_in_sql(member_id: 2, leave_id: 2) fails error.Error { status: 500, .. }
+      expect recall_in_sql(member_id: 5, leave_id: 3) fails error.Error { status: 500, .. }
+      expect recall_in_sql(member_id: 3, leave_id: 3) == 1
+    }
+
+    expect recalled() == "1 3"
+  })
+}
+
+fn recall_in_sql(member_id: Int, leave_id: Int) -> Int {
+  db.execute("""
+    insert into {Recalls.rows()} (vote_id, member_id, leave_id, recalled_by)
+    values (3, {member_id}, {leave_id}, 1)
+    """)
+}
+
+// ## Recalls that race another change
+
+test "a recall doesn't outlast a change that removes it, even one that's made at the same moment" {
+  change = each("protect", "withdraw", "shorten", "move", "cancel")
+  with_server(() => {
+    house = open_house(2, 0)
+    grant_first_week([1])
+    id = house.schedule(march(2))
+    (recalling, changing) = race(
+      () => recall_for(id, [1]),
+      () => match change {
+        "protect" => protect(1)
+        "withdraw" => whip().post("/leaves/1/withdraw", "")
+        "shorten" => end_on("/leaves/1", march(1))
+        "move" => house.move(id, 6)
+        else => whip().delete("/votes/{id}")
+      },
+    )
+
+    if change == "cancel" {
+      expect (recalling, changing) is (201 | 404, 204)
+    } else {
+      expect (recalling, changing) is (201 | 409, 200)
+    }
+
+    expect recalled() == ""
+  })
+}
+
+test "when two whips recall one member at once, just one of their lists is recalled" {
+  with_server(() => {
+    _ = march_chamber()
+    statuses = race(() => recall_for(1, [1, 2]), () => recall_for(1, [3, 2]))
+    expect (statuses, recalled()) is ((201, 409), "1 2") | ((409, 201), "3 2")
+  })
+}
+
+test "leave that's asked for as a member is recalled waits for a whip" {
+  with_server(() => {
+    _ = march_chamber()
+    expect race(() => recall_for(3, [1, 2, 3, 4]), () => ask_leave(5, march(4), march(4)))
+      == (201, 201)
+    expect whip().get("/leaves?member_id=5").text_at("items.0.status") == "pending"
   })
 }

@@ -1,9 +1,8 @@
 import keys { KeyChecks }
-import tasks
 import server/scenarios { Reply }
 import ./helpers {
   add_clerk, add_member, add_seat, created, during, elect, end_on, hold, margin_of, open_house,
-  pair_up, refusal, standings, start_on, suspend, test_keys, whip, with_server,
+  pair_up, race, refusal, standings, start_on, suspend, test_keys, whip, with_server,
 }
 
 with scenarios
@@ -156,13 +155,6 @@ test "suspensions and pairs take no first day" {
 }
 
 // ## Corrections that race another change
-
-// Sends two requests at once, either of them first, and returns their statuses.
-fn race(one: fn() -> Reply, other: fn() -> Reply) -> (Int, Int) {
-  first = each(0, 1)
-  statuses = tasks.map_index(2, at => if at == first { one().status() } else { other().status() })
-  (statuses[first], statuses[1 - first])
-}
 
 test "when two clerks each correct one of a term's days, both are kept" {
   with_server(() => {

@@ -11,6 +11,7 @@ import server/tables
 import server/verbs { Verbs }
 import ./access { Clerk }
 import ./inputs { Name, Paging, Period }
+import ./recalls
 import ./rules/chamber { Answer, Position }
 
 pub fn add_routes(edit router: http.Router<Text>) {
@@ -145,7 +146,7 @@ fn schedule(_: Clerk, edit tx: Tx, new: NewVote) -> Created<Vote> {
 }
 
 fn revise(_: Clerk, edit tx: Tx, id: Int, new: NewVote) -> Vote {
-  check_not_held(edit tx, id)
+  if find_not_held(edit tx, id).day != new.day { recalls.remove_for_vote(edit tx, id) }
   tx.must_change("""
     update {Votes.rows()}
     set title = {new.title}, day = {new.day}, wanted = {new.wanted},
@@ -157,16 +158,20 @@ fn revise(_: Clerk, edit tx: Tx, id: Int, new: NewVote) -> Vote {
 }
 
 fn cancel(_: Clerk, edit tx: Tx, id: Int) {
-  check_not_held(edit tx, id)
+  _ = find_not_held(edit tx, id)
+  recalls.remove_for_vote(edit tx, id)
   instruct(edit tx, id, [])
   tx.must_change("delete from {Votes.rows()} where id = {id}")
 }
 
 // Members are scored against a held vote's day and instructions, so those can't change.
-fn check_not_held(edit tx: Tx, id: Int) {
-  if find(edit tx, id).is_held {
+pub fn find_not_held(edit tx: Tx, id: Int) -> Vote {
+  vote = find(edit tx, id)
+  if vote.is_held {
     fail error.conflict("The vote has been held. Remove its result first.", code: "vote_held")
   }
+
+  vote
 }
 
 pub fn set_held(edit tx: Tx, id: Int, is_held: Bool) {
