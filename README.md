@@ -77,6 +77,7 @@ field that may be left out.
 | `POST /leaves/:id/grant`, `…/refuse` (*whip*) | Decides a pending leave |
 | `POST /leaves/:id/withdraw`; `PATCH /leaves/:id` | Withdraws a leave, or takes an earlier `last_day` |
 | `PUT /leaves/:id/protection` (*whip*) | `is_protected`. Gives the leave |
+| `GET /votes/:id/recall-plan` | Gives the vote's `shortfall`, the `candidates` for recall in the order to call them, and whether that `is_enough`. Each has `member_id`, `name`, `leave_id` and `is_suggested`. It saves nothing |
 | `POST /votes/:id/recalls` (*whip*) | `member_ids`. Calls all of them back from leave for that vote, or none, and gives the `recalls` |
 | `GET /recalls` | Gives each recall's `id`, `vote_id`, `member_id`, `leave_id`, `recalled_by` and `has_voted`, which is null until the vote is held |
 | `DELETE /recalls/:id` (*whip*) | Removes a recall, even after the vote |

@@ -63,6 +63,7 @@ fn set_up_office(name: Str) -> Customer {
   // A member on leave is recalled for a vote, and again once that recall is removed.
   recalling = created(whip().post("/votes", motion("2027-08-02", 0, [(ours, "aye")])))
   _ = ask_leave(one, "2027-08-01", "2027-08-03")
+  _ = clerk.get("/votes/{recalling}/recall-plan")
   _ = whip().delete("/recalls/{recall_for(recalling, [one]).int_at("recalls.0.id")}")
   _ = recall_for(recalling, [one])
 

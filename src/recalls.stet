@@ -14,7 +14,7 @@ import ./leaves
 import ./members
 import ./results
 import ./rules/forecast
-import ./rules/recalling { Absentee }
+import ./rules/recalling { Absentee, Plan }
 import ./votes { Vote }
 
 pub fn add_routes(edit router: http.Router<Text>) {
@@ -22,6 +22,7 @@ pub fn add_routes(edit router: http.Router<Text>) {
   claim before http.Router.adds(_, route, _) { route.entry is :staff or not route.writes }
 
   router.read("GET /recalls", list)
+  router.query("GET /votes/:id/recall-plan", show_plan)
   router.change("POST /votes/:id/recalls", recall)
   router.change("DELETE /recalls/:id", remove)
 }
@@ -69,13 +70,38 @@ fn list(_: Clerk, which: OfVote, whose: OfMember, paging: Paging) -> Page<Recall
 
 // ## Whom to call
 
-fn candidates(edit tx: Tx, vote: Vote) -> List<Absentee> {
+data Candidate is Json { member_id: Int, name: Text, leave_id: Int, is_suggested: Bool }
+data Advice is Json { shortfall: u64, is_enough: Bool, candidates: List<Candidate> }
+
+fn show_plan(_: Clerk, edit tx: Tx, id: Int) -> Advice {
+  plan = plan_for(edit tx, votes.find_not_held(edit tx, id))
+  candidates = List.filled_by(plan.candidates.size, at => {
+    each = plan.candidates[at]
+    Candidate {
+      member_id: each.member_id,
+      name: each.name,
+      leave_id: each.leave_id,
+      is_suggested: at < plan.shortfall,
+    }
+  })
+
+  Advice { shortfall: plan.shortfall, is_enough: plan.is_enough, candidates }
+}
+
+fn plan_for(edit tx: Tx, vote: Vote) -> Plan {
   expected = forecast.forecast(history.load_chamber(edit tx, vote.day, vote.day), vote.plain())
   absentees = tx.all<Absentee>("""
-    select member_id, id as leave_id, is_protected from {leaves.granted()}
-    where {vote.day} between first_day and last_day
+    select leave.member_id, member.name, leave.id as leave_id, leave.is_protected, burden.*
+    from {leaves.granted()} join {members.rows()} on member.id = leave.member_id,
+      lateral (
+        select count(*) filter (where vote.day = {vote.day}) > 0 as is_recalled_that_day,
+          count(distinct vote.day) as days_recalled
+        from {Recalls.rows()} join {votes.vote_rows()} on vote.id = recall.vote_id
+        where recall.member_id = leave.member_id
+      ) burden
+    where {vote.day} between leave.first_day and leave.last_day
     """)
-  recalling.candidates(expected, vote.plain(), Map.of(absentees, each => (each.member_id, each)))
+  recalling.plan(expected, vote.plain(), Map.of(absentees, each => (each.member_id, each)))
 }
 
 // ## Recalling
@@ -93,7 +119,7 @@ fn recall(whip: Whip, edit tx: Tx, id: Int, new: NewRecalls) -> Created<Recalled
     fail error.new(422, "There is no such member.", code: "unknown_member")
   }
 
-  leave_of = Map.of(candidates(edit tx, vote), each => (each.member_id, each.leave_id))
+  leave_of = Map.of(plan_for(edit tx, vote).candidates, each => (each.member_id, each.leave_id))
   leave_ids = ids.map(member_id => {
     leave_of.get(member_id)
       else fail error.conflict("Member {member_id} can't be recalled.", code: "cannot_recall")

@@ -174,6 +174,75 @@ test "any ballot counts as having voted, for as long as the result stands" {
   })
 }
 
+// ## Whom to call
+
+data Listed is Json { member_id: Int, is_suggested: Bool }
+
+// As in "2 short, enough: 4* 3* 2", where a star marks a member who is suggested.
+fn advice(vote_id: Int) -> Text {
+  found = whip().get("/votes/{vote_id}/recall-plan")
+  listed = json.decode<List<Listed>>(found.json_at("candidates"))
+    .map(each => if each.is_suggested { "{each.member_id}*" } else { "{each.member_id}" })
+  enough = if json.decode<Bool>(found.json_at("is_enough")) { "enough" } else { "too few" }
+  "{found.json_at("shortfall")} short, {enough}: {listed.join(" ")}"
+}
+
+test "a plan spreads the burden, and leaves out protected members" {
+  with_server(() => {
+    (_, clerk) = (march_chamber(), add_clerk("ann"))
+    expect advice(1) == "2 short, enough: 4* 3* 2 1" and recalled() == ""
+    expect clerk.get("/votes/1/recall-plan").json_at("candidates.0")
+      == `{"member_id":4,"name":"Red 3","leave_id":4,"is_suggested":true}`
+    expect clerk.get("/votes/99/recall-plan").status() == 404
+
+    _ = recall_for(1, [4, 1])
+    expect advice(1) == "0 short, enough: 3 2"
+    expect advice(2) == "2 short, enough: 4* 1* 3 2"
+    expect advice(3) == "2 short, enough: 3* 2* 4 1"
+
+    for id in 2..=4 { expect protect(id).status() == 200 }
+    expect recalled() == "1" and margin_of(1) == 2
+    expect refusal(recall_for(1, [3])) == "409 cannot_recall"
+    expect advice(1) == "1 short, too few: "
+    expect advice(3) == "2 short, too few: 1*"
+    _ = protect(4, false)
+    expect advice(3) == "2 short, enough: 4* 1*" and margin_of(1) == 2
+  })
+}
+
+test "a held vote has no plan, but its recalls still count in another's" {
+  with_server(() => {
+    hold_march_second()
+    expect refusal(whip().get("/votes/1/recall-plan")) == "409 vote_held"
+    expect advice(3) == "2 short, enough: 4* 3* 2 1"
+    _ = whip().delete("/recalls/2")
+    expect advice(3) == "2 short, enough: 4* 2* 3 1"
+  })
+}
+
+test "a plan counts a member's days and not their recalls, over all of their leaves" {
+  with_server(() => {
+    house = march_chamber()
+    _ = (recall_for(1, [1, 2]), recall_for(2, [1]), recall_for(3, [2, 3]))
+
+    // These leaves' ids run the other way from their members'.
+    for id in reverse 1..=4 { _ = ask_leave(id, march(8), march(9)) }
+    (first, second) = (house.schedule(march(9)), house.schedule(march(9)))
+    expect advice(first) == "1 short, enough: 4* 1 3 2"
+    _ = recall_for(first, [2, 3])
+    expect advice(second) == "1 short, enough: 3* 2 4 1"
+  })
+}
+
+test "a shortfall can be larger than any margin that can be required" {
+  with_server(() => {
+    house = open_house(1, 2)
+    grant_first_week([1])
+    expect advice(house.schedule(march(2), Int.max_value()))
+      == "9223372036854775809 short, too few: 1*"
+  })
+}
+
 // ## What removes a recall
 
 fn House.move(self, vote_id: Int, day: Int) -> Reply {
