@@ -5,8 +5,8 @@ import keys { KeyChecks }
 import random { Rng }
 import server/scenarios { Reply }
 import ./helpers {
-  add_member, ask_leave, during, elect, end_on, hold, join, motion, open_house, pair_up, start_on,
-  suspend, test_keys, whip, with_server,
+  add_member, ask_leave, during, elect, end_on, hold, join, motion, open_house, pair_up, protect,
+  recall_for, start_on, suspend, test_keys, whip, with_server,
 }
 
 with scenarios
@@ -31,8 +31,9 @@ fn Days.has(self, day: Int) -> Bool { @first <= day <= @last }
 
 data Term { id: Int, seat: Int, member: Int, days: Days }
 data Suspension { id: Int, member: Int, days: Days }
-data Leave { id: Int, member: Int, days: Days, status: Text }
+data Leave { id: Int, member: Int, days: Days, status: Text, is_protected: Bool = false }
 data Pair { id: Int, one: Int, other: Int, days: Days }
+data Recall { id: Int, vote: Int, member: Int, leave: Int }
 
 fn Leave.is_open(self) -> Bool { @status == "pending" or @status == "granted" }
 
@@ -54,6 +55,7 @@ data Model {
   leaves: List<Leave> = [],
   pairs: List<Pair> = [],
   votes: List<Vote> = [],
+  recalls: List<Recall> = [],
 }
 
 fn Model.party(self, member: Int, day: Int) -> Int? {
@@ -90,8 +92,20 @@ fn Model.is_suspended(self, member: Int, day: Int) -> Bool {
   @suspensions.any(each => each.member == member and each.days.has(day))
 }
 
-fn Model.is_on_leave(self, member: Int, day: Int) -> Bool {
-  @leaves.any(each => each.status == "granted" and each.member == member and each.days.has(day))
+fn Model.leave_on(self, member: Int, day: Int) -> Leave? {
+  @leaves.first_where(
+    each => each.status == "granted" and each.member == member and each.days.has(day)
+  )
+}
+
+fn Model.has_recall(self, member: Int, vote: Vote) -> Bool {
+  @recalls.any(each => each.member == member and each.vote == vote.id)
+}
+
+fn Model.without_recalls(self) -> Model { Model { ..self, recalls: [] } }
+
+fn Model.vote_of(self, recall: Recall) -> Vote {
+  @votes.first_where(vote => vote.id == recall.vote) else panic("a recall goes with its vote")
 }
 
 // The first of a pair's days on which it doesn't bind, and why.
@@ -129,7 +143,7 @@ fn Model.standing(self, member: Int, vote: Vote) -> Text {
   day = vote.day
   if @is_suspended(member, day) { return "suspended" }
   if not @pairs_of(member, day).is_empty() { return "paired" }
-  if @is_on_leave(member, day) { return "on_leave" }
+  if @leave_on(member, day) is not none and not @has_recall(member, vote) { return "on_leave" }
   @told(member, vote) else "uninstructed"
 }
 
@@ -139,6 +153,30 @@ fn Model.margin(self, vote: Vote) -> Int {
     "aye" | "no" => if @told(member, vote) == vote.wanted { 1 } else { -1 }
     else => 0
   })
+}
+
+fn Model.finding(self, vote: Vote) -> Text {
+  if vote.is_held { return "already_held" }
+  if @margin(vote) < vote.required_margin { return "short_of_margin" }
+  if @without_recalls().margin(vote) < vote.required_margin { return "relies_on_recall" }
+  "keeps_margin"
+}
+
+// The candidates' leaves, in the order to call them. Each sort outranks the one before it.
+fn Model.candidates(self, vote: Vote) -> List<Leave> {
+  seats
+    .filter_map(seat => @holder(seat, vote.day))
+    .filter(member => @standing(member, vote) == "on_leave" and @told(member, vote) == vote.wanted)
+    .filter_map(member => @leave_on(member, vote.day))
+    .filter(leave => not leave.is_protected)
+    .sorted_by(leave => leave.id)
+    .reversed()
+    .sorted_by(leave => week.count(day => @is_recalled_on(leave.member, day)))
+    .sorted_by(leave => if @is_recalled_on(leave.member, vote.day) { 1 } else { 2 })
+}
+
+fn Model.is_recalled_on(self, member: Int, day: Int) -> Bool {
+  @votes.any(vote => vote.day == day and @has_recall(member, vote))
 }
 
 fn Model.verdict(self, member: Int, vote: Vote) -> Text {
@@ -196,6 +234,9 @@ table Step          | weight: Size {
   decide_leave      | 3
   shorten_leave     | 2
   withdraw_leave    | 1
+  protect_leave     | 2
+  add_recalls       | 8
+  remove_recall     | 1
   add_vote          | 1
   revise_vote       | 2
   cancel_vote       | 1
@@ -225,6 +266,9 @@ fn take_step(edit model: Model, edit rng: Rng, step: Step) {
     :decide_leave => decide_leave(edit next, edit rng)
     :shorten_leave => shorten_leave(edit next, edit rng)
     :withdraw_leave => withdraw_leave(edit next, edit rng)
+    :protect_leave => protect_leave(edit next, edit rng)
+    :add_recalls => add_recalls(edit next, edit rng)
+    :remove_recall => remove_recall(edit next, edit rng)
     :add_vote => add_vote(edit next, edit rng)
     :revise_vote => revise_vote(edit next, edit rng)
     :cancel_vote => cancel_vote(edit next, edit rng)
@@ -394,7 +438,7 @@ fn remove_pair(edit model: Model, edit rng: Rng) -> Attempt? {
   Attempt { reply: whip().delete("/pairs/{pair.id}") }
 }
 
-data Effect is Json { vote_id: Int, margin_before: Int, margin_after: Int }
+data Effect is Json { vote_id: Int, margin_before: Int, margin_after: Int, finding: Text }
 
 fn add_leave(edit model: Model, edit rng: Rng) -> Attempt? {
   member = pick(edit rng, everyone)
@@ -403,8 +447,7 @@ fn add_leave(edit model: Model, edit rng: Rng) -> Attempt? {
   leave = Leave { id: 0, member, days: Days { first, last }, status: "granted" }
   if_granted = Model { ..model, leaves: model.leaves + [leave] }
   affected = model.votes_in_order().filter(vote => first <= vote.day <= last)
-  is_granted =
-    affected.all(vote => not vote.is_held and if_granted.margin(vote) >= vote.required_margin)
+  is_granted = affected.all(vote => if_granted.finding(vote) == "keeps_margin")
   status = if is_granted { "granted" } else { "pending" }
 
   reply = ask_leave(member, date(first), date(last))
@@ -414,6 +457,7 @@ fn add_leave(edit model: Model, edit rng: Rng) -> Attempt? {
       vote_id: vote.id,
       margin_before: model.margin(vote),
       margin_after: if_granted.margin(vote),
+      finding: if_granted.finding(vote),
     })
   }
 
@@ -439,14 +483,57 @@ fn shorten_leave(edit model: Model, edit rng: Rng) -> Attempt? {
   last = day_from(edit rng, leave.days.first)
   is_allowed = leave.is_open() and last <= leave.days.last
   leave.days.last = last
-  Attempt { reply: end_on("/leaves/{leave.id}", date(last)), is_allowed }
+  id = leave.id
+  model.recalls = model.recalls.filter(each => each.leave != id or model.vote_of(each).day <= last)
+  Attempt { reply: end_on("/leaves/{id}", date(last)), is_allowed }
 }
 
 fn withdraw_leave(edit model: Model, edit rng: Rng) -> Attempt? {
   edit leave = model.leaves[try pick_index(edit rng, model.leaves)]
   is_allowed = leave.is_open()
   leave.status = "withdrawn"
+  model.recalls.retain(each => each.leave != leave.id)
   Attempt { reply: whip().post("/leaves/{leave.id}/withdraw", ""), is_allowed }
+}
+
+fn protect_leave(edit model: Model, edit rng: Rng) -> Attempt? {
+  edit leave = model.leaves[try pick_index(edit rng, model.leaves)]
+  leave.is_protected = rng.below(2) == 0
+  if leave.is_protected { model.recalls.retain(each => each.leave != leave.id) }
+  Attempt { reply: protect(leave.id, leave.is_protected), is_allowed: leave.is_open() }
+}
+
+// One member or two, who are usually candidates.
+fn add_recalls(edit model: Model, edit rng: Rng) -> Attempt? {
+  if model.votes.is_empty() { return none }
+
+  vote = pick_mostly(edit rng, model.votes, each => not model.candidates(each).is_empty())
+  candidates = model.candidates(vote)
+  var members = List<Int>()
+  for _ in 0..=rng.below(2) {
+    members.push_unique(
+      pick_mostly(edit rng, everyone, id => candidates.any(each => each.member == id))
+    )
+  }
+
+  reply = recall_for(vote.id, members)
+  for at, member in members {
+    leave = candidates.first_where(each => each.member == member)
+      else return Attempt { reply, is_allowed: false }
+    model.recalls.push(Recall {
+      id: id_in(reply, "recalls.{at}.id"),
+      vote: vote.id,
+      member,
+      leave: leave.id,
+    })
+  }
+
+  Attempt { reply, is_allowed: not vote.is_held }
+}
+
+fn remove_recall(edit model: Model, edit rng: Rng) -> Attempt? {
+  recall = model.recalls.remove(try pick_index(edit rng, model.recalls))
+  Attempt { reply: whip().delete("/recalls/{recall.id}") }
 }
 
 // It has no id yet. The parties usually disagree, but either may abstain or have a free vote.
@@ -484,12 +571,15 @@ fn add_vote(edit model: Model, edit rng: Rng) -> Attempt? {
 fn revise_vote(edit model: Model, edit rng: Rng) -> Attempt? {
   edit vote = model.votes[try pick_index(edit rng, model.votes)]
   is_allowed = not vote.is_held
-  vote = Vote { ..any_vote(edit rng), id: vote.id }
+  revised = Vote { ..any_vote(edit rng), id: vote.id }
+  if revised.day != vote.day { model.recalls.retain(each => each.vote != vote.id) }
+  vote = revised
   Attempt { reply: whip().put("/votes/{vote.id}", vote.body()), is_allowed }
 }
 
 fn cancel_vote(edit model: Model, edit rng: Rng) -> Attempt? {
   vote = model.votes.remove(try pick_index(edit rng, model.votes))
+  model.recalls.retain(each => each.vote != vote.id)
   Attempt { reply: whip().delete("/votes/{vote.id}"), is_allowed: not vote.is_held }
 }
 
@@ -525,17 +615,31 @@ fn list_in<T: Json + Owned>(reply: Reply, field: Str) -> List<T> {
 
 fn listed<T: Json + Owned>(path: Str) -> List<T> { list_in<T>(whip().get(path), "items") }
 
-data Line is Json { seat_id: Int, member_id: Int?, party_id: Int?, standing: Text }
+data Line is Json {
+  seat_id: Int,
+  member_id: Int?,
+  party_id: Int?,
+  standing: Text,
+  is_recalled: Bool,
+}
+
 data Outlook is Json { vote_id: Int, margin: Int, has_majority: Bool, keeps_margin: Bool }
 
 fn Model.line(self, seat_id: Int, vote: Vote) -> Line {
-  member_id = @holder(seat_id, vote.day)
-    else return Line { seat_id, member_id: none, party_id: none, standing: "vacant" }
+  member_id = @holder(seat_id, vote.day) else return Line {
+    seat_id,
+    member_id: none,
+    party_id: none,
+    standing: "vacant",
+    is_recalled: false,
+  }
+
   Line {
     seat_id,
     member_id,
     party_id: @party(member_id, vote.day),
     standing: @standing(member_id, vote),
+    is_recalled: @standing(member_id, vote) != @without_recalls().standing(member_id, vote),
   }
 }
 
@@ -565,12 +669,54 @@ fn compare_terms(model: Model) {
   })
 }
 
-data Request is Json { id: Int, last_day: Text, status: Text }
+data Request is Json { id: Int, last_day: Text, status: Text, is_protected: Bool }
 
 fn compare_leaves(model: Model) {
   expect listed<Request>("/leaves") == model.leaves.map(leave => {
-    Request { id: leave.id, last_day: date(leave.days.last), status: leave.status }
+    Request {
+      id: leave.id,
+      last_day: date(leave.days.last),
+      status: leave.status,
+      is_protected: leave.is_protected,
+    }
   })
+}
+
+data Summons is Json { id: Int, vote_id: Int, member_id: Int, leave_id: Int, has_voted: Bool? }
+
+fn compare_recalls(model: Model) {
+  expect listed<Summons>("/recalls") == model.recalls.map(recall => {
+    vote = model.vote_of(recall)
+    Summons {
+      id: recall.id,
+      vote_id: vote.id,
+      member_id: recall.member,
+      leave_id: recall.leave,
+      has_voted: if vote.is_held { vote.ballots.has(recall.member) } else { none },
+    }
+  })
+}
+
+data Candidate is Json { member_id: Int, leave_id: Int, is_suggested: Bool }
+data Plan is Json { shortfall: Int, is_enough: Bool, candidates: List<Candidate> }
+
+fn compare_plan(model: Model, vote: Vote) {
+  reply = whip().get("/votes/{vote.id}/recall-plan")
+  expect reply.status() == if vote.is_held { 409 } else { 200 }
+  if vote.is_held { return }
+
+  shortfall = max(vote.required_margin - model.margin(vote), 0)
+  var candidates = List<Candidate>()
+  for at, leave in model.candidates(vote) {
+    candidates.push(Candidate {
+      member_id: leave.member,
+      leave_id: leave.id,
+      is_suggested: at < shortfall,
+    })
+  }
+
+  expect json.decode<Plan>(reply.body)
+    == Plan { shortfall, is_enough: candidates.size >= shortfall, candidates }
 }
 
 data Lapse is Json { id: Int, lapsed_on: Text?, lapse_cause: Text? }
@@ -651,10 +797,18 @@ fn compare_records(model: Model, member: Int) {
 }
 
 // Sets the server up with five seated members, one more without a seat, and a vote on each day.
-fn open_model() -> Model {
+// Those who are `away` were granted the whole week before the votes were scheduled.
+fn open_model(away: [Int]) -> Model {
   house = open_house(3, 2)
   _ = add_member("Candidate", house.blues)
   for id in seats { expect start_on("/terms/{id}", date(1)).status() == 200 }
+  leaves = away.map(member => Leave {
+    id: ask_leave(member, date(1), date(4)).int_at("leave.id"),
+    member,
+    days: Days { first: 1, last: 4 },
+    status: "granted",
+  })
+
   told = Map<Int, Text>.of_pairs([(house.reds, "aye"), (house.blues, "no")])
   Model {
     terms: seats.map(id => Term {
@@ -663,6 +817,7 @@ fn open_model() -> Model {
       member: id,
       days: Days { first: 1, last: forever },
     }),
+    leaves,
     votes: week.map(day => {
       Vote { id: house.schedule(date(day), 0), day, wanted: "aye", required_margin: 0, told }
     }),
@@ -671,16 +826,19 @@ fn open_model() -> Model {
 
 test "the server agrees with a model that goes day by day" {
   set_time_limit(5m)
-  seed = u64(each(0..48))
+  seed = u64(each(0..64))
+  away: List<Int> = if seed < 48 { [] } else { [2, 1] }
   steps = Step.all.flat_map(step => List.filled(step.weight, step))
   with_server(() => {
-    var model = open_model(), rng = random.new(seed)
-    for _ in 0..70 {
+    var model = open_model(away), rng = random.new(seed)
+    for _ in 0..80 {
       step = pick(edit rng, steps)
       take_step(edit model, edit rng, step)
       compare_terms(model)
       compare_forecasts(model)
       compare_leaves(model)
+      compare_recalls(model)
+      if rng.choice(model.votes) is some(vote) { compare_plan(model, vote) }
       compare_lapses(model)
       compare_broken_pairs(model)
       compare_records(model, pick(edit rng, everyone))
