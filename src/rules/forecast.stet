@@ -207,3 +207,45 @@ fn tally_of(lines: [Line]) -> Tally {
     vacant: lines.count(line => line.standing is :vacant),
   }
 }
+
+// Whether two chambers differ in nothing but their members' recalls.
+spec fn differ_only_in_recalls(one: Chamber, other: Chamber) -> Bool {
+  one.seats == other.seats and every id: Int {
+    if one.members.get(id) is some(member) {
+      other.members.get(id) is some(same)
+        and same.party == member.party
+        and same.suspensions == member.suspensions
+        and same.leaves == member.leaves
+        and same.pairs == member.pairs
+    } else {
+      other.members.get(id) is none
+    }
+  }
+}
+
+pub spec fn has_recall(house: Chamber, member_id: Int, vote: Vote) -> Bool {
+  house.members.get(member_id) is some(member) and member.recalls.has(vote.id)
+}
+
+// Recalls for other votes, even on the same day, change nothing in this one's forecast.
+pub proof fn recall_changes_no_other_vote(
+  before: Chamber,
+  after: Chamber,
+  vote: Vote,
+  seat: Seat,
+  line: Line,
+) {
+  require differ_only_in_recalls(before, after)
+  require every id: Int { has_recall(after, id, vote) == has_recall(before, id, vote) }
+
+  claim describes(line, after, seat, vote) == describes(line, before, seat, vote)
+  claim expected_margin(after, vote) == expected_margin(before, vote)
+}
+
+// The margin without recalls is the one that the vote would have if all of them were removed.
+pub proof fn unrecalled_margin_is_real(before: Chamber, after: Chamber, vote: Vote) {
+  require differ_only_in_recalls(before, after)
+  require every id: Int { not has_recall(after, id, vote) }
+
+  claim unrecalled_margin(before, vote) == expected_margin(after, vote)
+}

@@ -71,6 +71,18 @@ pub proof fn switch_leaves_the_past_alone(
   claim mark(after, vote, ballot) == mark(before, vote, ballot)
 }
 
+// A member's recalls for other votes, even on the same day, don't change their mark for this one.
+pub proof fn recall_changes_no_other_mark(
+  member: Member,
+  recalls: Set<Int>,
+  vote: Vote,
+  ballot: Position?,
+) {
+  require recalls.has(vote.id) == member.recalls.has(vote.id)
+
+  claim mark(Member { ..member, recalls }, vote, ballot) == mark(member, vote, ballot)
+}
+
 pub type Percent = Decimal(1)
 
 pub data Score {

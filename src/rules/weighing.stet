@@ -2,7 +2,9 @@
 import json { Json }
 import ./chamber { Chamber, Vote }
 import ./days { Span }
-import ./forecast { expected_margin, forecast, unrecalled_margin, will_say, will_say_unrecalled }
+import ./forecast {
+  expected_margin, forecast, has_recall, unrecalled_margin, will_say, will_say_unrecalled,
+}
 
 // A vote that has been held is `already_held` whatever its margin. Leave for it would excuse an
 // absence after the fact, which is for a whip to decide.
@@ -37,7 +39,7 @@ pub fn weigh(before: Chamber, votes: [Vote], member_id: Int, days: Span) -> Weig
   claim every vote in votes {
     if result.is_safe
         and days.first <= vote.day <= days.last
-        and not is_recalled(before, vote, member_id) {
+        and not has_recall(before, member_id, vote) {
       margin_without(before, vote, member_id) >= vote.required_margin
     }
   }
@@ -58,6 +60,16 @@ pub fn weigh(before: Chamber, votes: [Vote], member_id: Int, days: Span) -> Weig
   }
 
   after = with_leave(before, member_id, days)
+  prove every vote in votes {
+    if days.first <= vote.day <= days.last {
+      unrecalled_margin(after, vote) == unrecalled_margin_without(before, vote, member_id)
+        and (has_recall(before, member_id, vote)
+          or expected_margin(after, vote) == margin_without(before, vote, member_id))
+    }
+  } by {
+    leave_removes_one_member(before, member_id, days, vote)
+  }
+
   effects = votes.filter(vote => days.has(vote.day)).map(vote => effect_on(vote, before, after))
   Weighing { is_safe: effects.all(effect => effect.finding is :keeps_margin), effects }
 }
@@ -66,11 +78,12 @@ pub fn weigh(before: Chamber, votes: [Vote], member_id: Int, days: Span) -> Weig
 fn with_leave(before: Chamber, member_id: Int, days: Span) -> Chamber {
   claim result.seats == before.seats
   claim every id: Int {
-    if id != member_id { result.members.get(id) == before.members.get(id) }
+    if id != member_id { identical(result.members.get(id), before.members.get(id)) }
   }
 
   claim if before.members.get(member_id) is some(member) {
-    result.members.get(member_id) == chamber.Member { ..member, leaves: member.leaves + [days] }
+    result.members.get(member_id) is some(changed)
+      and identical(changed, chamber.Member { ..member, leaves: member.leaves + [days] })
   }
 
   var after = copy before
@@ -138,17 +151,19 @@ spec fn unrecalled_margin_without(house: Chamber, vote: Vote, member_id: Int) ->
   if vote.wanted is :aye { ayes - noes } else { noes - ayes }
 }
 
-spec fn is_recalled(house: Chamber, vote: Vote, member_id: Int) -> Bool {
-  house.members.get(member_id) is some(member) and member.recalls.has(vote.id)
-}
-
 // A leave takes its member out of the votes on its days for which they aren't recalled, and changes
 // no other vote.
 pub proof fn leave_removes_one_member(before: Chamber, member_id: Int, days: Span, vote: Vote) {
   claim expected_margin(with_leave(before, member_id, days), vote)
-    == if days.first <= vote.day <= days.last and not is_recalled(before, vote, member_id) {
+    == if days.first <= vote.day <= days.last and not has_recall(before, member_id, vote) {
       margin_without(before, vote, member_id)
     } else {
       expected_margin(before, vote)
     }
+
+  // With the recalls left out, that goes for a recalled member too.
+  claim if days.first <= vote.day <= days.last {
+    unrecalled_margin(with_leave(before, member_id, days), vote)
+      == unrecalled_margin_without(before, vote, member_id)
+  }
 }
