@@ -89,6 +89,8 @@ field that may be left out.
 - A list gives up to 100 `items`. If it has a `next`, pass that as `after` for more.
 - Lists of votes, forecasts and reports take `from` and `to`. Terms, suspensions, pairs, leaves,
   recalls and broken pairs take `member_id`. Leaves also take `status`, and recalls `vote_id`.
+- If a term is corrected to begin after a pair's first day, the pair is void and excuses nobody.
+  Staff can enter it again from the corrected day.
 - A refusal is JSON with an `error`, and often a `code`.
 - A write that's sent again with the same `Idempotency-Key` header is done only once.
 - A request gets 500 if it needs over 5 seconds of CPU time, as a leave across 10,000 votes in a

@@ -143,6 +143,16 @@ test "a clerk can move both days at once, and a refusal moves neither" {
   })
 }
 
+test "a pair that a corrected term voids can be entered again from the corrected day" {
+  with_server(() => {
+    id = open_house(1, 1).schedule("2027-02-10")
+    _ = created(pair_up(1, 2, during("2027-02-01")))
+    expect start_on("/terms/1", "2027-02-05").status() == 200 and standings(id) == "aye no"
+    _ = created(pair_up(1, 2, during("2027-02-05")))
+    expect standings(id) == "paired paired"
+  })
+}
+
 test "suspensions and pairs take no first day" {
   with_server(() => {
     _ = open_house(1, 1)
