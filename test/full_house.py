@@ -1,7 +1,7 @@
 #!/usr/bin/env python3
 """Runs two copies of the built server on one database, with a chamber of 650 seats.
 
-Set VOTES for a longer history, and see the times that it prints.
+Set VOTES or RECALL_DAYS for a longer history, and see the times that it prints.
 """
 import collections
 import contextlib
@@ -18,6 +18,7 @@ from concurrent.futures import ThreadPoolExecutor
 TOKEN = secrets.token_hex(16)
 PORTS = [int(os.environ["PORT"]), int(os.environ["PORT"]) + 1]
 VOTES = int(os.environ.get("VOTES", 120))  # More than a page, so that a list cut short is seen.
+RECALL_DAYS = int(os.environ.get("RECALL_DAYS", 20))
 GOVERNMENT, OPPOSITION, PAIRS = 340, 310, 100
 
 
@@ -111,6 +112,54 @@ def close_during_renewal(pool):
     return status
 
 
+def protect_during_recall(pool, vote, leave):
+    """A leave is protected on one server, as its member is recalled on the other."""
+    body = {"member_ids": [leave["member_id"]]}
+    recall = pool.submit(send, "POST", f"/votes/{vote}/recalls", body, PORTS[1])
+    time.sleep(leave["id"] % 20 / 250)  # so that the protection lands at each stage of the recall
+    assert call("PUT", f"/leaves/{leave['id']}/protection", {"is_protected": True})["is_protected"]
+    status, reply = recall.result()
+    assert status == 201 or (status, reply["code"]) == (409, "cannot_recall"), reply
+    assert call("GET", f"/recalls?member_id={leave['member_id']}")["items"] == []
+    return status
+
+
+def recall_the_government():
+    """Every Red who isn't paired goes on leave, and is recalled for a vote on each of its days."""
+    away, first = red[PAIRS:], VOTES + 1
+    days = {"first_day": day(first), "last_day": day(first + RECALL_DAYS)}
+    leaves = [call("POST", "/leaves", {"member_id": member, **days})["leave"] for member in away]
+    votes = [schedule(first + on, 20) for on in range(RECALL_DAYS + 1)]
+    last = votes.pop()
+    for vote in votes:
+        call("POST", f"/votes/{vote}/recalls", {"member_ids": away})
+
+    # The margin is 30 with all of them, so all but 10 are needed.
+    plan = timed("GET", f"/votes/{last}/recall-plan")
+    assert (plan["shortfall"], plan["is_enough"]) == (len(away) - 10, True)
+    assert [each["member_id"] for each in plan["candidates"]] == away[::-1]
+    assert send("POST", f"/votes/{last}/recalls", {"member_ids": list(range(1, 140_000))})[0] == 422
+    recalls = timed("POST", f"/votes/{last}/recalls", {"member_ids": away[::-1]})["recalls"]
+    assert [each["member_id"] for each in recalls] == away[::-1]
+    assert len(timed("GET", f"/recalls?vote_id={last}")["items"]) == 100
+    assert {each["margin"] for each in timed("GET", f"/forecasts?from={day(first)}")["items"]} == {30}
+    asked = timed("POST", "/leaves", {"member_id": blue[-1], **days})
+    assert {each["finding"] for each in asked["effects"]} == {"relies_on_recall"}
+
+    timed("PUT", f"/votes/{votes[0]}/result", {"aye": away[1:], "no": []})
+    assert timed("GET", f"/members/{away[0]}/loyalty")["score"]["absent"] == 1
+    timed("DELETE", f"/recalls/{recalls[0]['id']}")
+    timed("PATCH", f"/leaves/{leaves[-1]['id']}", {"last_day": day(first)})
+    timed("POST", f"/leaves/{leaves[-2]['id']}/withdraw")
+    timed("PUT", f"/leaves/{leaves[-3]['id']}/protection", {"is_protected": True})
+    timed("DELETE", f"/votes/{last}")
+
+    raced = schedule(first + RECALL_DAYS, 20)
+    with ThreadPoolExecutor(1) as pool:
+        statuses = [protect_during_recall(pool, raced, leave) for leave in leaves[:120]]
+    print("recalls:", collections.Counter(statuses))
+
+
 with server(PORTS[0]), server(PORTS[1]):
     reds, red = add_party("Reds", "government", GOVERNMENT)
     blues, blue = add_party("Blues", "opposition", OPPOSITION)
@@ -146,6 +195,8 @@ with server(PORTS[0]), server(PORTS[1]):
     after = timed("GET", "/accounts")["next"]
     rest = call("GET", f"/accounts?after={after}")["items"]
     assert [each["id"] for each in rest] == list(range(101, 122))
+
+    recall_the_government()
 
 # All of it outlasts a kill.
 with server(PORTS[0]):
