@@ -4,7 +4,7 @@ import server/scenarios { Reply }
 import server/test_db
 import ./helpers {
   add_clerk, ask_leave, created, end_on, hold, leave_request, margin_of, motion, open_house,
-  protect, refusal, standings, test_keys, whip, with_server, with_upgrade,
+  protect, recall_for, refusal, standings, test_keys, whip, with_server, with_upgrade,
 }
 
 with scenarios
@@ -220,6 +220,26 @@ test "only a whip sets protection, and not on a leave that's refused or withdraw
     for id in 1..=2 {
       for wanted in [true, false] { expect refusal(protect(id, wanted)) == "409 leave_settled" }
     }
+  })
+}
+
+test "the database itself refuses to protect or end a leave while a recall needs it" {
+  with_server(() => {
+    _ = (open_house(1, 0), ask_leave(1, monday, friday))
+    _ = recall_for(created(whip().post("/votes", motion(tuesday, 0, [(1, "aye")]))), [1])
+    with db.Pool = db.new_pool(), db.Db = test_db.of_scene() {
+      expect db.execute(
+        "update {Leaves.rows()} set is_protected = true where id = 1"
+      ) fails error.Error { status: 500, .. }
+      expect db.execute(
+        "update {Leaves.rows()} set status = 'withdrawn' where id = 1"
+      ) fails error.Error { status: 500, .. }
+      expect db.execute(
+        "update {Leaves.rows()} set last_day = first_day where id = 1"
+      ) fails error.Error { status: 500, .. }
+    }
+
+    expect standings(1) == "aye"
   })
 }
 

@@ -97,5 +97,5 @@ test "no route lets a stranger in, or lets anyone go beyond their role" {
 // Each search migrates many databases, so the seeds are few and fixed.
 test "no sequence of requests gets a 500" {
   set_time_limit(5m)
-  request_search.run(with_server, request_search.Seed(each(1, 2)), set_up_office, requests: 250)
+  request_search.run(with_server, request_search.Seed(each(1, 2)), set_up_office, requests: 320)
 }
