@@ -2,8 +2,9 @@
 
 An HTTP service for a party whip's office. Staff record a chamber's terms, party memberships,
 suspensions, leaves and pairs. The service forecasts each scheduled vote, and grants a request for
-leave if the numbers allow it. Afterward it reports broken pairs, and scores each member's loyalty by
-the party that they belonged to at the time. NOTES.md has the rules in detail.
+leave if the numbers allow it. If a vote is short, it suggests whom to recall from leave. Afterward it
+reports broken pairs, and scores each member's loyalty by the party that they belonged to at the
+time. NOTES.md has the rules in detail.
 
 ## Running it
 It needs a database on Postgres 14 or later, where it creates its own tables.
@@ -14,7 +15,9 @@ It needs a database on Postgres 14 or later, where it creates its own tables.
 
 It listens on 127.0.0.1:8080, unless HOST or PORT is set. Several copies can share one database.
 A build from before accounts could be closed won't start on an upgraded database. Stop any that's
-still running, since it lets a whip take another's token.
+still running, since it lets a whip take another's token. Upgrade every copy before the first
+recall, since a build from before recalls doesn't count them, and gets an error if it tries to end
+the leave or cancel the vote that one needs.
 
 Only this service may write its database. A write by anything else, such as psql, doesn't settle the
 pairs, and isn't kept in step with the requests that are being weighed.
@@ -41,9 +44,12 @@ Three Reds govern and one Blue opposes them. The budget on Tuesday needs a margi
     api POST /leaves '{"member_id":2,"first_day":"2027-01-12","last_day":"2027-01-12"}'  # pending
     api POST /pairs '{"member_id":2,"partner_id":4,"first_day":"2027-01-12"}'
     api GET /votes/1/forecast  # a margin of 1, with one seat on leave and two paired
+    api GET /votes/1/recall-plan                    # it isn't short, but member 1 could come back
+    api POST /votes/1/recalls '{"member_ids":[1]}'  # a margin of 2
 
     api PUT /votes/1/result '{"aye":[3],"no":[4]}'
     api GET /broken-pairs      # member 4 voted while paired
+    api GET /recalls           # member 1 didn't come, and so is marked absent
     api PUT /members/4/memberships/2027-02-01 '{"party_id":1}'
     api GET /pairs             # the pair lapses on 2027-02-01, as both are then on one side
     api GET /members/4/loyalty # still 100% for the Blues
@@ -104,6 +110,8 @@ Clerks are trusted with votes and with backdated records, which lets them get ar
   That leave stands too, even if the vote is now short.
 - They can excuse a past absence with a backdated pair or suspension, or take it off the record by
   moving the member's term. They can also change a score by correcting a result or a membership.
+- They can end a recall by moving its vote and putting it back, or by shortening or withdrawing its
+  leave. They can shorten or withdraw a protected leave too.
 
 When someone leaves the office, the admin closes their account. Older builds let any whip add an
 account or take another's token, and those tokens still work. So after upgrading from one, close any
@@ -112,18 +120,26 @@ account that nobody knows, and replace any token that may be in the wrong hands.
 ## How sure we are
 **Proved of the calculations** in src/rules, for any history that they're given:
 - A forecast has exactly one line for each seat. It names the seat's holder on that day, their party
-  and their standing. Each total counts the lines of its own standing, so they add up to the seats.
+  and their standing, and is marked as recalled exactly if they're expected in spite of a leave. Each
+  total counts the lines of its own standing, so they add up to the seats.
 - Its margin counts just the members who have a seat and an instruction to vote aye or no, and who
-  aren't suspended, paired or on leave. It's the margin for the answer that the whip wants.
-- A leave is found safe exactly if every vote on its days is still to come, and keeps its required
-  margin without that member. Each of those votes is listed, with its margin before and after. It
-  changes the margin of no vote on any other day.
+  aren't suspended, paired, or on leave without a recall for that vote. It's the margin for the
+  answer that the whip wants.
+- A leave is found safe exactly if every vote on its days is still to come, and would keep its
+  required margin once the leave is granted, both with its recalls and with all of them removed.
+  Each of those votes is listed, with its finding and its margin before and after. It changes the
+  margin of no vote on any other day.
+- A recall changes no other vote's forecast or verdicts, even on the same day.
+- A plan lists just the members whom the forecast shows on leave, whose party is told to give the
+  wanted answer, and whose leave isn't protected. They're in the order that NOTES.md gives, going by
+  the counts of recalls that it's handed. Its shortfall is exact, and it's enough exactly if one
+  more vote from each would keep the margin.
 - A pair lapses on the first of its days on which both are on one side or in one party, or either
   has no seat, and for no other reason. The cause that's given is the real one.
 - A ballot is judged by the instruction of the member's party on the vote's day. A later switch
   changes neither that verdict nor whether a pair had lapsed by that day.
-- Nobody is marked down for staying away while suspended, paired or on leave. Anyone else who was
-  told to vote aye or no, and stayed away, is marked absent.
+- Nobody is marked down for staying away while suspended, paired, or on leave without a recall for
+  that vote. Anyone else who was told to vote aye or no, and stayed away, is marked absent.
 - A score counts each verdict in its own total, and its percentage is the one in NOTES.md. A score
   for one party counts just the votes from the member's time in it.
 
@@ -135,7 +151,7 @@ each of these stops somewhere.
 | Turning a stored vote into the one that the calculations take keeps its day, wanted answer, required margin and instructions | Reading it, and the rest of the history, from the tables |
 | Each write to a term, a membership, a side or a pair is followed by settling the pairs for that row, unless the write fails. Only src/register.stet can write those tables, which the compiler checks | That settling finds the right pairs, and stores their lapses. A new way to write in that module needs a claim of its own, and nothing settles the pairs after another program's write |
 | `POST /leaves` saves a request as granted exactly if it was found safe, against every vote that was loaded. No route can have `leaves.insert` add a granted leave unless it was found safe in the same transaction, after any other leave that the route added | That every vote on its days is loaded, and requests that arrive together. The proof wouldn't cover a second insert statement in src/leaves.stet |
-| Every route but `GET /healthz` asks for a token, and those under `/accounts` are for whips | Whose a token is, which role counts as a whip's, and that only a whip decides leave |
+| Every route but `GET /healthz` asks for a token, and those under `/accounts` are for whips, as are those that add a recall or remove one by its id | Whose a token is, which role counts as a whip's, and that only a whip decides or protects leave |
 | The check for adding or closing an account passes just account 1. The check for issuing a token passes just account 1, or a whip who asks for their own | That each route makes the right check, and that the token is stored for the account that was checked |
 
 **Checked by the database on every write:**
@@ -146,12 +162,16 @@ each of these stops somewhere.
 - Every ballot is from a seated member who isn't suspended.
 - A leave's last day never moves later. One that wasn't granted when it was added can only be
   granted while it's pending, and in the name of a whip.
+- A member has at most one recall for a vote. Its leave is their own, is granted, isn't protected,
+  and covers the vote's day.
 
 **Also only tested:** finding broken pairs, choosing the votes in a member's record, refusing a pair
-whose members aren't seated, keeping a held vote fixed, and ending a token when it's replaced.
-- src/model.tests compares the server with a day-by-day model on 48 random histories, of six members
+whose members aren't seated, keeping a held vote fixed, and ending a token when it's replaced. For
+recalls, so are counting each member's days, marking who is suggested, recalling only a plan's
+candidates, removing a recall at the right times, and `has_voted`.
+- src/model.tests compares the server with a day-by-day model on 64 random histories, of six members
   and five seats over four days. They use every route that writes a term, membership, side,
-  suspension, pair, leave, vote or result.
+  suspension, pair, leave, recall, vote or result.
 - src/main.tests tries every route as a whip, a clerk and a stranger, and searches for a 500.
-- test/full_house.py races two built servers, for leave in a chamber of 650 seats, and for a token
-  as its account is closed.
+- test/full_house.py races two built servers, for leave in a chamber of 650 seats, for a token as
+  its account is closed, and for a recall as its leave is protected.
