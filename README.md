@@ -13,8 +13,8 @@ It needs a database on Postgres 14 or later, where it creates its own tables.
     export ADMIN_TOKEN=$(openssl rand -hex 16)
     DATABASE_URL=postgres://user:password@localhost/whip out/main &
 
-It listens on 127.0.0.1:8080, unless HOST or PORT is set. Several copies can share one database.
-A build from before accounts could be closed won't start on an upgraded database. Stop any that's
+It listens on 127.0.0.1:8080, unless HOST or PORT is set. Several copies can share one database. A
+build from before accounts could be closed won't start on an upgraded database. Stop any that's
 still running, since it lets a whip take another's token. Upgrade every copy before the first
 recall, since a build from before recalls doesn't count them, and gets an error if it tries to end
 the leave or cancel the vote that one needs.
@@ -120,8 +120,8 @@ account that nobody knows, and replace any token that may be in the wrong hands.
 ## How sure we are
 **Proved of the calculations** in src/rules, for any history that they're given:
 - A forecast has exactly one line for each seat. It names the seat's holder on that day, their party
-  and their standing, and is marked as recalled exactly if they're expected in spite of a leave. Each
-  total counts the lines of its own standing, so they add up to the seats.
+  and their standing, and is marked as recalled exactly if they're expected in spite of a leave.
+  Each total counts the lines of its own standing, so they add up to the seats.
 - Its margin counts just the members who have a seat and an instruction to vote aye or no, and who
   aren't suspended, paired, or on leave without a recall for that vote. It's the margin for the
   answer that the whip wants.
