@@ -1,8 +1,17 @@
 # Notes
 
+## Open questions about the spec
+- **May a granted leave be extended over a vote that can't spare its member?** Today, no. The ticket
+  that lets a leave run longer doesn't mention margins, but the added days are granted with nobody
+  deciding them, so rules 1 and 13 apply. The extension gets 409, and those days need a request of
+  their own, which a whip can grant. That second leave starts out unprotected.
+- **May a whip extend it anyway?** Today, no. A whip's extension is weighed like a clerk's, as their
+  request for leave is. It shows them no margins and doesn't change `decided_by`, so it doesn't
+  count as their decision. The alternative is a way for a whip to approve the added days.
+
 ## Rules that must always hold
 1. Leave is granted automatically only if every vote on its days keeps its required margin, even
-   when several members ask at once.
+   when several members ask at once. That goes for the days that are added to a granted leave too.
 2. Every seat is counted exactly once in a forecast, and nobody fills two seats.
 3. Nobody is counted on to vote while suspended or paired, or while on leave unless they're recalled
    for that vote.
@@ -19,8 +28,11 @@
 10. A closed account has no token that works, even if one is asked for just as it's closed.
 11. Nobody but the admin can get a token for an account that isn't their own.
 12. A protected leave has no recall, even if it's protected just as its member is recalled.
-13. Leave is never granted automatically on the strength of a recalled member.
+13. Leave is never granted automatically, or a granted leave extended, on the strength of a recalled
+    member.
 14. A recall changes no other vote, and never makes a suspended or paired member count.
+15. Extending a leave changes nothing on the days that it already covered.
+16. A member's pending and granted leaves never overlap.
 
 ## Other rules
 - The service keeps one chamber, and every account sees all of it.
@@ -48,10 +60,19 @@
 - A leave affects every vote on its days, even one whose margin it doesn't lower. So while a vote is
   short, even an opponent's request waits for a whip.
 - A leave that isn't safe is `pending`, and doesn't count until a whip grants it.
-- A leave is never weighed again or taken back by itself, even when its member's pair ends. Only the
-  forecast then shows that a vote is short.
+- The days that a leave covers are never weighed again or taken back by themselves, even when its
+  member's pair ends. Only the forecast then shows that a vote is short.
 - A leave that covers a held vote always waits for a whip. One that covers no vote is granted.
-- A member's pending and granted leaves can't overlap.
+- A clerk or a whip can give a pending or a granted leave a later last day. It's still the same
+  leave, with the same status, `decided_by`, protection and recalls, and so the same place in a
+  plan. It stays separate from one that begins the next day.
+- A pending leave's added days aren't weighed, and may cover a held vote. It stays pending, and a
+  whip who grants it grants the days that it has by then.
+- A granted leave is extended only if a request for just the added days would be granted at once,
+  even if a whip granted the leave. The votes on the days that it already covered don't matter.
+- An extension gets 409 for the first of these that applies: a refused or withdrawn leave
+  (`leave_settled`), a day shared with another leave (`leave_overlaps`), a held vote (`vote_held`),
+  and the earliest vote that's `short_of_margin` or `relies_on_recall`, which is then the code.
 - A recall brings one member back from one granted leave for one vote. For that vote alone,
   forecasts and loyalty treat them as having no leave, so staying away can make them absent.
 - A seat `is_recalled` if its holder is expected, but would be `on_leave` without their recall. That
@@ -69,7 +90,7 @@
   moved to another day, and when its leave is withdrawn or shortened to end before the vote. That
   goes for held votes too. Nothing else removes one, and none comes back by itself.
 - A pending or a granted leave can be protected. That doesn't change its status, and deciding,
-  shortening or withdrawing it doesn't change its protection.
+  shortening, extending or withdrawing it doesn't change its protection.
 - A request for leave that would keep a coming vote's margin, but wouldn't with all of that vote's
   recalls removed, `relies_on_recall` and waits for a whip. The margins that are shown count recalled
   members, even when the days that are weighed are a recalled member's own.
