@@ -278,5 +278,18 @@ pub Migrations is db.Schema {
             and vote.day between leave.first_day and leave.last_day)
         """,
     ),
+    // A leave may now run longer. leave_granted_only_by_whip covers the rest of the old rule, and
+    // the margins on a granted leave's added days are weighed in src/leaves.stet.
+    db_rules.drop("leave_grows_only_by_whip"),
+    db_rules.on_update(
+      "leave_grows_only_while_open",
+      "leave",
+      """
+        new.last_day <= old.last_day or new.status = 'pending' or (
+          new.status = 'granted' and not exists (
+            select 1 from vote
+            where vote.is_held and vote.day > old.last_day and vote.day <= new.last_day))
+        """,
+    ),
   ]
 }

@@ -24,7 +24,7 @@ pub fn add_routes(edit router: http.Router<Text>) {
   router.change("POST /leaves/:id/grant", grant)
   router.change("POST /leaves/:id/refuse", refuse)
   router.change("POST /leaves/:id/withdraw", withdraw)
-  router.change("PATCH /leaves/:id", shorten)
+  router.change("PATCH /leaves/:id", set_last_day)
   router.change("PUT /leaves/:id/protection", set_protection)
 }
 
@@ -141,7 +141,7 @@ fn decide(whip: Whip, edit tx: Tx, id: Int, status: Status) -> Leave {
   decided
 }
 
-// It then counts on none of its days. For a member who comes back early, see `shorten`.
+// It then counts on none of its days. For a member who comes back early, see `set_last_day`.
 fn withdraw(_: Clerk, edit tx: Tx, id: Int) -> Leave {
   leave = find(edit tx, id)
   if leave.status is :refused | :withdrawn { fail wrong_status(leave) }
@@ -152,19 +152,48 @@ fn withdraw(_: Clerk, edit tx: Tx, id: Int) -> Leave {
   withdrawn
 }
 
-data EarlierEnd is Json { last_day: Date }
+data NewEnd is Json { last_day: Date }
 
-fn shorten(_: Clerk, edit tx: Tx, id: Int, end: EarlierEnd) -> Leave {
+fn set_last_day(_: Clerk, edit tx: Tx, id: Int, end: NewEnd) -> Leave {
   leave = find(edit tx, id)
   if leave.status is :refused | :withdrawn { fail wrong_status(leave) }
-  if end.last_day > leave.last_day {
-    fail error.conflict("More days need a request of their own.", code: "leave_extended")
+
+  // Saving comes first, so that an overlap is reported before any vote. A refusal rolls it back.
+  changed = Leave { ..leave, last_day: end.last_day }
+  tx.save(Leaves.rows(), leave, changed)
+  if end.last_day <= leave.last_day {
+    recalls.remove_for_leave_after(edit tx, id, end.last_day)
+  } else if leave.status is :granted {
+    first_added = leave.last_day.plus_days(1) else panic("the new last day is a later one")
+    refuse_unless_safe(weigh(edit tx, leave.member_id, first_added, end.last_day))
   }
 
-  shortened = Leave { ..leave, last_day: end.last_day }
-  tx.save(Leaves.rows(), leave, shortened)
-  recalls.remove_for_leave_after(edit tx, id, end.last_day)
-  shortened
+  changed
+}
+
+// Nobody decides the days that are added to a granted leave, so they have to be as safe as a
+// request that's granted at once.
+fn refuse_unless_safe(added: Weighing) {
+  if added.effects.first_where(effect => effect.finding is :already_held) is some(held) {
+    fail needs_request(held, "has been held", code: "vote_held")
+  }
+
+  for effect in added.effects {
+    if effect.finding is :short_of_margin {
+      fail needs_request(effect, "would be short of its margin", code: "short_of_margin")
+    }
+
+    if effect.finding is :relies_on_recall {
+      fail needs_request(effect, "would rely on a recall", code: "relies_on_recall")
+    }
+  }
+}
+
+fn needs_request(effect: Effect, why: error.Sentence, code: error.Sentence) -> error.Error {
+  error.conflict(
+    "Vote {effect.vote_id} {why}, so those days need a request of their own.",
+    code: code,
+  )
 }
 
 data Protection is Json { is_protected: Bool }

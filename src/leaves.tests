@@ -1,10 +1,10 @@
 import keys { KeyChecks }
 import tasks
-import server/scenarios { Reply }
+import server/scenarios { Reply, TestClient }
 import server/test_db
 import ./helpers {
-  add_clerk, ask_leave, created, end_on, hold, leave_request, margin_of, motion, open_house,
-  protect, recall_for, refusal, standings, test_keys, whip, with_server, with_upgrade,
+  House, add_clerk, ask_leave, created, during, end_on, hold, leave_request, margin_of, motion,
+  open_house, protect, recall_for, refusal, standings, test_keys, whip, with_server, with_upgrade,
 }
 
 with scenarios
@@ -129,14 +129,13 @@ test "only a whip decides a pending request, and only once" {
   })
 }
 
-test "a leave that's shortened or withdrawn frees its days, and none can be extended" {
+test "a leave that's shortened or withdrawn frees its days" {
   with_server(() => {
     house = open_house(2, 0)
     (early, late) = (house.schedule(monday), house.schedule(friday))
     expect outcome(1, monday, friday) == "granted"
     expect end_on("/leaves/1", tuesday).status() == 200
     expect (margin_of(early), margin_of(late)) == (1, 2)
-    expect refusal(end_on("/leaves/1", friday)) == "409 leave_extended"
     expect refusal(end_on("/leaves/1", "2027-03-07")) == "400 days_in_order"
 
     expect whip().post("/leaves/1/withdraw", "").text_at("status") == "withdrawn"
@@ -153,9 +152,6 @@ test "the database itself refuses leave that was neither weighed nor decided" {
     with db.Pool = db.new_pool(), db.Db = test_db.of_scene() {
       expect db.execute(
         "update {Leaves.rows()} set status = 'granted' where id = 1"
-      ) fails error.Error { status: 500, .. }
-      expect db.execute(
-        "update {Leaves.rows()} set last_day = last_day + 1 where id = 1"
       ) fails error.Error { status: 500, .. }
     }
 
@@ -267,4 +263,237 @@ test "an upgrade leaves every leave unprotected, and every margin and score as i
       expect scores.int_at("items.{at}.score.{verdict}") == 1
     }
   })
+}
+
+// ## Extending
+
+fn march(day: Int) -> Text { "2027-03-{day.zero_pad(2)}" }
+
+// Members 1 to 8 are Reds, and 9 to 12 Blues, so a vote's margin is 4 if nobody is away.
+fn open_office() -> (House, TestClient) { (open_house(8, 4), add_clerk("ann")) }
+
+fn grant_march(member_id: Int, first: Int, last: Int) {
+  expect outcome(member_id, march(first), march(last)) == "granted"
+}
+
+fn end_leave(by: TestClient, id: Int, day: Int) -> Reply {
+  by.patch("/leaves/{id}", json.object().put("last_day", march(day)).finish())
+}
+
+fn hold_without_first(vote_id: Int) {
+  expect hold(vote_id, [2, 3, 4, 5, 6, 7, 8], [9, 10, 11, 12]).status() == 204
+}
+
+fn first_verdict() -> Text { whip().get("/members/1/votes").text_at("items.0.verdict") }
+
+data Named is Json { member_id: Int }
+
+fn candidates(vote_id: Int) -> List<Int> {
+  plan = whip().get("/votes/{vote_id}/recall-plan")
+  json.decode<List<Named>>(plan.json_at("candidates")).map(each => each.member_id)
+}
+
+// Returns the refusal of an extension, which has to leave the leaves and recalls as they were.
+fn refused_end(by: TestClient, id: Int, day: Int) -> Text {
+  before = (whip().get("/leaves").body, whip().get("/recalls").body)
+  reply = end_leave(by, id, day)
+  expect (whip().get("/leaves").body, whip().get("/recalls").body) == before
+  refusal(reply)
+}
+
+test "an extended leave is the same leave, and counts on its added days" {
+  with_server(() => {
+    (house, clerk) = open_office()
+    grant_march(1, 1, 5)
+    for day in [8, 10] { expect margin_of(house.schedule(march(day), 2)) == 4 }
+    extended = end_leave(clerk, 1, 8)
+    expect extended.status() == 200
+    expect extended.body
+      == `{"id":1,"member_id":1,"first_day":"2027-03-01","last_day":"2027-03-08","status":"granted","decided_by":null,"is_protected":false}`
+    expect (margin_of(1), margin_of(2)) == (3, 4) and standings(1).starts_with("on_leave aye")
+    expect whip().get("/leaves").json_at("items") == "[{extended.body}]"
+
+    // A vote that was held on one of its days doesn't stop it from running longer still.
+    hold_without_first(1)
+    expect first_verdict() == "excused"
+    expect end_leave(clerk, 1, 12).status() == 200 and margin_of(2) == 3
+    expect first_verdict() == "excused"
+  })
+}
+
+test "an extended leave stays protected" {
+  with_server(() => {
+    (house, clerk) = open_office()
+    grant_march(1, 1, 5)
+    _ = protect(1)
+    grant_march(2, 1, 9)
+    expect state_in(end_leave(clerk, 1, 9)) == "granted true"
+    expect margin_of(house.schedule(march(8), 3)) == 2 and candidates(1) == [2]
+    expect refusal(recall_for(1, [1])) == "409 cannot_recall"
+  })
+}
+
+test "an extended leave keeps its recalls, but doesn't get back one that it lost" {
+  with_server(() => {
+    (house, clerk) = open_office()
+    grant_march(1, 1, 5)
+    for day in [2, 4] {
+      expect recall_for(house.schedule(march(day), 1), [1]).status() == 201
+    }
+
+    for day in [3, 5] { expect end_leave(clerk, 1, day).status() == 200 }
+    left = whip().get("/recalls")
+    expect left.int_at("items.size") == 1 and left.int_at("items.0.vote_id") == 1
+    expect (margin_of(1), margin_of(2)) == (4, 3) and candidates(2) == [1]
+  })
+}
+
+test "a pending leave's added days count once it's granted" {
+  with_server(() => {
+    (house, clerk) = open_office()
+    _ = (house.schedule(march(2), 4), house.schedule(march(8), 1))
+    expect outcome(1, march(1), march(5)) == "pending"
+    expect state_in(end_leave(clerk, 1, 9)) == "pending false"
+    expect (margin_of(1), margin_of(2)) == (4, 4)
+    expect whip().post("/leaves/1/grant", "").status() == 200
+    expect (margin_of(1), margin_of(2)) == (3, 3)
+  })
+}
+
+test "a leave may run up to its member's next, unless it's settled" {
+  with_server(() => {
+    (_, clerk) = open_office()
+    grant_march(1, 1, 5)
+    grant_march(1, 10, 12)
+    expect refused_end(clerk, 1, 10) == "409 leave_overlaps"
+    expect whip().get("/leaves").text_at("items.0.last_day") == march(5)
+    expect end_leave(clerk, 1, 9).status() == 200
+    expect whip().get("/leaves").int_at("items.size") == 2
+
+    _ = whip().post("/leaves/2/withdraw", "")
+    expect end_leave(clerk, 1, 12).status() == 200
+    expect refused_end(clerk, 2, 20) == "409 leave_settled"
+  })
+}
+
+test "a granted leave isn't extended over a vote that has been held" {
+  with_server(() => {
+    (house, clerk) = open_office()
+    grant_march(1, 1, 5)
+    hold_without_first(house.schedule(march(8), 1))
+    expect refused_end(clerk, 1, 8) == "409 vote_held"
+    expect end_leave(clerk, 1, 7).status() == 200 and first_verdict() == "absent"
+  })
+}
+
+test "a leave from before the upgrade can be extended" {
+  old_rows: Sql = """
+    insert into member (name) values ('Al');
+    insert into leave (member_id, first_day, last_day, status)
+    values (1, '2027-03-01', '2027-03-05', 'granted')
+    """
+  with_upgrade(steps_run: 24, old_rows, () => {
+    extended = end_leave(add_clerk("ann"), 1, 9)
+    expect extended.status() == 200 and extended.text_at("last_day") == march(9)
+  })
+}
+
+test "nobody extends a granted leave over a vote that can't spare its member" {
+  with_server(() => {
+    (house, clerk) = open_office()
+    grant_march(1, 1, 5)
+    id = house.schedule(march(each(6, 7, 8)), 4)
+    for by in [clerk, whip()] { expect refused_end(by, 1, 8) == "409 short_of_margin" }
+    expect margin_of(id) == 4
+
+    // The whip can still grant those days, as a request of their own.
+    expect outcome(1, march(6), march(8)) == "pending"
+    expect whip().post("/leaves/2/grant", "").status() == 200 and margin_of(id) == 3
+  })
+}
+
+test "a whip's grant covers the days that the leave had, and no more" {
+  with_server(() => {
+    (house, clerk) = open_office()
+    _ = (house.schedule(march(5), 4), house.schedule(march(6), 3), house.schedule(march(8), 4))
+    expect outcome(1, march(1), march(5)) == "pending"
+    _ = whip().post("/leaves/1/grant", "")
+
+    // Vote 1 is short already, and vote 2 keeps its margin exactly.
+    expect end_leave(clerk, 1, 7).int_at("decided_by") == 1
+    expect refused_end(clerk, 1, 8) == "409 short_of_margin"
+    expect [1, 2, 3].map(id => margin_of(id)) == [3, 3, 4]
+  })
+}
+
+test "a leave isn't extended on the strength of a recalled member" {
+  with_server(() => {
+    (house, clerk) = open_office()
+    grant_march(1, 1, 5)
+    grant_march(2, 1, 9)
+    expect recall_for(house.schedule(march(8), 3), [2]).status() == 201
+    expect refused_end(clerk, 1, 8) == "409 relies_on_recall"
+  })
+}
+
+test "an overlap is reported before a held vote, and that before a short one" {
+  with_server(() => {
+    (house, clerk) = open_office()
+    grant_march(1, 1, 5)
+    _ = (house.schedule(march(6), 4), house.schedule(march(10), 4))
+    hold_without_first(house.schedule(march(8), 1))
+    expect outcome(1, march(10), march(12)) == "pending"
+    expect refused_end(clerk, 1, 10) == "409 leave_overlaps"
+    expect refused_end(clerk, 1, 9) == "409 vote_held"
+    expect refused_end(clerk, 1, 7) == "409 short_of_margin"
+  })
+}
+
+test "a pending leave may run over any vote, but not over another leave" {
+  with_server(() => {
+    (house, clerk) = open_office()
+    grant_march(1, 10, 12)
+    _ = (house.schedule(march(2), 4), house.schedule(march(6), 4))
+    hold_without_first(house.schedule(march(8), 1))
+    expect outcome(1, march(1), march(5)) == "pending"
+    expect refused_end(clerk, 2, 10) == "409 leave_overlaps"
+    expect state_in(end_leave(clerk, 2, 9)) == "pending false"
+    expect margin_of(2) == 4 and first_verdict() == "absent"
+
+    _ = whip().post("/leaves/2/refuse", "")
+    expect refused_end(clerk, 2, 20) == "409 leave_settled"
+  })
+}
+
+test "a leave can run to the last day that there is, and its first day can't be changed" {
+  with_server(() => {
+    _ = open_house(1, 0)
+    grant_march(1, 2, 5)
+    for _ in 0..2 {
+      expect end_on("/leaves/1", "9999-12-31").text_at("last_day") == "9999-12-31"
+    }
+
+    expect whip().patch("/leaves/1", during(march(1), march(9)).finish()).status() == 400
+  })
+}
+
+test "the database itself refuses to extend a settled leave, or a granted one over a held vote" {
+  with_server(() => {
+    (house, _) = open_office()
+    for member_id in 1..=2 { grant_march(member_id, 1, 5) }
+    hold_without_first(house.schedule(march(5), 1))
+    expect outcome(3, march(1), march(5)) == "pending"
+    _ = (whip().post("/leaves/2/withdraw", ""), whip().post("/leaves/3/refuse", ""))
+    hold_without_first(house.schedule(march(7), 1))
+    with db.Pool = db.new_pool(), db.Db = test_db.of_scene() {
+      expect add_day_in_sql(1) == 1
+      for id in 1..=3 {
+        expect add_day_in_sql(id) fails error.Error { status: 500, .. }
+      }
+    }
+  })
+}
+
+fn add_day_in_sql(id: Int) -> Int {
+  db.execute("update {Leaves.rows()} set last_day = last_day + 1 where id = {id}")
 }

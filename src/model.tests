@@ -6,7 +6,7 @@ import random { Rng }
 import server/scenarios { Reply }
 import ./helpers {
   add_member, ask_leave, during, elect, end_on, hold, join, motion, open_house, pair_up, protect,
-  recall_for, start_on, suspend, test_keys, whip, with_server,
+  recall_for, refusal, start_on, suspend, test_keys, whip, with_server,
 }
 
 with scenarios
@@ -233,6 +233,7 @@ table Step          | weight: Size {
   add_leave         | 6
   decide_leave      | 3
   shorten_leave     | 2
+  extend_leave      | 4
   withdraw_leave    | 1
   protect_leave     | 2
   add_recalls       | 8
@@ -265,6 +266,7 @@ fn take_step(edit model: Model, edit rng: Rng, step: Step) {
     :add_leave => add_leave(edit next, edit rng)
     :decide_leave => decide_leave(edit next, edit rng)
     :shorten_leave => shorten_leave(edit next, edit rng)
+    :extend_leave => extend_leave(edit next, edit rng)
     :withdraw_leave => withdraw_leave(edit next, edit rng)
     :protect_leave => protect_leave(edit next, edit rng)
     :add_recalls => add_recalls(edit next, edit rng)
@@ -477,15 +479,39 @@ fn decide_leave(edit model: Model, edit rng: Rng) -> Attempt? {
   Attempt { reply: whip().post("/leaves/{leave.id}/{verb}", ""), is_allowed }
 }
 
-// The new last day may be a later one, which has to be refused.
+// The new last day may be the one that it has.
 fn shorten_leave(edit model: Model, edit rng: Rng) -> Attempt? {
   edit leave = model.leaves[try pick_index(edit rng, model.leaves)]
-  last = day_from(edit rng, leave.days.first)
-  is_allowed = leave.is_open() and last <= leave.days.last
+  last = pick(edit rng, week.filter(day => leave.days.has(day)))
+  is_allowed = leave.is_open()
   leave.days.last = last
   id = leave.id
   model.recalls = model.recalls.filter(each => each.leave != id or model.vote_of(each).day <= last)
   Attempt { reply: end_on("/leaves/{id}", date(last)), is_allowed }
+}
+
+fn extend_leave(edit model: Model, edit rng: Rng) -> Attempt? {
+  leave = try rng.choice(model.leaves.filter(each => week.has(each.days.last + 1)))
+  last = day_from(edit rng, leave.days.last + 1)
+  for edit each in model.leaves {
+    if each.id == leave.id { each.days.last = last }
+  }
+
+  reply = end_on("/leaves/{leave.id}", date(last))
+  code = model.objection(leave, last) else return Attempt { reply }
+  expect refusal(reply) == "409 {code}"
+  Attempt { reply, is_allowed: false }
+}
+
+// Why this leave can't run to a later day. The model already has it running that long.
+fn Model.objection(self, leave: Leave, last: Int) -> Text? {
+  if not leave.is_open() { return "leave_settled" }
+  if not @is_possible() { return "leave_overlaps" }
+  if leave.status == "pending" { return none }
+
+  added = @votes_in_order().filter(vote => leave.days.last < vote.day <= last)
+  if added.any(vote => vote.is_held) { return "vote_held" }
+  added.map(vote => @finding(vote)).first_where(finding => finding != "keeps_margin")
 }
 
 fn withdraw_leave(edit model: Model, edit rng: Rng) -> Attempt? {
