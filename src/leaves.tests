@@ -4,7 +4,8 @@ import server/scenarios { Reply, TestClient }
 import server/test_db
 import ./helpers {
   House, add_clerk, ask_leave, created, during, end_on, hold, leave_request, margin_of, motion,
-  open_house, protect, recall_for, refusal, standings, test_keys, whip, with_server, with_upgrade,
+  open_house, protect, race, recall_for, refusal, standings, test_keys, whip, with_server,
+  with_upgrade,
 }
 
 with scenarios
@@ -496,4 +497,57 @@ test "the database itself refuses to extend a settled leave, or a granted one ov
 
 fn add_day_in_sql(id: Int) -> Int {
   db.execute("update {Leaves.rows()} set last_day = last_day + 1 where id = {id}")
+}
+
+// ## Extending, as others act
+
+test "when several members extend or ask at once, only the spare votes are given away" {
+  with_server(() => {
+    (house, clerk) = open_office()
+    for member_id in 1..=3 { grant_march(member_id, 1, 5) }
+    id = house.schedule(march(8), 2)
+    are_away = tasks.map_index(5, at => {
+      if at >= 3 { return outcome(at + 1, march(8), march(8)) == "granted" }
+
+      reply = end_leave(clerk, at + 1, 8)
+      expect reply.status() == 200 or refusal(reply) == "409 short_of_margin"
+      reply.status() == 200
+    })
+
+    expect are_away.count(is_away => is_away) == 2 and margin_of(id) == 2
+  })
+}
+
+test "days that are asked for as a leave is extended over them go to just one of the two" {
+  with_server(() => {
+    _ = open_house(1, 0)
+    grant_march(1, 1, 5)
+    statuses = race(() => end_leave(whip(), 1, 9), () => ask_leave(1, march(9), march(12)))
+    listed = whip().get("/leaves")
+    expect (statuses, listed.int_at("items.size"), listed.text_at("items.0.last_day")) is (
+      (200, 409),
+      1,
+      "2027-03-09",
+    ) | ((409, 201), 2, "2027-03-05")
+  })
+}
+
+test "a leave that's extended as a vote is held excuses its member only if that's accepted" {
+  with_server(() => {
+    id = open_house(2, 0).schedule(march(8))
+    grant_march(1, 1, 5)
+    statuses = race(() => end_leave(whip(), 1, 8), () => hold(id, [2], []))
+    expect (statuses, first_verdict()) is ((200, 204), "excused") | ((409, 204), "absent")
+  })
+}
+
+test "a leave that's extended as it's granted keeps the grant" {
+  with_server(() => {
+    house = open_house(2, 0)
+    (_, id) = (house.schedule(march(2), 2), house.schedule(march(8), 2))
+    expect outcome(1, march(1), march(5)) == "pending"
+    statuses = race(() => end_leave(whip(), 1, 8), () => whip().post("/leaves/1/grant", ""))
+    expect (statuses, margin_of(id)) is ((200, 200), 1) | ((409, 200), 2)
+    expect state_in(whip().get("/leaves"), "items.0.") == "granted false"
+  })
 }

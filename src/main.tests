@@ -60,9 +60,10 @@ fn set_up_office(name: Str) -> Customer {
     _ = protect(asked)
   }
 
-  // A member on leave is recalled for a vote, and again once that recall is removed.
+  // A leave is extended over a vote. Its member is recalled, and again once that recall is removed.
   recalling = created(whip().post("/votes", motion("2027-08-02", 0, [(ours, "aye")])))
-  _ = ask_leave(one, "2027-08-01", "2027-08-03")
+  away = ask_leave(one, "2027-08-01", "2027-08-01").int_at("leave.id")
+  _ = end_on("/leaves/{away}", "2027-08-03")
   _ = clerk.get("/votes/{recalling}/recall-plan")
   _ = whip().delete("/recalls/{recall_for(recalling, [one]).int_at("recalls.0.id")}")
   _ = recall_for(recalling, [one])
@@ -97,5 +98,5 @@ test "no route lets a stranger in, or lets anyone go beyond their role" {
 // Each search migrates many databases, so the seeds are few and fixed.
 test "no sequence of requests gets a 500" {
   set_time_limit(5m)
-  request_search.run(with_server, request_search.Seed(each(1, 2)), set_up_office, requests: 320)
+  request_search.run(with_server, request_search.Seed(each(1, 2)), set_up_office, requests: 400)
 }

@@ -19,6 +19,7 @@ TOKEN = secrets.token_hex(16)
 PORTS = [int(os.environ["PORT"]), int(os.environ["PORT"]) + 1]
 VOTES = int(os.environ.get("VOTES", 120))  # More than a page, so that a list cut short is seen.
 RECALL_DAYS = int(os.environ.get("RECALL_DAYS", 20))
+LAST = VOTES + 1 + RECALL_DAYS  # The last day on which anyone is recalled.
 GOVERNMENT, OPPOSITION, PAIRS = 340, 310, 100
 
 
@@ -98,6 +99,27 @@ def ask_leave(member):
     return call("POST", "/leaves", body, PORTS[member % 2])["leave"]["status"]
 
 
+def add_day(leave):
+    """Extends a one-day leave, or for every fourth, asks for the next day as a second leave."""
+    member, next_day = leave["member_id"], day(LAST + 2)
+    if member % 4 == 0:
+        body = {"member_id": member, "first_day": next_day, "last_day": next_day}
+        return call("POST", "/leaves", body, PORTS[1])["leave"]["status"] == "granted"
+    status, reply = send("PATCH", f"/leaves/{leave['id']}", {"last_day": next_day}, PORTS[member % 2])
+    assert status == 200 or (status, reply["code"]) == (409, "short_of_margin"), reply
+    return status == 200
+
+
+def extend_at_once():
+    """The margin is 30 and 20 is required, so just 10 of these 40 members can stay away longer."""
+    days = {"first_day": day(LAST + 1), "last_day": day(LAST + 1)}
+    leaves = [call("POST", "/leaves", {"member_id": member, **days})["leave"] for member in red[-40:]]
+    vote = schedule(LAST + 2, 20)
+    with ThreadPoolExecutor(40) as pool:
+        assert sum(pool.map(add_day, leaves)) == 10
+    assert call("GET", f"/votes/{vote}/forecast")["margin"] == 20
+
+
 def close_during_renewal(pool):
     """A new whip replaces their token on one server, as their account is closed on the other."""
     account = call("POST", "/accounts", {"name": "Wyn", "role": "whip"})["id"]
@@ -173,11 +195,20 @@ with server(PORTS[0]), server(PORTS[1]):
         "GET", f"/leaves/weighing?member_id={red[-1]}&first_day=0001-01-01&last_day=9999-12-31")
     assert weighed["is_safe"] and len(weighed["effects"]) == VOTES
 
+    # So is the longest extension. It's refused once those votes have been held.
+    long = call("POST", "/leaves", {
+        "member_id": red[-1], "first_day": "0001-01-01", "last_day": "0001-01-01",
+    })["leave"]["id"]
+    assert timed("PATCH", f"/leaves/{long}", {"last_day": "9999-12-31"})["status"] == "granted"
+    assert call("GET", f"/votes/{past[-1]}/forecast")["margin"] == 29
+    call("PATCH", f"/leaves/{long}", {"last_day": "0001-01-01"})
+
     # One Red breaks their pair in every vote.
     division = {"aye": red[PAIRS - 1:], "no": blue[PAIRS:]}
     for vote in past:
         call("PUT", f"/votes/{vote}/result", division)
     timed("PUT", f"/votes/{past[0]}/result", division)
+    assert send("PATCH", f"/leaves/{long}", {"last_day": day(VOTES)})[1]["code"] == "vote_held"
     broken = timed("GET", "/broken-pairs")["items"]
     assert [each["member_id"] for each in broken] == [red[PAIRS - 1]] * 100
     after = timed("GET", "/loyalty")["next"]
@@ -197,6 +228,7 @@ with server(PORTS[0]), server(PORTS[1]):
     assert [each["id"] for each in rest] == list(range(101, 122))
 
     recall_the_government()
+    extend_at_once()
 
 # All of it outlasts a kill.
 with server(PORTS[0]):
