@@ -106,6 +106,9 @@ fn weigh(edit tx: Tx, member_id: Int, first_day: Date, last_day: Date) -> Weighi
   }
 
   claim if succeeds { last weighing.weigh returned found and found == result }
+  claim if succeeds {
+    result.is_safe == result.effects.all(effect => effect.finding is :keeps_margin)
+  }
 
   affected = votes.all(edit tx, votes.in_period(Period { from: first_day, to: last_day }))
   weighing.weigh(
@@ -155,6 +158,25 @@ fn withdraw(_: Clerk, edit tx: Tx, id: Int) -> Leave {
 data NewEnd is Json { last_day: Date }
 
 fn set_last_day(_: Clerk, edit tx: Tx, id: Int, end: NewEnd) -> Leave {
+  // It's the same leave, but for its last day.
+  claim if succeeds {
+    last find(_, id) returned stored and result == Leave { ..stored, last_day: end.last_day }
+  }
+
+  // A granted leave only runs longer if exactly its added days were found safe for its member.
+  claim if succeeds {
+    after find returned stored {
+      if stored.status is :granted and end.last_day > stored.last_day {
+        any weigh(_, who, from, to) returned found {
+          found.is_safe
+            and who == stored.member_id
+            and from.day_number() == stored.last_day.day_number() + 1
+            and to == end.last_day
+        }
+      }
+    }
+  }
+
   leave = find(edit tx, id)
   if leave.status is :refused | :withdrawn { fail wrong_status(leave) }
 
@@ -174,6 +196,8 @@ fn set_last_day(_: Clerk, edit tx: Tx, id: Int, end: NewEnd) -> Leave {
 // Nobody decides the days that are added to a granted leave, so they have to be as safe as a
 // request that's granted at once.
 fn refuse_unless_safe(added: Weighing) {
+  claim succeeds == added.effects.all(effect => effect.finding is :keeps_margin)
+
   if added.effects.first_where(effect => effect.finding is :already_held) is some(held) {
     fail needs_request(held, "has been held", code: "vote_held")
   }

@@ -65,6 +65,16 @@ pub fn Member.has_leave_on(self, day: Day) -> Bool {
   @leaves.any(span => span.has(day))
 }
 
+// Whether they differ in nothing but that one leave ends later.
+pub spec fn is_extended(before: Member, after: Member, at: Size) -> Bool {
+  after == Member { ..before, leaves: after.leaves }
+    and at < before.leaves.size
+    and after.leaves.size == before.leaves.size
+    and after.leaves[at].first == before.leaves[at].first
+    and after.leaves[at].last >= before.leaves[at].last
+    and every other, span in before.leaves { other == at or after.leaves[other] == span }
+}
+
 pub spec fn is_kept_away(member: Member, vote: Vote) -> Bool {
   covers(member.suspensions, vote.day)
     or covers(member.pairs, vote.day)

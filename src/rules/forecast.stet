@@ -1,6 +1,8 @@
 // What each seat is expected to do in a vote.
 import json { Json }
-import ./chamber { Answer, Chamber, Member, Position, Seat, Vote, covers, is_kept_away }
+import ./chamber {
+  Answer, Chamber, Member, Position, Seat, Vote, covers, is_extended, is_kept_away,
+}
 
 pub type Standing = aye | no | abstain | uninstructed | suspended | paired | on_leave | vacant
 pub Standing is Json
@@ -248,4 +250,33 @@ pub proof fn unrecalled_margin_is_real(before: Chamber, after: Chamber, vote: Vo
   require every id: Int { not has_recall(after, id, vote) }
 
   claim unrecalled_margin(before, vote) == expected_margin(after, vote)
+}
+
+// Extending a leave changes nothing in the forecast of a vote up to its old last day.
+pub proof fn extension_changes_no_earlier_vote(
+  before: Chamber,
+  after: Chamber,
+  member_id: Int,
+  at: Size,
+  vote: Vote,
+  seat: Seat,
+  line: Line,
+) {
+  require after.seats == before.seats
+  require every id: Int {
+    if id != member_id { identical(after.members.get(id), before.members.get(id)) }
+  }
+
+  require before.members.get(member_id) is some(member)
+    and after.members.get(member_id) is some(changed)
+    and is_extended(member, changed, at)
+    and vote.day <= member.leaves[at].last
+
+  claim describes(line, after, seat, vote) == describes(line, before, seat, vote)
+  claim expected_margin(after, vote) == expected_margin(before, vote)
+
+  prove every each in before.seats {
+    will_say(after, each, vote, :aye) == will_say(before, each, vote, :aye)
+      and will_say(after, each, vote, :no) == will_say(before, each, vote, :no)
+  }
 }

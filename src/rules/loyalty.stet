@@ -1,6 +1,6 @@
 // How well a member has followed the party that they belonged to at each vote.
 import json { Json }
-import ./chamber { Member, Position, Vote, covers, is_kept_away }
+import ./chamber { Member, Position, Vote, covers, is_extended, is_kept_away }
 import ./days { Change, Timeline }
 
 pub type Verdict = followed | rebelled | absent | excused | uninstructed
@@ -81,6 +81,19 @@ pub proof fn recall_changes_no_other_mark(
   require recalls.has(vote.id) == member.recalls.has(vote.id)
 
   claim mark(Member { ..member, recalls }, vote, ballot) == mark(member, vote, ballot)
+}
+
+// Extending a leave changes no mark for a vote up to its old last day.
+pub proof fn extension_changes_no_earlier_mark(
+  before: Member,
+  after: Member,
+  at: Size,
+  vote: Vote,
+  ballot: Position?,
+) {
+  require is_extended(before, after, at) and vote.day <= before.leaves[at].last
+
+  claim mark(after, vote, ballot) == mark(before, vote, ballot)
 }
 
 pub type Percent = Decimal(1)

@@ -1,6 +1,6 @@
 // What a leave would do to the votes on its days.
 import json { Json }
-import ./chamber { Chamber, Vote }
+import ./chamber { Chamber, Vote, covers }
 import ./days { Span }
 import ./forecast {
   expected_margin, forecast, has_recall, unrecalled_margin, will_say, will_say_unrecalled,
@@ -58,6 +58,8 @@ pub fn weigh(before: Chamber, votes: [Vote], member_id: Int, days: Span) -> Weig
   claim every at, vote in affected {
     shows(result.effects[at], vote, before, with_leave(before, member_id, days))
   }
+
+  claim result.is_safe == result.effects.all(effect => effect.finding is :keeps_margin)
 
   after = with_leave(before, member_id, days)
   prove every vote in votes {
@@ -166,4 +168,15 @@ pub proof fn leave_removes_one_member(before: Chamber, member_id: Int, days: Spa
     unrecalled_margin(with_leave(before, member_id, days), vote)
       == unrecalled_margin_without(before, vote, member_id)
   }
+}
+
+// An extension is weighed once it's saved, so its days are counted twice. That changes no margin.
+pub proof fn saved_leave_weighs_the_same(saved: Chamber, member_id: Int, days: Span, vote: Vote) {
+  require if days.first <= vote.day <= days.last and saved.members.get(member_id) is some(member) {
+    covers(member.leaves, vote.day)
+  }
+
+  spec twice = with_leave(saved, member_id, days)
+  claim expected_margin(twice, vote) == expected_margin(saved, vote)
+  claim unrecalled_margin(twice, vote) == unrecalled_margin(saved, vote)
 }
