@@ -81,7 +81,7 @@ field that may be left out.
 | `GET`, `POST /leaves` | `member_id`, `first_day`, `last_day`. Gives the leave, and its effect on each vote |
 | `GET /leaves/weighing` | The same three in the query. Gives the effects, and saves nothing |
 | `POST /leaves/:id/grant`, `…/refuse` (*whip*) | Decides a pending leave |
-| `POST /leaves/:id/withdraw`; `PATCH /leaves/:id` | Withdraws a leave, or takes an earlier `last_day` |
+| `POST /leaves/:id/withdraw`; `PATCH /leaves/:id` | Withdraws a leave, or takes an earlier or a later `last_day`. Gives the leave |
 | `PUT /leaves/:id/protection` (*whip*) | `is_protected`. Gives the leave |
 | `GET /votes/:id/recall-plan` | Gives the vote's `shortfall`, the `candidates` for recall in the order to call them, and whether that `is_enough`. Each has `member_id`, `name`, `leave_id` and `is_suggested`. It saves nothing |
 | `POST /votes/:id/recalls` (*whip*) | `member_ids`. Calls all of them back from leave for that vote, or none, and gives the `recalls` |
@@ -97,10 +97,13 @@ field that may be left out.
   recalls and broken pairs take `member_id`. Leaves also take `status`, and recalls `vote_id`.
 - If a term is corrected to begin after a pair's first day, the pair is void and excuses nobody.
   Staff can enter it again from the corrected day.
+- The days that are added to a granted leave are weighed like a request, whoever adds them. If they
+  wouldn't be granted at once, the extension gets 409 `vote_held`, `short_of_margin` or
+  `relies_on_recall`, and they need a request of their own. `GET /leaves/weighing` shows why.
 - A refusal is JSON with an `error`, and often a `code`.
 - A write that's sent again with the same `Idempotency-Key` header is done only once.
-- A request gets 500 if it needs over 5 seconds of CPU time, as a leave across 10,000 votes in a
-  chamber of 650 can.
+- A request gets 500 if it needs over 5 seconds of CPU time, as a leave or an extension across
+  10,000 votes in a chamber of 650 can.
 
 ## Who is trusted with what
 Clerks are trusted with votes and with backdated records, which lets them get around a whip:
@@ -112,6 +115,8 @@ Clerks are trusted with votes and with backdated records, which lets them get ar
   moving the member's term. They can also change a score by correcting a result or a membership.
 - They can end a recall by moving its vote and putting it back, or by shortening or withdrawing its
   leave. They can shorten or withdraw a protected leave too.
+- They can extend a protected leave, whose added days are then protected too. They can also extend a
+  pending leave after a whip has looked at it, and a grant then covers the added days.
 
 When someone leaves the office, the admin closes their account. Older builds let any whip add an
 account or take another's token, and those tokens still work. So after upgrading from one, close any
@@ -130,6 +135,8 @@ account that nobody knows, and replace any token that may be in the wrong hands.
   Each of those votes is listed, with its finding and its margin before and after. It changes the
   margin of no vote on any other day.
 - A recall changes no other vote's forecast or verdicts, even on the same day.
+- Giving a leave a later last day changes no seat's line, margin or verdict in a vote up to its old
+  last day.
 - A plan lists just the members whom the forecast shows on leave, whose party is told to give the
   wanted answer, and whose leave isn't protected. They're in the order that NOTES.md gives, going by
   the counts of recalls that it's handed. Its shortfall is exact, and it's enough exactly if one
@@ -151,6 +158,7 @@ each of these stops somewhere.
 | Turning a stored vote into the one that the calculations take keeps its day, wanted answer, required margin and instructions | Reading it, and the rest of the history, from the tables |
 | Each write to a term, a membership, a side or a pair is followed by settling the pairs for that row, unless the write fails. Only src/register.stet can write those tables, which the compiler checks | That settling finds the right pairs, and stores their lapses. A new way to write in that module needs a claim of its own, and nothing settles the pairs after another program's write |
 | `POST /leaves` saves a request as granted exactly if it was found safe, against every vote that was loaded. No route can have `leaves.insert` add a granted leave unless it was found safe in the same transaction, after any other leave that the route added | That every vote on its days is loaded, and requests that arrive together. The proof wouldn't cover a second insert statement in src/leaves.stet |
+| `PATCH /leaves/:id` gives the leave that it found, with only its last day changed. It succeeds in extending a granted one only if the added days were found safe for its member | That this is the leave that's stored, that a safe extension is accepted, which code a refusal has and that it's rolled back, and requests that arrive together. A new way to extend a leave needs a claim of its own, since the database doesn't check margins |
 | Every route but `GET /healthz` asks for a token, and those under `/accounts` are for whips, as are those that add a recall or remove one by its id | Whose a token is, which role counts as a whip's, and that only a whip decides or protects leave |
 | The check for adding or closing an account passes just account 1. The check for issuing a token passes just account 1, or a whip who asks for their own | That each route makes the right check, and that the token is stored for the account that was checked |
 
@@ -160,18 +168,22 @@ each of these stops somewhere.
 - No token is stored for the admin, whose only one is ADMIN_TOKEN.
 - A closed account has no token, and is never reopened. The admin's is never closed.
 - Every ballot is from a seated member who isn't suspended.
-- A leave's last day never moves later. One that wasn't granted when it was added can only be
-  granted while it's pending, and in the name of a whip.
+- A member's pending and granted leaves never overlap.
+- Only a pending or a granted leave's last day moves later, and a granted one's never over a held
+  vote.
+- A leave that wasn't granted when it was added can only be granted while it's pending, and in the
+  name of a whip.
 - A member has at most one recall for a vote. Its leave is their own, is granted, isn't protected,
   and covers the vote's day.
 
 **Also only tested:** finding broken pairs, choosing the votes in a member's record, refusing a pair
 whose members aren't seated, keeping a held vote fixed, and ending a token when it's replaced. For
 recalls, so are counting each member's days, marking who is suggested, recalling only a plan's
-candidates, removing a recall at the right times, and `has_voted`.
+candidates, removing a recall at the right times, keeping it when its leave is extended, and
+`has_voted`.
 - src/model.tests compares the server with a day-by-day model on 64 random histories, of six members
   and five seats over four days. They use every route that writes a term, membership, side,
   suspension, pair, leave, recall, vote or result.
 - src/main.tests tries every route as a whip, a clerk and a stranger, and searches for a 500.
-- test/full_house.py races two built servers, for leave in a chamber of 650 seats, for a token as
-  its account is closed, and for a recall as its leave is protected.
+- test/full_house.py races two built servers, for leave and extensions in a chamber of 650 seats,
+  for a token as its account is closed, and for a recall as its leave is protected.
