@@ -123,28 +123,30 @@ account or take another's token, and those tokens still work. So after upgrading
 account that nobody knows, and replace any token that may be in the wrong hands.
 
 ## How sure we are
-**Proved of the calculations** in src/rules, for any history that they're given:
+**Proved of the calculations** in src/rules, for any history that they're given. That a route gives
+them the right history and votes, and sends on their answer unchanged, is only tested, except where
+the table below says more.
 - A forecast has exactly one line for each seat. It names the seat's holder on that day, their party
   and their standing, and is marked as recalled exactly if they're expected in spite of a leave.
   Each total counts the lines of its own standing, so they add up to the seats.
 - Its margin counts just the members who have a seat and an instruction to vote aye or no, and who
   aren't suspended, paired, or on leave without a recall for that vote. It's the margin for the
   answer that the whip wants.
-- A leave is found safe exactly if every vote on its days is still to come, and would keep its
-  required margin once the leave is granted, both with its recalls and with all of them removed.
-  Each of those votes is listed, with its finding and its margin before and after. It changes the
-  margin of no vote on any other day.
+- A leave is found safe exactly if no vote on its days has a result yet, and each would keep its
+  required margin once the leave is granted, both with and without that vote's recalls. Each of those
+  votes is listed, with its finding and its margin before and after. The leave changes the margin of
+  no vote on any other day.
 - A recall changes no other vote's forecast or verdicts, even on the same day.
 - Giving a leave a later last day changes no seat's line, margin or verdict in a vote up to its old
   last day.
-- A plan lists just the members whom the forecast shows on leave, whose party is told to give the
-  wanted answer, and whose leave isn't protected. They're in the order that NOTES.md gives, going by
-  the counts of recalls that it's handed. Its shortfall is exact, and it's enough exactly if one
-  more vote from each would keep the margin.
+- A recall plan lists just the members whom the forecast shows on leave, whose party is told to give
+  the wanted answer, and whose leave isn't protected. They're in the order that NOTES.md gives. Its
+  shortfall is exact, and it's enough exactly if one more vote for each entry would keep the margin.
+  That nobody is listed twice is only tested, as is counting the recalls that decide the order.
 - A pair lapses on the first of its days on which both are on one side or in one party, or either
   has no seat, and for no other reason. The cause that's given is the real one.
 - A ballot is judged by the instruction of the member's party on the vote's day. A later switch
-  changes neither that verdict nor whether a pair had lapsed by that day.
+  of party changes neither that verdict nor whether a pair had lapsed by that day.
 - Nobody is marked down for staying away while suspended, paired, or on leave without a recall for
   that vote. Anyone else who was told to vote aye or no, and stayed away, is marked absent.
 - A score counts each verdict in its own total, and its percentage is the one in NOTES.md. A score
@@ -156,8 +158,8 @@ each of these stops somewhere.
 | What's proved | What's only tested |
 |-|-|
 | Turning a stored vote into the one that the calculations take keeps its day, wanted answer, required margin and instructions | Reading it, and the rest of the history, from the tables |
-| Each write to a term, a membership, a side or a pair is followed by settling the pairs for that row, unless the write fails. Only src/register.stet can write those tables, which the compiler checks | That settling finds the right pairs, and stores their lapses. A new way to write in that module needs a claim of its own, and nothing settles the pairs after another program's write |
-| `POST /leaves` saves a request as granted exactly if it was found safe, against every vote that was loaded. No route can have `leaves.insert` add a granted leave unless it was found safe in the same transaction, after any other leave that the route added | That every vote on its days is loaded, and requests that arrive together. The proof wouldn't cover a second insert statement in src/leaves.stet |
+| Each write to a term, a membership, a side or a pair is followed by settling that row's pairs, unless the write fails. To settle a pair is to work out again when it lapses. Only src/register.stet can write those tables, which the compiler checks | That settling finds the right pairs, and stores their lapses. A new way to write in that module needs a claim of its own, and nothing settles the pairs after another program's write |
+| `POST /leaves` saves a request as granted exactly if it was found safe. Every vote that was loaded is weighed. No route can have `leaves.insert` add a granted leave unless it was found safe in the same transaction, after any other leave that the route added | That every vote on its days is loaded, that each is weighed with its stored day, margin and instructions, and requests that arrive together. The proof wouldn't cover a second insert statement in src/leaves.stet |
 | `PATCH /leaves/:id` gives the leave that it found, with only its last day changed. It succeeds in extending a granted one only if the added days were found safe for its member | That this is the leave that's stored, that a safe extension is accepted, which code a refusal has and that it's rolled back, and requests that arrive together. A new way to extend a leave needs a claim of its own, since the database doesn't check margins |
 | Every route but `GET /healthz` asks for a token, and those under `/accounts` are for whips, as are those that add a recall or remove one by its id | Whose a token is, which role counts as a whip's, and that only a whip decides or protects leave |
 | The check for adding or closing an account passes just account 1. The check for issuing a token passes just account 1, or a whip who asks for their own | That each route makes the right check, and that the token is stored for the account that was checked |
@@ -178,9 +180,8 @@ each of these stops somewhere.
 
 **Also only tested:** finding broken pairs, choosing the votes in a member's record, refusing a pair
 whose members aren't seated, keeping a held vote fixed, and ending a token when it's replaced. For
-recalls, so are counting each member's days, marking who is suggested, recalling only a plan's
-candidates, removing a recall at the right times, keeping it when its leave is extended, and
-`has_voted`.
+recalls, so are marking who is suggested, recalling only a plan's candidates, removing a recall at
+the right times, keeping it when its leave is extended, and `has_voted`.
 - src/model.tests compares the server with a day-by-day model on 64 random histories, of six members
   and five seats over four days. They use every route that writes a term, membership, side,
   suspension, pair, leave, recall, vote or result.
