@@ -52,6 +52,8 @@ pub fn refusal(reply: Reply) -> Text { "{reply.status()} {reply.text_at("code")}
 // The day on which each scene's parties and members begin.
 pub const opening: Str = "2027-01-01"
 
+pub fn march(day: Int) -> Text { "2027-03-{day.zero_pad(2)}" }
+
 pub fn align(party_id: Int, side: Str, from: Str) -> Reply {
   whip().put("/parties/{party_id}/sides/{from}", json.object().put("side", side).finish())
 }
@@ -148,6 +150,12 @@ pub fn standings(vote_id: Int) -> Text {
 pub fn hold(vote_id: Int, aye: [Int], no: [Int], abstain: [Int] = []) -> Reply {
   body = json.object().put("aye", aye).put("no", no).put("abstain", abstain).finish()
   whip().put("/votes/{vote_id}/result", body)
+}
+
+// The verdict on each of a member's votes, in order.
+pub fn verdicts(member_id: Int) -> Text {
+  listed = whip().get("/members/{member_id}/votes")
+  List.filled_by(listed.int_at("items.size"), at => listed.text_at("items.{at}.verdict")).join(" ")
 }
 
 pub fn leave_request(member_id: Int, first_day: Str, last_day: Str) -> Text {

@@ -3,8 +3,8 @@ import tasks
 import server/scenarios { Reply, TestClient }
 import server/test_db
 import ./helpers {
-  House, add_clerk, ask_leave, created, during, end_on, hold, leave_request, margin_of, motion,
-  open_house, protect, race, recall_for, refusal, standings, test_keys, whip, with_server,
+  House, add_clerk, ask_leave, created, during, end_on, hold, leave_request, march, margin_of,
+  motion, open_house, protect, race, recall_for, refusal, standings, test_keys, whip, with_server,
   with_upgrade,
 }
 
@@ -267,8 +267,6 @@ test "an upgrade leaves every leave unprotected, and every margin and score as i
 }
 
 // ## Extending
-
-fn march(day: Int) -> Text { "2027-03-{day.zero_pad(2)}" }
 
 // Members 1 to 8 are Reds, and 9 to 12 Blues, so a vote's margin is 4 if nobody is away.
 fn open_office() -> (House, TestClient) { (open_house(8, 4), add_clerk("ann")) }

@@ -3,15 +3,13 @@ import keys { KeyChecks }
 import server/scenarios { Reply }
 import server/test_db
 import ./helpers {
-  House, add_clerk, add_with_role, ask_leave, created, during, end_on, hold, join, margin_of,
+  House, add_clerk, add_with_role, ask_leave, created, during, end_on, hold, join, march, margin_of,
   motion, open_house, pair_up, protect, race, recall_for, refusal, standings, suspend, test_keys,
-  whip, with_server,
+  verdicts, whip, with_server,
 }
 
 with scenarios
 with Keys, KeyChecks = test_keys()
-
-fn march(day: Int) -> Text { "2027-03-0{day}" }
 
 fn grant_first_week(member_ids: [Int]) {
   for id in member_ids {
@@ -41,10 +39,6 @@ fn recalled_seats(vote_id: Int) -> List<Int> {
   json.decode<List<Seat>>(whip().get("/votes/{vote_id}/forecast").json_at("seats"))
     .filter(seat => seat.is_recalled)
     .map(seat => seat.seat_id)
-}
-
-fn verdicts(member_id: Int) -> Text {
-  column(whip().get("/members/{member_id}/votes"), "items", "verdict").replace(`"`, "")
 }
 
 // ## Recalling

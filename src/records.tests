@@ -1,17 +1,12 @@
 import keys { KeyChecks }
 import server/scenarios
 import ./helpers {
-  add_seated, ask_leave, during, end_on, hold, join, open_house, pair_up, suspend, test_keys, whip,
-  with_server,
+  add_seated, ask_leave, during, end_on, hold, join, open_house, pair_up, suspend, test_keys,
+  verdicts, whip, with_server,
 }
 
 with scenarios
 with Keys, KeyChecks = test_keys()
-
-fn verdicts(member_id: Int) -> Text {
-  listed = whip().get("/members/{member_id}/votes")
-  List.filled_by(listed.int_at("items.size"), at => listed.text_at("items.{at}.verdict")).join(" ")
-}
 
 test "a defector's past is scored by their old party, and the rest by their new one" {
   with_server(() => {
