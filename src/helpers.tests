@@ -152,6 +152,11 @@ pub fn hold(vote_id: Int, aye: [Int], no: [Int], abstain: [Int] = []) -> Reply {
   whip().put("/votes/{vote_id}/result", body)
 }
 
+// Everyone votes as `schedule` told them to, but for those who are away.
+pub fn House.hold_without(self, vote_id: Int, away: [Int]) -> Reply {
+  hold(vote_id, @red.filter(id => not away.has(id)), @blue.filter(id => not away.has(id)))
+}
+
 // The verdict on each of a member's votes, in order.
 pub fn verdicts(member_id: Int) -> Text {
   listed = whip().get("/members/{member_id}/votes")

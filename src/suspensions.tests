@@ -1,7 +1,8 @@
 import keys { KeyChecks }
 import server/scenarios
 import ./helpers {
-  add_member, created, during, end_on, refusal, suspend, test_keys, whip, with_server,
+  add_member, created, during, end_on, hold, march, open_house, refusal, suspend, test_keys,
+  verdicts, whip, with_server, with_upgrade,
 }
 
 with scenarios
@@ -19,5 +20,54 @@ test "a suspension can be ended, or removed" {
     expect whip().delete(suspension).status() == 204
     expect end_on(suspension, "2027-03-01").status() == 404
     expect refusal(suspend(99, during("2027-03-01"))) == "422 unknown_member"
+  })
+}
+
+// Votes 1 and 2 are for March 2, in a chamber of 8 Reds and 4 Blues. Everyone was at the first.
+fn suspend_between_votes() {
+  expect suspend(1, during(march(2), march(6))).status() == 201
+  second = whip().get("/votes/2/forecast")
+  expect second.int_at("margin") == 3 and second.json_at("keeps_margin") == "false"
+  expect second.text_at("seats.0.standing") == "suspended"
+  expect hold(2, [2, 3, 4, 5, 6, 7, 8], [9, 10, 11, 12]).status() == 204
+  expect verdicts(1) == "followed excused"
+}
+
+test "a member who is suspended between two votes isn't counted on for the second" {
+  with_server(() => {
+    house = open_house(8, 4)
+    for _ in 1..=2 { _ = house.schedule(march(2), 4) }
+    expect house.hold_without(1, []).status() == 204
+    suspend_between_votes()
+  })
+}
+
+test "a member can be suspended on the day of a vote from before the upgrade" {
+  old_rows: Sql = """
+    insert into party (name) values ('Reds'), ('Blues');
+    insert into alignment values (1, '2027-01-01', 'government'), (2, '2027-01-01', 'opposition');
+    insert into seat (name) select 'Seat ' || n from generate_series(1, 12) n;
+    insert into member (name) select 'Member ' || n from generate_series(1, 12) n;
+    insert into membership select id, '2027-01-01', case when id <= 8 then 1 else 2 end from member;
+    insert into term (seat_id, member_id, first_day) select id, id, '2027-01-01' from member;
+    insert into vote (title, day, wanted, required_margin, is_held)
+    values ('First', '2027-03-02', 'aye', 4, true), ('Second', '2027-03-02', 'aye', 4, false);
+    insert into instruction values (1, 1, 'aye'), (1, 2, 'no'), (2, 1, 'aye'), (2, 2, 'no');
+    insert into ballot select 1, id, case when id <= 8 then 'aye' else 'no' end from member
+    """
+  with_upgrade(steps_run: 26, old_rows, () => suspend_between_votes())
+}
+
+test "a ballot on a suspension's first day is scored, and one on a later day is refused" {
+  with_server(() => {
+    house = open_house(8, 4)
+    expect suspend(1, during(march(2), march(6))).status() == 201
+    (first, later) = (house.schedule(march(2)), house.schedule(march(3)))
+    expect hold(first, house.red[1..], [1, 9, 10, 11, 12]).status() == 204
+    expect verdicts(1) == "rebelled"
+
+    expect house.hold_without(later, []).status() == 409
+    expect whip().get("/votes/{later}").json_at("is_held") == "false"
+    expect suspend(1, during(march(1), march(2))).status() == 409
   })
 }
