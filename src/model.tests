@@ -196,8 +196,10 @@ fn Model.verdict(self, member: Int, vote: Vote) -> Text {
 
 fn Model.votes_in_order(self) -> List<Vote> { @votes.sorted_by(vote => (vote.day, vote.id)) }
 
+// A suspension may have come after a vote on its first day.
 fn Model.may_vote(self, member: Int, day: Int) -> Bool {
-  @is_seated(member, day) and not @is_suspended(member, day)
+  theirs = @suspensions.filter(each => each.member == member and each.days.has(day))
+  @is_seated(member, day) and theirs.all(each => each.days.first == day)
 }
 
 fn Model.is_possible(self) -> Bool {

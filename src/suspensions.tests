@@ -1,8 +1,8 @@
 import keys { KeyChecks }
 import server/scenarios
 import ./helpers {
-  add_member, created, during, end_on, hold, march, open_house, refusal, suspend, test_keys,
-  verdicts, whip, with_server, with_upgrade,
+  add_member, created, during, end_on, hold, march, margin_of, open_house, refusal, standings,
+  suspend, test_keys, verdicts, whip, with_server, with_upgrade,
 }
 
 with scenarios
@@ -69,5 +69,31 @@ test "a ballot on a suspension's first day is scored, and one on a later day is 
     expect house.hold_without(later, []).status() == 409
     expect whip().get("/votes/{later}").json_at("is_held") == "false"
     expect suspend(1, during(march(1), march(2))).status() == 409
+  })
+}
+
+// Member 1 votes until they're suspended, which may be at any point in two days of two votes each.
+// A clerk enters the suspension at any point too.
+test "nobody is counted on or marked absent once they're suspended, whenever that's entered" {
+  days = [2, 2, 3, 3]
+  (first_missed, entered_before) = (each(0..4), each(0..4))
+  with_server(() => {
+    house = open_house(2, 1)
+    ids = days.map(day => house.schedule(march(day)))
+    for at, id in ids {
+      if at == entered_before {
+        expect suspend(1, during(march(days[first_missed]))).status() == 201
+      }
+
+      if at >= entered_before and at >= first_missed {
+        expect standings(id) == "suspended aye no" and margin_of(id) == 0
+      }
+
+      away: List<Int> = if at < first_missed { [] } else { [1] }
+      expect house.hold_without(id, away).status() == 204
+    }
+
+    expect verdicts(1)
+      == List.filled_by(4, at => if at < first_missed { "followed" } else { "excused" }).join(" ")
   })
 }
