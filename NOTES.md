@@ -20,8 +20,8 @@
    start again if they part.
 6. A past vote is scored by the party that the member belonged to on that day. A later switch never
    changes it.
-7. Nobody is marked down for an absence that was agreed or imposed. A recall takes back a leave's
-   agreement for its one vote.
+7. Nobody is marked down for an absence that was agreed or imposed, even on the day that they're
+   suspended. A recall takes back a leave's agreement for its one vote.
 8. An account has at most one token that works.
 9. A correction to a term never leaves a seat with two holders, a ballot without a seat, or a member
    in two pairs.
@@ -51,6 +51,8 @@
 - A membership or a side lasts until the next one begins. Before the first, there's none.
 - A suspension is from the chamber, so the member can't vote. One from a party is recorded as a
   spell with no party.
+- A member may have ballots on a suspension's first day, whichever is entered first, and they're
+  scored like any other. A ballot on a later day of any of their suspensions is refused.
 - The service works for one whip's office. Each vote says which answer that whip wants, and by how
   much. The margin is the members expected to give that answer, less those expected to give the
   other. Members with no instruction count for neither.

@@ -97,6 +97,9 @@ field that may be left out.
   recalls and broken pairs take `member_id`. Leaves also take `status`, and recalls `vote_id`.
 - If a term is corrected to begin after a pair's first day, the pair is void and excuses nobody.
   Staff can enter it again from the corrected day.
+- Days have no hours, so a member may have ballots on a suspension's first day. They're `suspended`
+  in all of that day's forecasts, and excused from each vote that they miss. So an absence earlier
+  that day is excused too.
 - The days that are added to a granted leave are weighed like a request, whoever adds them. If they
   wouldn't be granted at once, the extension gets 409 `vote_held`, `short_of_margin` or
   `relies_on_recall`, and they need a request of their own. `GET /leaves/weighing` shows why.
@@ -169,7 +172,7 @@ each of these stops somewhere.
 - A seat has one holder at a time, and a member one seat.
 - No token is stored for the admin, whose only one is ADMIN_TOKEN.
 - A closed account has no token, and is never reopened. The admin's is never closed.
-- Every ballot is from a seated member who isn't suspended.
+- Every ballot is from a seated member, and none is on a suspension's second day or later.
 - A member's pending and granted leaves never overlap.
 - Only a pending or a granted leave's last day moves later, and a granted one's never over a held
   vote.

@@ -291,5 +291,19 @@ pub Migrations is db.Schema {
             where vote.is_held and vote.day > old.last_day and vote.day <= new.last_day))
         """,
     ),
+    // Days have no hours, so a ballot on a suspension's first day may have come before it.
+    db_rules.always(
+      "voter_not_already_suspended",
+      "ballot",
+      """
+        not exists (
+          select 1 from vote, suspension
+          where vote.id = ballot.vote_id and suspension.member_id = ballot.member_id
+            and vote.day > suspension.first_day
+            and vote.day <= coalesce(suspension.last_day, vote.day))
+        """,
+      message: "A member would have voted while suspended.",
+    ),
+    db_rules.drop("voter_not_suspended"),
   ]
 }

@@ -42,11 +42,11 @@ test "a held vote is fixed, and isn't forecast, until its result is removed" {
   })
 }
 
-test "a member votes once, and only with a seat and no suspension" {
+test "a member votes once, and only with a seat and no suspension from an earlier day" {
   with_server(() => {
     house = open_house(2, 1)
     id = house.schedule("2027-03-09")
-    _ = suspend(3, during("2027-03-09", "2027-03-09"))
+    _ = suspend(3, during("2027-03-08", "2027-03-09"))
     expect refusal(hold(id, [1, 2], [2])) == "400 one_ballot"
     expect refusal(hold(id, [1, 99], [])) == "422 unknown_member"
     expect conflict(hold(id, [add_member("Stranger", house.reds)], [])) == no_seat
@@ -60,7 +60,7 @@ test "a correction can't take away the right to a vote that was cast" {
     _ = hold(open_house(1, 0).schedule("2027-03-09"), [1], [])
     expect conflict(end_on("/terms/1", "2027-03-08")) == no_seat
     expect conflict(whip().delete("/terms/1")) == no_seat
-    expect conflict(suspend(1, during("2027-03-09"))) == suspended
+    expect conflict(suspend(1, during("2027-03-08"))) == suspended
     expect end_on("/terms/1", "2027-03-09").status() == 200
   })
 }

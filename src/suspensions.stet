@@ -1,4 +1,5 @@
 // The days on which a member is barred from the chamber. They keep their seat, but can't vote.
+// They may still have ballots on the first day, from before they were suspended.
 import error
 import json { Json }
 import sql { Row }
