@@ -44,6 +44,12 @@ def timed(method, path, body=None):
     return reply
 
 
+def sql(statements):
+    """Runs them on the servers' database, and returns what psql prints."""
+    psql = ["psql", "-XAtq", "-v", "ON_ERROR_STOP=1", os.environ["DATABASE_URL"]]
+    return subprocess.check_output(psql, input=statements, text=True).strip()
+
+
 @contextlib.contextmanager
 def server(port):
     settings = dict(os.environ, PORT=str(port), ADMIN_TOKEN=TOKEN)
