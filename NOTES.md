@@ -33,6 +33,8 @@
 14. A recall changes no other vote, and never makes a suspended or paired member count.
 15. Extending a leave changes nothing on the days that it already covered.
 16. A member's pending and granted leaves never overlap.
+17. Requests that arrive together get the answers that they would get one at a time, even on several
+    servers. Those that clash don't stall each other.
 
 ## Other rules
 - The service keeps one chamber, and every account sees all of it.

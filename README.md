@@ -13,11 +13,14 @@ It needs a database on Postgres 14 or later, where it creates its own tables.
     export ADMIN_TOKEN=$(openssl rand -hex 16)
     DATABASE_URL=postgres://user:password@localhost/whip out/main &
 
-It listens on 127.0.0.1:8080, unless HOST or PORT is set. Several copies can share one database. A
-build from before accounts could be closed won't start on an upgraded database. Stop any that's
-still running, since it lets a whip take another's token. Upgrade every copy before the first
-recall, since a build from before recalls doesn't count them, and gets an error if it tries to end
-the leave or cancel the vote that one needs.
+It listens on 127.0.0.1:8080, unless HOST or PORT is set. Several copies can share one database. Their
+writes take turns, so a slow one, such as changing a party's side over many years, holds up the
+others. Reads don't take turns. But each waiting write holds one of its copy's 16 connections, so set
+SQL_POOL higher if more than a dozen people write at once.
+
+Stop every copy of a build from before writes took turns, and only then start this one. Side by
+side, the two could both give away a vote's last spare member. Such a build won't start on an
+upgraded database.
 
 Only this service may write its database. A write by anything else, such as psql, doesn't settle the
 pairs, and isn't kept in step with the requests that are being weighed.
@@ -164,8 +167,9 @@ each of these stops somewhere.
 | Each write to a term, a membership, a side or a pair is followed by settling that row's pairs, unless the write fails. To settle a pair is to work out again when it lapses. Only src/register.stet can write those tables, which the compiler checks | That settling finds the right pairs, and stores their lapses. A new way to write in that module needs a claim of its own, and nothing settles the pairs after another program's write |
 | `POST /leaves` saves a request as granted exactly if it was found safe. Every vote that was loaded is weighed. No route can have `leaves.insert` add a granted leave unless it was found safe in the same transaction, after any other leave that the route added | That every vote on its days is loaded, that each is weighed with its stored day, margin and instructions, and requests that arrive together. The proof wouldn't cover a second insert statement in src/leaves.stet |
 | `PATCH /leaves/:id` gives the leave that it found, with only its last day changed. It succeeds in extending a granted one only if the added days were found safe for its member | That this is the leave that's stored, that a safe extension is accepted, which code a refusal has and that it's rolled back, and requests that arrive together. A new way to extend a leave needs a claim of its own, since the database doesn't check margins |
+| Nothing is written but in a transaction that has admitted a clerk, a whip, the admin or a token's issuer. On a route that writes, admitting any of them waits for the turn | That the turn keeps every other write out, on every server, and that nothing stalls |
 | Every route but `GET /healthz` asks for a token, and those under `/accounts` are for whips, as are those that add a recall or remove one by its id | Whose a token is, which role counts as a whip's, and that only a whip decides or protects leave |
-| The check for adding or closing an account passes just account 1. The check for issuing a token passes just account 1, or a whip who asks for their own | That each route makes the right check, and that the token is stored for the account that was checked |
+| The check for adding or closing an account passes just account 1. The check for issuing a token passes just account 1, or a whip who asks for their own. Neither refuses them, unless waiting for the turn fails | That each route makes the right check, and that the token is stored for the account that was checked |
 
 **Checked by the database on every write:**
 - A member is in one pair at a time, going by the stored lapses.
@@ -191,3 +195,6 @@ the right times, keeping it when its leave is extended, and `has_voted`.
 - src/main.tests tries every route as a whip, a clerk and a stranger, and searches for a 500.
 - test/full_house.py races two built servers, for leave and extensions in a chamber of 650 seats,
   for a token as its account is closed, and for a recall as its leave is protected.
+- test/clashes.py sends bursts of writes that clash to one built server and to two. Where only one
+  can succeed, it checks every answer. In random bursts, it only checks for a 5xx. It allows no
+  deadlock.

@@ -1,19 +1,18 @@
 // Who is calling. Everyone with an account works in one whip's office, and shares all of its
 // records. A handler that takes a Clerk is open to them all, and one that takes a Whip isn't.
-// Only an Admin or a TokenIssuer can write to the accounts.
+// Only an Admin or a TokenIssuer can write to the accounts. Each of the four waits for its turn
+// before a write.
 
 import error
 import json { Json }
 import keys
 import sql { Row }
 import server/auth
+import server/db { Tx }
 import server/http { SignedIn, Staff }
 import server/row_ids
 import server/tables
-import server/verbs { NoDatabase }
-
-pub type Clerk = SignedIn<Text>
-pub type Whip = Staff<Text>
+import server/verbs
 
 // In order of rank, since the library knows a role by its number.
 pub type Role = clerk | whip
@@ -41,6 +40,44 @@ pub fn sign_in(request: http.SignInRequest, admin_token: keys.Key) -> auth.SignI
   })
 }
 
+// ## Taking turns
+
+// Writes run one at a time, across all copies of the server. Each reads what the last one saved, so
+// what it has checked is still true when it commits, and no two can deadlock. Reads don't wait.
+fn wait_for_turn(edit tx: Tx) {
+  _ = tx.one<Int>("select 1 from pg_advisory_xact_lock(hashtextextended(current_schema(), 0))")
+}
+
+data Arrival { request: http.Request }
+
+pub check Clerk {}
+
+pub Clerk is verbs.Caller<Text> {
+  checks = []
+  never_refuses = true
+  fn admit(take _by: SignedIn<Text>, given: Arrival, edit tx: Tx) -> Clerk {
+    claim if succeeds and given.request.may_write() { wait_for_turn returned _ }
+
+    if given.request.may_write() { wait_for_turn(edit tx) }
+    Clerk {}
+  }
+}
+
+pub check Whip { staff: Staff<Text> }
+
+pub Whip is verbs.Caller<Text> {
+  checks = []
+  never_refuses = true
+  fn admit(take by: Staff<Text>, given: Arrival, edit tx: Tx) -> Whip {
+    claim if succeeds and given.request.may_write() { wait_for_turn returned _ }
+
+    if given.request.may_write() { wait_for_turn(edit tx) }
+    Whip { staff: by }
+  }
+}
+
+// ## Accounts
+
 pub type Accounts {}
 
 Accounts is tables.OfMember {
@@ -54,24 +91,26 @@ pub Accounts is row_ids.Table {
 }
 
 pub fn account_rows(whip: Whip) -> sql.Rows<Accounts> {
-  Accounts.whole().for_staff(whip).read_only()
+  Accounts.whole().for_staff(whip.staff).read_only()
 }
 
 pub fn account_id(whip: Whip) -> Int {
-  whip.id.to_int() else panic("sign_in gives each caller their account's id")
+  whip.staff.id.to_int() else panic("sign_in gives each caller their account's id")
 }
 
 // ## Who may change an account
 
 // The one whip who may add and close accounts.
-pub check Admin { whip: Whip }
+pub check Admin { whip: Staff<Text> }
 
 pub Admin is verbs.Caller<Text> {
   checks = ["admin"]
-  fn admit(take by: Whip, _: (), edit _tx: NoDatabase) -> Admin {
-    claim succeeds == ((old by).id == "1")
+  fn admit(take by: Staff<Text>, _: (), edit tx: Tx) -> Admin {
+    claim succeeds == ((old by).id == "1" and wait_for_turn never failed)
+    claim if succeeds { wait_for_turn returned _ }
 
     if by.id != admin_id { fail error.forbidden("Only the admin may do that.") }
+    wait_for_turn(edit tx)
     Admin { whip: by }
   }
 }
@@ -81,14 +120,14 @@ pub fn Admin.accounts(self) -> sql.Writable<Accounts, sql.Everyone> {
 }
 
 // A whip who may issue a token for the account in the path.
-pub check TokenIssuer { whip: Whip, account_id: Int }
+pub check TokenIssuer { whip: Staff<Text>, account_id: Int }
 
 // The id is text, so that a whip is refused even if it's one that no account could have.
 data AccountPath { id: Text }
 
 pub TokenIssuer is verbs.Caller<Text> {
   checks = ["admin or own account"]
-  fn admit(take by: Whip, given: AccountPath, edit _tx: NoDatabase) -> TokenIssuer {
+  fn admit(take by: Staff<Text>, given: AccountPath, edit tx: Tx) -> TokenIssuer {
     // Nobody but the admin gets a token for an account that isn't their own.
     claim if succeeds {
       (old by).id == "1" or (old by).id.to_int() == result.account_id
@@ -97,14 +136,17 @@ pub TokenIssuer is verbs.Caller<Text> {
     // It's the account that was asked for, and a whip is never refused their own.
     claim if succeeds { given.id.to_int() == result.account_id }
     claim if given.id.to_int() is some(id) and ((old by).id == "1" or (old by).id.to_int() == id) {
-      succeeds
+      succeeds == (wait_for_turn never failed)
     }
 
+    claim if succeeds { wait_for_turn returned _ }
+
     asked = given.id.to_int()
-    if by.id != admin_id and asked != account_id(by) {
+    if by.id != admin_id and asked != by.id.to_int() {
       fail error.forbidden("Only the admin may issue another account's token.")
     }
 
+    wait_for_turn(edit tx)
     TokenIssuer { whip: by, account_id: error.found(asked) }
   }
 }

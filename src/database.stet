@@ -305,5 +305,8 @@ pub Migrations is db.Schema {
       message: "A member would have voted while suspended.",
     ),
     db_rules.drop("voter_not_suspended"),
+    // An older build doesn't wait for its turn, so it and this one could both give away a vote's
+    // last spare member.
+    db.step("writes_take_turns", "select 1 as writes_take_turns").block_rollback(),
   ]
 }

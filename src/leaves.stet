@@ -74,7 +74,7 @@ fn preview(_: Clerk, edit tx: Tx, asked: Proposal) -> Weighing {
   weigh(edit tx, asked.member_id, asked.first_day, asked.last_day)
 }
 
-// The transaction is serializable, so two requests can't both be given the last spare vote.
+// Writes take turns, so two requests can't both be given the last spare vote.
 fn ask(_: Clerk, edit tx: Tx, new: NewLeave) -> Created<Asked> {
   // What's saved is granted exactly if that same request has just been found safe.
   claim before insert(_, saved, status) {

@@ -115,6 +115,15 @@ test "a retry gets the first answer, even if a reply is lost" {
   })
 }
 
+test "copies of a request that arrive together under one key all get the first answer" {
+  with_server(() => {
+    _ = open_house(1, 0)
+    (client, body) = (whip().with_header("idempotency-key", "k"), leave_request(1, monday, friday))
+    expect tasks.map_index(4, _ => client.post("/leaves", body).int_at("leave.id")) == [1, 1, 1, 1]
+    expect whip().get("/leaves").int_at("items.size") == 1
+  })
+}
+
 test "only a whip decides a pending request, and only once" {
   with_server(() => {
     (id, clerk) = (open_house(2, 1).schedule(tuesday), add_clerk("ann"))

@@ -26,6 +26,14 @@ import ./suspensions
 import ./terms
 import ./votes
 
+// Nothing is written but in a change, and for one of the callers who wait for their turn.
+claim before Db.write inside db.change {
+  access.Clerk.admit returned _
+    or access.Whip.admit returned _
+    or access.Admin.admit returned _
+    or access.TokenIssuer.admit returned _
+}
+
 // Whichever route adds a leave, it's only granted if it was found safe in the same transaction.
 claim before leaves.insert(_, saved, status) inside db.change {
   if status is :granted {
@@ -83,9 +91,8 @@ fn main() {
   // Check the settings first, since a migration can't be undone.
   http_config.validate(host)
 
-  // Transactions behave as if they ran one at a time, across all copies of the server. So what a
-  // handler has checked is still true when it commits.
-  var opened = db.open_from_settings(db.all_serializable())
+  // Writes take turns (src/access.stet). At this level, each sees what was saved while it waited.
+  var opened = db.open_from_settings(db.all_read_committed())
   opened.migrate<database.Migrations>()
 
   // Up to four cores serve requests. They share what's created above, and the database's

@@ -109,7 +109,7 @@ fn plan_for(edit tx: Tx, vote: Vote) -> Plan {
 data NewRecalls is Json { member_ids: List<Int> }
 data Recalled is Json { recalls: List<Recall> }
 
-// The transaction is serializable, so each member is still a candidate when it commits.
+// Writes take turns, so each member is still a candidate when it commits.
 fn recall(whip: Whip, edit tx: Tx, id: Int, new: NewRecalls) -> Created<Recalled> {
   ids = new.member_ids
   error.check(not ids.is_empty(), "No member is listed.")
