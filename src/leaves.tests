@@ -506,6 +506,39 @@ fn add_day_in_sql(id: Int) -> Int {
   db.execute("update {Leaves.rows()} set last_day = last_day + 1 where id = {id}")
 }
 
+// ## Granting the days that a whip saw
+
+fn grant_until(id: Int, day: Int) -> Reply {
+  whip().post("/leaves/{id}/grant", json.object().put("last_day", march(day)).finish())
+}
+
+test "a grant that names a last day is refused if the leave now has another" {
+  with_server(() => {
+    (house, clerk) = open_office()
+    _ = (house.schedule(march(2), 4), house.schedule(march(9), 4))
+    expect outcome(1, march(2), march(2)) == "pending"
+    extended = end_leave(clerk, 1, 12)
+    expect refusal(grant_until(1, 2)) == "409 leave_changed"
+    expect whip().get("/leaves").json_at("items") == "[{extended.body}]"
+    expect extended.text_at("status") == "pending" and extended.json_at("decided_by") == "null"
+    expect (margin_of(1), margin_of(2)) == (4, 4)
+
+    expect end_leave(clerk, 1, 2).status() == 200
+    expect refusal(grant_until(1, 12)) == "409 leave_changed"
+    expect grant_until(1, 2).status() == 200 and (margin_of(1), margin_of(2)) == (3, 4)
+    expect refusal(grant_until(1, 12)) == "409 leave_settled"
+
+    // It needn't name one, but a body that it has must make sense.
+    for member_id in 2..=3 { expect outcome(member_id, march(2), march(2)) == "pending" }
+    for body in [`{"last_day":"soon"}`, `{"last_day":null}`, `{"lastday":"2027-03-02"}`, "null"] {
+      expect whip().post("/leaves/2/grant", body).status() == 400
+    }
+
+    expect whip().post("/leaves/2/grant", "").status() == 200
+    expect whip().post("/leaves/3/grant", "\{}").status() == 200 and margin_of(1) == 1
+  })
+}
+
 // ## Extending, as others act
 
 test "when several members extend or ask at once, only the spare votes are given away" {
