@@ -130,8 +130,22 @@ fn insert(edit tx: Tx, new: NewLeave, status: Status) -> Leave {
 
 fn find(edit tx: Tx, id: Int) -> Leave { error.found(tx.find<Leave>(Leaves.rows(), id)) }
 
-// A whip may grant a leave whatever it does to the numbers.
-fn grant(whip: Whip, edit tx: Tx, id: Int) -> Leave { decide(whip, edit tx, id, :granted) }
+// The leave as the whip saw it.
+data Seen { last_day: Date? }
+Seen is Json { null_is_none = false }
+
+// A whip may grant a leave whatever it does to the numbers. The body may be left out.
+fn grant(whip: Whip, edit tx: Tx, id: Int, body: http.Body, sent: http.Later<Seen>) -> Leave {
+  // A grant that names a last day never grants a leave that ends on another.
+  claim if succeeds and not body.bytes.is_empty() {
+    any http.Later<Seen>.read returned seen {
+      seen.last_day is none or seen.last_day == result.last_day
+    }
+  }
+
+  if not body.bytes.is_empty() { _ = sent.read() }
+  decide(whip, edit tx, id, :granted)
+}
 
 fn refuse(whip: Whip, edit tx: Tx, id: Int) -> Leave { decide(whip, edit tx, id, :refused) }
 

@@ -591,3 +591,13 @@ test "a leave that's extended as it's granted keeps the grant" {
     expect state_in(whip().get("/leaves"), "items.0.") == "granted false"
   })
 }
+
+test "a grant that names a last day gets no more days from an extension that races it" {
+  with_server(() => {
+    house = open_house(2, 0)
+    (_, id) = (house.schedule(march(2), 2), house.schedule(march(8), 2))
+    expect outcome(1, march(1), march(5)) == "pending"
+    statuses = race(() => end_leave(whip(), 1, 8), () => grant_until(1, 5))
+    expect statuses is (200, 409) | (409, 200) and margin_of(id) == 2
+  })
+}

@@ -478,7 +478,18 @@ fn decide_leave(edit model: Model, edit rng: Rng) -> Attempt? {
   is_allowed = leave.status == "pending"
   (verb, status) = pick<(Text, Text)>(edit rng, [("grant", "granted"), ("refuse", "refused")])
   leave.status = status
-  Attempt { reply: whip().post("/leaves/{leave.id}/{verb}", ""), is_allowed }
+  path = "/leaves/{leave.id}/{verb}"
+  if verb == "refuse" or rng.below(3) == 0 {
+    return Attempt { reply: whip().post(path, ""), is_allowed }
+  }
+
+  // This grant names a last day, which is the leave's own about half the time.
+  seen = if rng.below(3) == 0 { leave.days.last } else { pick(edit rng, week) }
+  reply = whip().post(path, json.object().put("last_day", date(seen)).finish())
+  if is_allowed and seen == leave.days.last { return Attempt { reply } }
+
+  expect refusal(reply) == if is_allowed { "409 leave_changed" } else { "409 leave_settled" }
+  Attempt { reply, is_allowed: false }
 }
 
 // The new last day may be the one that it has.
