@@ -1,14 +1,5 @@
 # Notes
 
-## Open questions about the spec
-- **May a granted leave be extended over a vote that can't spare its member?** Today, no. The ticket
-  that lets a leave run longer doesn't mention margins, but the added days are granted with nobody
-  deciding them, so rules 1 and 13 apply. The extension gets 409, and those days need a request of
-  their own, which a whip can grant. That second leave starts out unprotected.
-- **May a whip extend it anyway?** Today, no. A whip's extension is weighed like a clerk's, as their
-  request for leave is. It shows them no margins and doesn't change `decided_by`, so it doesn't
-  count as their decision. The alternative is a way for a whip to approve the added days.
-
 ## Rules that must always hold
 1. Leave is granted automatically only if every vote on its days keeps its required margin, even
    when several members ask at once. That goes for the days that are added to a granted leave too.
@@ -35,6 +26,7 @@
 16. A member's pending and granted leaves never overlap.
 17. Requests that arrive together get the answers that they would get one at a time, even on several
     servers. Those that clash don't stall each other.
+18. A grant that names a last day never grants a leave that ends on another.
 
 ## Other rules
 - The service keeps one chamber, and every account sees all of it.
@@ -71,9 +63,13 @@
   leave, with the same status, `decided_by`, protection and recalls, and so the same place in a
   plan. It stays separate from one that begins the next day.
 - A pending leave's added days aren't weighed, and may cover a held vote. It stays pending, and a
-  whip who grants it grants the days that it has by then.
+  grant that names no last day covers the days that it has by then.
+- A grant is refused for the first of these that applies: a body that doesn't fit (400), an unknown
+  leave (404), one that isn't pending (409 `leave_settled`), and another last day than the one that's
+  named (409 `leave_changed`).
 - A granted leave is extended only if a request for just the added days would be granted at once,
-  even if a whip granted the leave. The votes on the days that it already covered don't matter.
+  even if a whip granted the leave or is extending it. The votes on the days that it already covered
+  don't matter. A second leave for those days starts out unprotected.
 - An extension gets 409 for the first of these that applies: a refused or withdrawn leave
   (`leave_settled`), a day shared with another leave (`leave_overlaps`), a held vote (`vote_held`),
   and the earliest vote that's `short_of_margin` or `relies_on_recall`, which is then the code.

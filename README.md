@@ -83,7 +83,8 @@ field that may be left out.
 | `GET /votes/:id/forecast` | Gives one vote's, with every seat's standing and whether it `is_recalled` |
 | `GET`, `POST /leaves` | `member_id`, `first_day`, `last_day`. Gives the leave, and its effect on each vote |
 | `GET /leaves/weighing` | The same three in the query. Gives the effects, and saves nothing |
-| `POST /leaves/:id/grant`, `…/refuse` (*whip*) | Decides a pending leave |
+| `POST /leaves/:id/grant` (*whip*) | Grants a pending leave. It may have a body with `last_day?`, the one that the whip saw, and is 409 `leave_changed` if the leave has any other |
+| `POST /leaves/:id/refuse` (*whip*) | Refuses a pending leave |
 | `POST /leaves/:id/withdraw`; `PATCH /leaves/:id` | Withdraws a leave, or takes an earlier or a later `last_day`. Gives the leave |
 | `PUT /leaves/:id/protection` (*whip*) | `is_protected`. Gives the leave |
 | `GET /votes/:id/recall-plan` | Gives the vote's `shortfall`, the `candidates` for recall in the order to call them, and whether that `is_enough`. Each has `member_id`, `name`, `leave_id` and `is_suggested`. It saves nothing |
@@ -122,7 +123,8 @@ Clerks are trusted with votes and with backdated records, which lets them get ar
 - They can end a recall by moving its vote and putting it back, or by shortening or withdrawing its
   leave. They can shorten or withdraw a protected leave too.
 - They can extend a protected leave, whose added days are then protected too. They can also extend a
-  pending leave after a whip has looked at it, and a grant then covers the added days.
+  pending leave after a whip has looked at it, and a grant then covers the added days, unless it
+  names the `last_day` that the whip saw.
 
 When someone leaves the office, the admin closes their account. Older builds let any whip add an
 account or take another's token, and those tokens still work. So after upgrading from one, close any
@@ -167,6 +169,7 @@ each of these stops somewhere.
 | Each write to a term, a membership, a side or a pair is followed by settling that row's pairs, unless the write fails. To settle a pair is to work out again when it lapses. Only src/register.stet can write those tables, which the compiler checks | That settling finds the right pairs, and stores their lapses. A new way to write in that module needs a claim of its own, and nothing settles the pairs after another program's write |
 | `POST /leaves` saves a request as granted exactly if it was found safe. Every vote that was loaded is weighed. No route can have `leaves.insert` add a granted leave unless it was found safe in the same transaction, after any other leave that the route added | That every vote on its days is loaded, that each is weighed with its stored day, margin and instructions, and requests that arrive together. The proof wouldn't cover a second insert statement in src/leaves.stet |
 | `PATCH /leaves/:id` gives the leave that it found, with only its last day changed. It succeeds in extending a granted one only if the added days were found safe for its member | That this is the leave that's stored, that a safe extension is accepted, which code a refusal has and that it's rolled back, and requests that arrive together. A new way to extend a leave needs a claim of its own, since the database doesn't check margins |
+| A grant that names a last day only succeeds with a leave that ends on it | That this is the leave that's stored, that the right day is accepted, and which code a refusal has |
 | Nothing is written but in a transaction that has admitted a clerk, a whip, the admin or a token's issuer. On a route that writes, admitting any of them waits for the turn | That the turn keeps every other write out, on every server, and that nothing stalls |
 | Every route but `GET /healthz` asks for a token, and those under `/accounts` are for whips, as are those that add a recall or remove one by its id | Whose a token is, which role counts as a whip's, and that only a whip decides or protects leave |
 | The check for adding or closing an account passes just account 1. The check for issuing a token passes just account 1, or a whip who asks for their own. Neither refuses them, unless waiting for the turn fails | That each route makes the right check, and that the token is stored for the account that was checked |

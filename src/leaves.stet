@@ -143,15 +143,20 @@ fn grant(whip: Whip, edit tx: Tx, id: Int, body: http.Body, sent: http.Later<See
     }
   }
 
-  if not body.bytes.is_empty() { _ = sent.read() }
-  decide(whip, edit tx, id, :granted)
+  seen_last_day = if body.bytes.is_empty() { none } else { sent.read().last_day }
+  decide(whip, edit tx, id, :granted, seen_last_day)
 }
 
 fn refuse(whip: Whip, edit tx: Tx, id: Int) -> Leave { decide(whip, edit tx, id, :refused) }
 
-fn decide(whip: Whip, edit tx: Tx, id: Int, status: Status) -> Leave {
+fn decide(whip: Whip, edit tx: Tx, id: Int, status: Status, seen_last_day: Date? = none) -> Leave {
+  claim if succeeds and seen_last_day is some(day) { result.last_day == day }
+
   leave = find(edit tx, id)
   if leave.status is not :pending { fail wrong_status(leave) }
+  if seen_last_day is some(day) and day != leave.last_day {
+    fail error.conflict("The leave now has another last day.", code: "leave_changed")
+  }
 
   decided = Leave { ..leave, status, decided_by: access.account_id(whip) }
   tx.save(Leaves.rows(), leave, decided)
