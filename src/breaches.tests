@@ -1,6 +1,8 @@
 import keys { KeyChecks }
 import server/scenarios
-import ./helpers { during, hold, join, open_house, pair_up, test_keys, whip, with_server }
+import ./helpers {
+  during, hold, join, march, open_house, pair_up, test_keys, verdicts, whip, with_server,
+}
 
 with scenarios
 with Keys, KeyChecks = test_keys()
@@ -41,5 +43,25 @@ test "a pair can't be broken before it starts, or once it has lapsed" {
 
     _ = join(2, house.reds, "2027-03-09")
     expect whip().get("/broken-pairs").int_at("items.size") == 0
+  })
+}
+
+// Each row's vote, its member, and whether their partner stayed away.
+fn reported() -> List<(Int, Int, Bool)> {
+  json.decode<List<Breach>>(whip().get("/broken-pairs").json_at("items"))
+    .map(each => (each.vote_id, each.member_id, each.partner_stayed_away))
+}
+
+test "a pair that's agreed between two votes isn't broken by the first" {
+  with_server(() => {
+    house = open_house(8, 4)
+    for day in [2, 2, 3] { _ = house.schedule(march(day)) }
+    expect house.hold_without(1, []).status() == 204
+    expect pair_up(1, 9, during(march(2), march(3))).status() == 201
+    expect reported().is_empty()
+
+    _ = (house.hold_without(2, [1]), house.hold_without(3, []))
+    expect reported() == [(2, 9, true), (3, 1, false), (3, 9, false)]
+    expect verdicts(1) == "followed excused followed"
   })
 }
