@@ -65,3 +65,14 @@ test "a pair that's agreed between two votes isn't broken by the first" {
     expect verdicts(1) == "followed excused followed"
   })
 }
+
+test "whoever votes on whichever day, only both on a pair's first day are let off" {
+  (day, voters) = (each(1..=4), each<List<Int>>([], [1], [2], [1, 2]))
+  with_server(() => {
+    id = open_house(1, 1).schedule(march(day))
+    expect hold(id, [], [], voters).status() == 204
+    expect pair_up(1, 2, during(march(2), march(3))).status() == 201
+    accused: List<Int> = if (day, voters.size) is (2, 1) | (3, _) { voters } else { [] }
+    expect reported() == accused.map(member_id => (id, member_id, voters.size == 1))
+  })
+}

@@ -783,6 +783,12 @@ fn compare_broken_pairs(model: Model) {
       ballot = vote.ballots.get(member_id) else continue
       for pair in model.pairs_of(member_id, vote.day) {
         partner_id = if pair.one == member_id { pair.other } else { pair.one }
+        if vote.day == pair.days.first
+            and vote.ballots.has(pair.one)
+            and vote.ballots.has(pair.other) {
+          continue
+        }
+
         broken.push(Breach {
           pair_id: pair.id,
           vote_id: vote.id,
