@@ -102,7 +102,8 @@
 - If a pair lapses for both reasons on one day, the cause that's given is `seat_lost`.
 - Correcting the switch or the term that ended a pair restores it. If that would put someone in two
   pairs, the change is refused until one of them is shortened.
-- Any ballot breaks a pair, even an abstention. The ballot is still scored like any other.
+- On a pair's first day, a vote in which both members cast a ballot doesn't break it. Every other
+  ballot does, even an abstention. Each is still scored like any other.
 - A held vote can't be revised or canceled until its result is removed.
 - Loyalty is followed ÷ (followed + rebelled + absent), rounded down to a tenth of a percent.
   Excused and uninstructed votes are left out, as are those for which the member had no seat.

@@ -92,7 +92,7 @@ field that may be left out.
 | `GET /recalls` | Gives each recall's `id`, `vote_id`, `member_id`, `leave_id`, `recalled_by` and `has_voted`, which is null until the vote is held |
 | `DELETE /recalls/:id` (*whip*) | Removes a recall, even after the vote |
 | `GET`, `PUT`, `DELETE /votes/:id/result` | `aye`, `no` and `abstain?`, each a list of members' ids |
-| `GET /broken-pairs` | Gives each ballot that was cast by a paired member |
+| `GET /broken-pairs` | Gives each ballot that broke a pair |
 | `GET /loyalty`, `/members/:id/loyalty` | Gives each member's score, in all and by party |
 | `GET /members/:id/votes` | Gives the verdict on each vote behind that score |
 
@@ -104,6 +104,9 @@ field that may be left out.
 - Days have no hours, so a member may have ballots on a suspension's first day. They're `suspended`
   in all of that day's forecasts, and excused from each vote that they miss. So an absence earlier
   that day is excused too.
+- On a pair's first day, a vote in which both members cast a ballot doesn't break it, since it may
+  have come first. So two who really both turn up that day aren't listed, and one who voted alone
+  before the pair was agreed still is.
 - The days that are added to a granted leave are weighed like a request, whoever adds them. If they
   wouldn't be granted at once, the extension gets 409 `vote_held`, `short_of_margin` or
   `relies_on_recall`, and they need a request of their own. `GET /leaves/weighing` shows why.

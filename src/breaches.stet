@@ -1,4 +1,5 @@
-// Broken pairs. A member breaks one by casting any ballot on a day when it's in force.
+// Broken pairs. A member breaks one by casting any ballot on a day when it's in force. But if
+// both vote on its first day, that's taken to have been before they agreed it.
 import json { Json }
 import sql { Row }
 import time { Date }
@@ -30,22 +31,22 @@ fn list(_: Clerk, period: Period, filter: OfMember, paging: Paging) -> Page<Brea
   // ballot that was ever cast.
   var found: sql.Rows<Breach> = """
     select bond.pair_id, bond.member_id, bond.partner_id, covered.vote_id, covered.day,
-      covered.ballot,
-      not exists (
-        select 1 from {results.ballots()}
-        where ballot.vote_id = covered.vote_id and ballot.member_id = bond.partner_id
-      ) as partner_stayed_away
+      covered.ballot, covered.partner_stayed_away
     from (select * from {pairs.bonds()}) bond,
       lateral (
         select vote.id as vote_id, vote.day, (
           select position from {results.ballots()}
           where ballot.vote_id = vote.id and ballot.member_id = bond.member_id
-        ) as ballot
+        ) as ballot, not exists (
+          select 1 from {results.ballots()}
+          where ballot.vote_id = vote.id and ballot.member_id = bond.partner_id
+        ) as partner_stayed_away
         from {votes.in_period(period)}
         where vote.day between bond.first_day and coalesce(bond.last_day, 'infinity')
         offset 0
       ) covered
     where covered.ballot is not null
+      and (covered.partner_stayed_away or covered.day > bond.first_day)
     """
   if filter.member_id is some(id) { found = found.where("member_id = {id}") }
   db.page<Breach>(found, "day, vote_id, member_id", paging.page())
