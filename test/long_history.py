@@ -1,5 +1,5 @@
 #!/usr/bin/env python3
-"""Reads every page of the report of broken pairs, with ten years of a chamber of 650 seats.
+"""Reads every page of the lists that grow with the years, for five and ten of a chamber of 650 seats.
 
 A year has 150 sitting days, each with three held votes and 25 one-day pairs. Every paired member
 stays away, but for one each day, who votes in all three.
@@ -11,10 +11,14 @@ from office import PORTS, add_party, call, day, server, sql
 
 YEARS = int(os.environ.get("YEARS", 10))
 SITTINGS = 150
+LISTS = [
+    "/broken-pairs", "/broken-pairs?member_id=1", "/broken-pairs?from=2027-02-01&to=9999-12-31",
+    "/votes", "/pairs", "/members/1/votes", "/loyalty",
+]
 
 
 def add_years(first, last):
-    """The routes would take many minutes over this, and so would the checks on each ballot."""
+    """The routes would take minutes over this."""
     sql(f"""
         create temporary table sitting as
         select n, date '{day(0)}' + n * 365 / {SITTINGS} as day
@@ -29,8 +33,6 @@ def add_years(first, last):
         select 1 + (n * 25 + nth) % 340, 341 + (n * 25 + nth) % 310, day, day
         from sitting, generate_series(0, 24) nth order by n, nth;
 
-        alter table ballot disable trigger user,
-          drop constraint if exists ballot_vote_id_fkey, drop constraint if exists unknown_member;
         insert into ballot
         select n * 3 + nth, id, case when id <= 340 then 'aye' else 'no' end
         from sitting, generate_series(1, 3) nth, member
@@ -44,7 +46,7 @@ def add_years(first, last):
 def read_all(path):
     items, after, began = [], "", time.monotonic()
     while True:
-        page = call("GET", f"{path}?after={after}")
+        page = call("GET", f"{path}{'&' if '?' in path else '?'}after={after}")
         items += page["items"]
         if "next" not in page:
             print(f"{time.monotonic() - began:6.3f}s for {len(items)} of {path}", flush=True)
@@ -52,11 +54,43 @@ def read_all(path):
         after = page["next"]
 
 
+def rows_read():
+    """Postgres adds a connection's counts as that ends, so this waits for a server to be gone."""
+    others = """
+        select count(*) from pg_stat_activity
+        where datname = current_database() and usename = user and pid <> pg_backend_pid()"""
+    while sql(others) != "0":
+        time.sleep(0.05)
+    return int(sql("""
+        select (select sum(seq_tup_read) from pg_stat_user_tables)
+          + (select sum(idx_tup_read) from pg_stat_user_indexes)"""))
+
+
+def cost(path):
+    """Rows are counted, since times vary too much on a busy machine."""
+    before = rows_read()
+    with server(PORTS[0]):
+        assert read_all(path)
+    return rows_read() - before
+
+
 with server(PORTS[0]):
     add_party("Reds", "government", 340)
     add_party("Blues", "opposition", 310)
-    add_years(0, YEARS)
 
+# Checking 2.7 million ballots as they're added would take minutes too.
+sql("""
+    alter table ballot disable trigger user,
+      drop constraint ballot_vote_id_fkey, drop constraint unknown_member""")
+
+# Twice the history may cost a little over twice as much, but nothing like four times.
+add_years(0, YEARS // 2)
+at_half = {path: cost(path) for path in LISTS}
+add_years(YEARS // 2, YEARS)
+growth = {path: round(cost(path) / at_half[path], 1) for path in LISTS}
+assert max(growth.values()) < 2.5, growth
+
+with server(PORTS[0]):
     began = time.monotonic()
     broken = read_all("/broken-pairs")
     assert time.monotonic() - began < YEARS, "it should take a few seconds"
