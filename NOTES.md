@@ -104,6 +104,8 @@
   pairs, the change is refused until one of them is shortened.
 - On a pair's first day, a vote in which both members cast a ballot doesn't break it. Every other
   ballot does, even an abstention. Each is still scored like any other.
+- Reading all of the report of broken pairs takes a few seconds for ten years of a chamber of 650,
+  and grows only in step with the history.
 - A held vote can't be revised or canceled until its result is removed.
 - Loyalty is followed ÷ (followed + rebelled + absent), rounded down to a tenth of a percent.
   Excused and uninstructed votes are left out, as are those for which the member had no seat.

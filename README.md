@@ -204,3 +204,5 @@ the right times, keeping it when its leave is extended, and `has_voted`.
 - test/clashes.py sends bursts of writes that clash to one built server and to two. Where only one
   can succeed, it checks every answer. In random bursts, it only checks for a 5xx. It allows no
   deadlock.
+- test/long_history.py reads every page of the broken pairs, votes, pairs, loyalty and one member's
+  votes, for five and ten years of a chamber of 650. The rows that each reads may only grow in step.

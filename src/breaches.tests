@@ -76,3 +76,26 @@ test "whoever votes on whichever day, only both on a pair's first day are let of
     expect reported() == accused.map(member_id => (id, member_id, voters.size == 1))
   })
 }
+
+test "pages of any size give the whole report, even if one ends partway through a vote" {
+  limit = each(1..=4)
+  (filter, size) = each<(Str, Int)>(("", 9), ("member_id=3", 3), ("from=2027-03-03", 6))
+  with_server(() => {
+    house = open_house(2, 2)
+    for member_id in 1..=2 { _ = pair_up(member_id, member_id + 2, during(march(1))) }
+
+    // The votes' ids aren't in the order of their days, and nobody comes to one of them.
+    for day in [3, 2, 3] { _ = house.hold_without(house.schedule(march(day)), [2]) }
+    _ = hold(house.schedule(march(2)), [], [])
+
+    var found = List<Breach>(), after: Text? = ""
+    while after is some(place) {
+      page = whip().get("/broken-pairs?{filter}&limit={limit}&after={place}")
+      found.append(json.decode<List<Breach>>(page.json_at("items")))
+      after = json.parse(page.body).at("next").opt_text()
+    }
+
+    expect found.size == size
+    expect json.encode(found) == whip().get("/broken-pairs?{filter}").json_at("items")
+  })
+}

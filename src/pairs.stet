@@ -39,12 +39,14 @@ pub data Bond is Row {
   partner_id: Int,
   first_day: Date,
   last_day: Date?,
+  days: Text,  // The same days as a `daterange`, by which already_paired's index can find it.
 }
 
 pub fn bonds() -> sql.Rows<Bond> {
   """
     select pair.id as pair_id, half.member_id, half.partner_id, first_day,
-      least(last_day, lapsed_on - 1) as last_day
+      least(last_day, lapsed_on - 1) as last_day,
+      daterange(first_day, least(last_day + 1, lapsed_on)) as days
     from {register.pair_rows()},
       lateral (values (pair.member_id, pair.partner_id), (pair.partner_id, pair.member_id))
         half (member_id, partner_id)

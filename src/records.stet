@@ -73,7 +73,9 @@ fn list_marks(_: Clerk, edit tx: Tx, id: Int, period: Period, paging: Paging) ->
         and vote.day between term.first_day and coalesce(term.last_day, vote.day))
     """)
   page = votes.page(edit tx, seated_for, paging)
-  (from, to) = period.ends()
+  if page.items.is_empty() { return Page { items: [], next: none } }
+
+  (from, to) = (page.items[0].day, page.items[page.items.size - 1].day)
   loaded = history.load_members(edit tx, [id], from, to)
   cast = load_ballots(edit tx, [id], page.items.map(vote => vote.id.value))
 
