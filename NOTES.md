@@ -25,7 +25,8 @@
 15. Extending a leave changes nothing on the days that it already covered.
 16. A member's pending and granted leaves never overlap.
 17. Requests that arrive together get the answers that they would get one at a time, even on several
-    servers. Those that clash don't stall each other.
+    servers. Those that clash don't stall each other. A token is only checked as its request
+    arrives, as the last rule below says.
 18. A grant that names a last day never grants a leave that ends on another.
 
 ## Other rules
@@ -65,8 +66,8 @@
 - A pending leave's added days aren't weighed, and may cover a held vote. It stays pending, and a
   grant that names no last day covers the days that it has by then.
 - A grant is refused for the first of these that applies: a body that doesn't fit (400), an unknown
-  leave (404), one that isn't pending (409 `leave_settled`), and another last day than the one that's
-  named (409 `leave_changed`).
+  leave (404), one that isn't pending (409 `leave_settled`), and another last day than the one
+  that's named (409 `leave_changed`).
 - A granted leave is extended only if a request for just the added days would be granted at once,
   even if a whip granted the leave or is extending it. The votes on the days that it already covered
   don't matter. A second leave for those days starts out unprotected.

@@ -13,10 +13,10 @@ It needs a database on Postgres 14 or later, where it creates its own tables.
     export ADMIN_TOKEN=$(openssl rand -hex 16)
     DATABASE_URL=postgres://user:password@localhost/whip out/main &
 
-It listens on 127.0.0.1:8080, unless HOST or PORT is set. Several copies can share one database. Their
-writes take turns, so a slow one, such as changing a party's side over many years, holds up the
-others. Reads don't take turns. But each waiting write holds one of its copy's 16 connections, so set
-SQL_POOL higher if more than a dozen people write at once.
+It listens on 127.0.0.1:8080, unless HOST or PORT is set. Several copies can share one database.
+Their writes take turns, so a slow one, such as changing a party's side over many years, holds up
+the others. Reads don't take turns. But each waiting write holds one of its copy's 16 connections,
+so set SQL_POOL higher if more than a dozen people write at once.
 
 Stop every copy of a build from before writes took turns, and only then start this one. Side by
 side, the two could both give away a vote's last spare member. Such a build won't start on an
@@ -172,8 +172,8 @@ each of these stops somewhere.
 | Each write to a term, a membership, a side or a pair is followed by settling that row's pairs, unless the write fails. To settle a pair is to work out again when it lapses. Only src/register.stet can write those tables, which the compiler checks | That settling finds the right pairs, and stores their lapses. A new way to write in that module needs a claim of its own, and nothing settles the pairs after another program's write |
 | `POST /leaves` saves a request as granted exactly if it was found safe. Every vote that was loaded is weighed. No route can have `leaves.insert` add a granted leave unless it was found safe in the same transaction, after any other leave that the route added | That every vote on its days is loaded, that each is weighed with its stored day, margin and instructions, and requests that arrive together. The proof wouldn't cover a second insert statement in src/leaves.stet |
 | `PATCH /leaves/:id` gives the leave that it found, with only its last day changed. It succeeds in extending a granted one only if the added days were found safe for its member | That this is the leave that's stored, that a safe extension is accepted, which code a refusal has and that it's rolled back, and requests that arrive together. A new way to extend a leave needs a claim of its own, since the database doesn't check margins |
-| A grant that names a last day only succeeds with a leave that ends on it | That this is the leave that's stored, that the right day is accepted, and which code a refusal has |
-| Nothing is written but in a transaction that has admitted a clerk, a whip, the admin or a token's issuer. On a route that writes, admitting any of them waits for the turn | That the turn keeps every other write out, on every server, and that nothing stalls |
+| A grant that names a last day only succeeds with a leave that ends on it | Reading that day from the body, that this is the leave that's stored, that the right day is accepted, and which code a refusal has |
+| The routes write nothing but in a transaction that has admitted a clerk, a whip, the admin or a token's issuer. On a route that writes, admitting any of them waits for the turn | That the turn keeps every other write out, on every server, and that nothing stalls |
 | Every route but `GET /healthz` asks for a token, and those under `/accounts` are for whips, as are those that add a recall or remove one by its id | Whose a token is, which role counts as a whip's, and that only a whip decides or protects leave |
 | The check for adding or closing an account passes just account 1. The check for issuing a token passes just account 1, or a whip who asks for their own. Neither refuses them, unless waiting for the turn fails | That each route makes the right check, and that the token is stored for the account that was checked |
 

@@ -1,5 +1,5 @@
 #!/usr/bin/env python3
-"""Reads every page of the lists that grow with the years, for five and ten of a chamber of 650 seats.
+"""Reads every page of the long lists, for five and then ten years of a chamber of 650 seats.
 
 A year has 150 sitting days, each with three held votes and 25 one-day pairs. Every paired member
 stays away, but for one each day, who votes in all three.
