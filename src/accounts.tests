@@ -5,8 +5,8 @@ import server/db
 import server/scenarios { Reply, TestClient, anonymous, wait }
 import server/test_db
 import ./helpers {
-  add_with_role, add_clerk, ask_leave, named, open_house, refusal, test_keys, whip, with_server,
-  with_token, with_upgrade,
+  add_clerk, add_with_role, ask_leave, column, named, open_house, refusal, test_keys, whip,
+  with_server, with_token, with_upgrade,
 }
 
 with scenarios
@@ -236,11 +236,8 @@ test "an upgrade leaves every account open, and its token working" {
     """
   with_upgrade(steps_run: 19, old_rows, () => {
     expect with_token("Cy", "old-clerk").get("/seats").status() == 200
-    listed = with_token("Wyn", "old-whip").get("/accounts")
-    expect listed.int_at("items.size") == 3
-    for at, name in ["admin", "Wyn", "Cy"] {
-      expect listed.text_at("items.{at}.name") == name
-      expect listed.json_at("items.{at}.is_closed") == "false"
-    }
+    page = with_token("Wyn", "old-whip").get("/accounts")
+    expect column<Text>(page, "items", "name") == ["admin", "Wyn", "Cy"]
+    expect column<Bool>(page, "items", "is_closed") == [false, false, false]
   })
 }

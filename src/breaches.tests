@@ -1,7 +1,8 @@
 import keys { KeyChecks }
 import server/scenarios
 import ./helpers {
-  during, hold, join, march, open_house, pair_up, test_keys, verdicts, whip, with_server,
+  during, hold, join, list_in, listed, march, open_house, pair_up, test_keys, verdicts, whip,
+  with_server,
 }
 
 with scenarios
@@ -48,7 +49,7 @@ test "a pair can't be broken before it starts, or once it has lapsed" {
 
 // Each row's vote, its member, and whether their partner stayed away.
 fn reported() -> List<(Int, Int, Bool)> {
-  json.decode<List<Breach>>(whip().get("/broken-pairs").json_at("items"))
+  listed<Breach>("/broken-pairs")
     .map(each => (each.vote_id, each.member_id, each.partner_stayed_away))
 }
 
@@ -91,7 +92,7 @@ test "pages of any size give the whole report, even if one ends partway through 
     var found = List<Breach>(), after: Text? = ""
     while after is some(place) {
       page = whip().get("/broken-pairs?{filter}&limit={limit}&after={place}")
-      found.append(json.decode<List<Breach>>(page.json_at("items")))
+      found.append(list_in<Breach>(page, "items"))
       after = json.parse(page.body).at("next").opt_text()
     }
 

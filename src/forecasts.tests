@@ -1,8 +1,8 @@
 import keys { KeyChecks }
 import server/scenarios
 import ./helpers {
-  add_member, add_seated, during, elect, end_on, join, open_house, standings, suspend, test_keys,
-  whip, with_server,
+  add_member, add_seated, column, during, elect, end_on, join, open_house, standings, suspend,
+  test_keys, whip, with_server,
 }
 
 with scenarios
@@ -24,15 +24,11 @@ test "a forecast follows switches, suspensions and by-elections, each from its o
     expect standings(ids[2]) == "aye no vacant no uninstructed"
     expect standings(ids[3]) == "aye no aye no uninstructed"
 
-    listed = whip().get("/forecasts")
-    column = List.filled_by(4, at => {
-      ["margin", "has_majority", "keeps_margin"]
-        .map(name => listed.json_at("items.{at}.{name}"))
-        .join(" ")
-    })
-
-    expect column.join(", ") == "2 true true, 1 true false, -1 false false, 0 false false"
-    expect listed.json_at("items.2.tally")
+    page = whip().get("/forecasts")
+    expect column<Int>(page, "items", "margin") == [2, 1, -1, 0]
+    expect column<Bool>(page, "items", "has_majority") == [true, true, false, false]
+    expect column<Bool>(page, "items", "keeps_margin") == [true, false, false, false]
+    expect page.json_at("items.2.tally")
       == `{"aye":1,"no":2,"abstain":0,"uninstructed":1,"suspended":0,"paired":0,"on_leave":0,"vacant":1}`
   })
 }

@@ -1,5 +1,5 @@
 // What the scenes share. They run the real server beside an empty database, on a simulated network.
-import json
+import json { Json }
 import keys { FakeKeys }
 import sql
 import tasks
@@ -49,6 +49,19 @@ pub fn add_seat(name: Str) -> Int { created(whip().post("/seats", named(name).fi
 // Returns the status and the code of a refusal, as in "409 name_taken".
 pub fn refusal(reply: Reply) -> Text { "{reply.status()} {reply.text_at("code")}" }
 
+// The items of a list in a reply.
+pub fn list_in<T: Json + Owned>(reply: Reply, list: Str) -> List<T> {
+  json.decode<List<T>>(reply.json_at(list))
+}
+
+// One field of each of those items. It has to be there, even if it's null.
+pub fn column<T: Json + Owned>(reply: Reply, list: Str, field: Str) -> List<T> {
+  list_in<json.Tree>(reply, list).map(item => item.at(field).raw().decode<T>())
+}
+
+// The items on the first page of a list.
+pub fn listed<T: Json + Owned>(path: Str) -> List<T> { list_in<T>(whip().get(path), "items") }
+
 // The day on which each scene's parties and members begin.
 pub const opening: Str = "2027-01-01"
 
@@ -96,7 +109,7 @@ pub fn suspend(member_id: Int, take days: json.Writer) -> Reply {
   whip().post("/suspensions", days.put("member_id", member_id).finish())
 }
 
-data Instruction is json.Json { party_id: Int, position: Text }
+data Instruction is Json { party_id: Int, position: Text }
 
 // The body of a vote. Each instruction is a party and its position.
 pub fn motion(
@@ -143,8 +156,7 @@ pub fn margin_of(vote_id: Int) -> Int { whip().get("/votes/{vote_id}/forecast").
 
 // Each seat's standing, in order.
 pub fn standings(vote_id: Int) -> Text {
-  found = whip().get("/votes/{vote_id}/forecast")
-  List.filled_by(found.int_at("seats.size"), at => found.text_at("seats.{at}.standing")).join(" ")
+  column<Text>(whip().get("/votes/{vote_id}/forecast"), "seats", "standing").join(" ")
 }
 
 pub fn hold(vote_id: Int, aye: [Int], no: [Int], abstain: [Int] = []) -> Reply {
@@ -159,8 +171,7 @@ pub fn House.hold_without(self, vote_id: Int, away: [Int]) -> Reply {
 
 // The verdict on each of a member's votes, in order.
 pub fn verdicts(member_id: Int) -> Text {
-  listed = whip().get("/members/{member_id}/votes")
-  List.filled_by(listed.int_at("items.size"), at => listed.text_at("items.{at}.verdict")).join(" ")
+  column<Text>(whip().get("/members/{member_id}/votes"), "items", "verdict").join(" ")
 }
 
 pub fn leave_request(member_id: Int, first_day: Str, last_day: Str) -> Text {

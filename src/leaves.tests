@@ -3,9 +3,9 @@ import tasks
 import server/scenarios { Reply, TestClient }
 import server/test_db
 import ./helpers {
-  House, add_clerk, ask_leave, created, during, end_on, hold, leave_request, march, margin_of,
-  motion, open_house, protect, race, recall_for, refusal, standings, test_keys, whip, with_server,
-  with_upgrade,
+  House, add_clerk, ask_leave, column, created, during, end_on, hold, leave_request, march,
+  margin_of, motion, open_house, protect, race, recall_for, refusal, standings, test_keys, whip,
+  with_server, with_upgrade,
 }
 
 with scenarios
@@ -294,11 +294,8 @@ fn hold_without_first(vote_id: Int) {
 
 fn first_verdict() -> Text { whip().get("/members/1/votes").text_at("items.0.verdict") }
 
-data Named is Json { member_id: Int }
-
 fn candidates(vote_id: Int) -> List<Int> {
-  plan = whip().get("/votes/{vote_id}/recall-plan")
-  json.decode<List<Named>>(plan.json_at("candidates")).map(each => each.member_id)
+  column<Int>(whip().get("/votes/{vote_id}/recall-plan"), "candidates", "member_id")
 }
 
 // Returns the refusal of an extension, which has to leave the leaves and recalls as they were.

@@ -3,9 +3,9 @@ import server/request_search
 import server/scenarios
 import server/test_db
 import ./helpers {
-  add_clerk, add_member, add_party, add_seat, add_with_role, align, join, elect, end_on, ask_leave,
-  created, during, hold, motion, named, opening, pair_up, protect, recall_for, suspend, test_keys,
-  whip, with_server,
+  add_clerk, add_member, add_party, add_seat, add_with_role, align, ask_leave, created, during,
+  elect, end_on, hold, join, motion, named, opening, pair_up, protect, recall_for, suspend,
+  test_keys, whip, with_server,
 }
 
 with scenarios

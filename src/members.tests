@@ -1,6 +1,6 @@
 import keys { KeyChecks }
 import server/scenarios
-import ./helpers { add_member, add_party, join, refusal, test_keys, whip, with_server }
+import ./helpers { add_member, add_party, column, join, refusal, test_keys, whip, with_server }
 
 with scenarios
 with Keys, KeyChecks = test_keys()
@@ -21,9 +21,7 @@ test "a member's parties are listed in order, and can be corrected" {
     expect join(ann, none, "2027-09-01").status() == 204
     expect join(ann, reds, "2027-06-01").status() == 204
     expect join(ann, blues, "2027-06-01").status() == 204
-    listed = whip().get(memberships)
-    expect [0, 1, 2].map(at => listed.json_at("items.{at}.party_id")).join(" ")
-      == "{reds} {blues} null"
+    expect column<Int?>(whip().get(memberships), "items", "party_id") == [reds, blues, none]
 
     expect whip().delete("{memberships}/2027-06-01").status() == 204
     expect whip().get(memberships).int_at("items.size") == 2

@@ -5,8 +5,8 @@ import keys { KeyChecks }
 import random { Rng }
 import server/scenarios { Reply }
 import ./helpers {
-  add_member, ask_leave, during, elect, end_on, hold, join, motion, open_house, pair_up, protect,
-  recall_for, refusal, start_on, suspend, test_keys, whip, with_server,
+  add_member, ask_leave, during, elect, end_on, hold, join, list_in, listed, motion, open_house,
+  pair_up, protect, recall_for, refusal, start_on, suspend, test_keys, whip, with_server,
 }
 
 with scenarios
@@ -647,12 +647,6 @@ fn remove_result(edit model: Model, edit rng: Rng) -> Attempt? {
 }
 
 // ## What the server has to say
-
-fn list_in<T: Json + Owned>(reply: Reply, field: Str) -> List<T> {
-  json.decode<List<T>>(reply.json_at(field))
-}
-
-fn listed<T: Json + Owned>(path: Str) -> List<T> { list_in<T>(whip().get(path), "items") }
 
 data Line is Json {
   seat_id: Int,

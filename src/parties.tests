@@ -1,6 +1,6 @@
 import keys { KeyChecks }
 import server/scenarios
-import ./helpers { add_party, align, refusal, test_keys, whip, with_server }
+import ./helpers { add_party, align, column, refusal, test_keys, whip, with_server }
 
 with scenarios
 with Keys, KeyChecks = test_keys()
@@ -21,9 +21,7 @@ test "a party's sides are listed in order, and can be corrected" {
     expect whip().put("{sides}/2027-09-01", `{"side":null}`).status() == 204
     expect align(reds, "government", "2027-06-01").status() == 204
     expect align(reds, "opposition", "2027-06-01").status() == 204
-    listed = whip().get(sides)
-    expect [0, 1, 2].map(at => listed.json_at("items.{at}.side")).join(" ")
-      == `"government" "opposition" null`
+    expect column<Text?>(whip().get(sides), "items", "side") == ["government", "opposition", none]
 
     expect whip().delete("{sides}/2027-06-01").status() == 204
     expect whip().delete("{sides}/2027-06-01").status() == 404

@@ -3,9 +3,9 @@ import keys { KeyChecks }
 import server/scenarios { Reply }
 import server/test_db
 import ./helpers {
-  House, add_clerk, add_with_role, ask_leave, created, during, end_on, hold, join, march, margin_of,
-  motion, open_house, pair_up, protect, race, recall_for, refusal, standings, suspend, test_keys,
-  verdicts, whip, with_server,
+  House, add_clerk, add_with_role, ask_leave, column, created, during, end_on, hold, join, list_in,
+  march, margin_of, motion, open_house, pair_up, protect, race, recall_for, refusal, standings,
+  suspend, test_keys, verdicts, whip, with_server,
 }
 
 with scenarios
@@ -26,17 +26,15 @@ fn march_chamber() -> House {
   house
 }
 
-fn column(reply: Reply, list: Str, field: Str) -> Text {
-  List.filled_by(reply.int_at("{list}.size"), at => reply.json_at("{list}.{at}.{field}")).join(" ")
-}
-
 // The member of each recall, in order of id.
-fn recalled(query: Str = "") -> Text { column(whip().get("/recalls{query}"), "items", "member_id") }
+fn recalled(query: Str = "") -> List<Int> {
+  column<Int>(whip().get("/recalls{query}"), "items", "member_id")
+}
 
 data Seat is Json { seat_id: Int, is_recalled: Bool }
 
 fn recalled_seats(vote_id: Int) -> List<Int> {
-  json.decode<List<Seat>>(whip().get("/votes/{vote_id}/forecast").json_at("seats"))
+  list_in<Seat>(whip().get("/votes/{vote_id}/forecast"), "seats")
     .filter(seat => seat.is_recalled)
     .map(seat => seat.seat_id)
 }
@@ -57,7 +55,7 @@ test "a recall counts its member in one vote, and leaves the leave as it was" {
     expect standings(1) == "aye on_leave on_leave aye aye aye aye aye on_leave no no no"
     expect recalled_seats(1) == [1, 4] and recalled_seats(2).is_empty()
     expect [1, 2, 3].map(id => margin_of(id)) == [3, 1, 1]
-    expect column(whip().get("/forecasts"), "items", "margin") == "3 1 1"
+    expect column<Int>(whip().get("/forecasts"), "items", "margin") == [3, 1, 1]
     expect whip().get("/leaves").body == leaves_before
   })
 }
@@ -81,7 +79,7 @@ test "a request recalls all of its members or none, and only a whip's does" {
     expect clerk.post("/votes/1/recalls", `{"member_ids":[3]}`).status() == 403
     expect clerk.delete("/recalls/1").status() == 403
     expect clerk.put("/leaves/1/protection", `{"is_protected":true}`).status() == 403
-    expect column(clerk.get("/recalls"), "items", "member_id") == "4 1"
+    expect column<Int>(clerk.get("/recalls"), "items", "member_id") == [4, 1]
   })
 }
 
@@ -105,10 +103,10 @@ test "recalls name their whip, and are listed by vote and by member" {
     (_, wyn) = (march_chamber(), add_with_role("Wyn", "whip"))
     _ = recall_for(3, [2, 1, 3])
     expect wyn.post("/votes/1/recalls", `{"member_ids":[1]}`).int_at("recalls.0.recalled_by") == 2
-    expect recalled() == "2 1 3 1" and recalled("?vote_id=3") == "2 1 3"
-    expect column(whip().get("/recalls?member_id=1"), "items", "vote_id") == "3 1"
-    expect recalled("?vote_id=1&member_id=2") == ""
-    expect recalled("?after={whip().get("/recalls?limit=3").text_at("next")}") == "1"
+    expect recalled() == [2, 1, 3, 1] and recalled("?vote_id=3") == [2, 1, 3]
+    expect column<Int>(whip().get("/recalls?member_id=1"), "items", "vote_id") == [3, 1]
+    expect recalled("?vote_id=1&member_id=2").is_empty()
+    expect recalled("?after={whip().get("/recalls?limit=3").text_at("next")}") == [1]
   })
 }
 
@@ -142,7 +140,7 @@ fn hold_march_second() {
   _ = (hold(1, [1, 5, 6, 7, 8], [11, 12]), hold(2, [5, 6, 7, 8], [11, 12]))
 }
 
-fn turnout() -> Text { column(whip().get("/recalls"), "items", "has_voted") }
+fn turnout() -> List<Bool?> { column<Bool?>(whip().get("/recalls"), "items", "has_voted") }
 
 test "a recalled member who stays away is absent, until the recall is removed" {
   with_server(() => {
@@ -150,7 +148,7 @@ test "a recalled member who stays away is absent, until the recall is removed" {
     expect [1, 2, 3, 4].map(id => verdicts(id))
       == ["followed excused", "absent excused", "excused excused", "excused excused"]
     expect whip().get("/members/2/loyalty").int_at("score.absent") == 1
-    expect turnout() == "true false false"
+    expect turnout() == [true, false, false]
 
     expect refusal(recall_for(1, [4])) == "409 vote_held"
     expect whip().delete("/recalls/2").status() == 204
@@ -162,9 +160,9 @@ test "any ballot counts as having voted, for as long as the result stands" {
   with_server(() => {
     hold_march_second()
     _ = hold(1, [], [2], abstain: [3])
-    expect turnout() == "false true true"
+    expect turnout() == [false, true, true]
     _ = whip().delete("/votes/1/result")
-    expect turnout() == "null null null"
+    expect turnout() == [none, none, none]
   })
 }
 
@@ -175,16 +173,16 @@ data Listed is Json { member_id: Int, is_suggested: Bool }
 // As in "2 short, enough: 4* 3* 2", where a star marks a member who is suggested.
 fn advice(vote_id: Int) -> Text {
   found = whip().get("/votes/{vote_id}/recall-plan")
-  listed = json.decode<List<Listed>>(found.json_at("candidates"))
+  members = list_in<Listed>(found, "candidates")
     .map(each => if each.is_suggested { "{each.member_id}*" } else { "{each.member_id}" })
   enough = if json.decode<Bool>(found.json_at("is_enough")) { "enough" } else { "too few" }
-  "{found.json_at("shortfall")} short, {enough}: {listed.join(" ")}"
+  "{found.json_at("shortfall")} short, {enough}: {members.join(" ")}"
 }
 
 test "a plan spreads the burden, and leaves out protected members" {
   with_server(() => {
     (_, clerk) = (march_chamber(), add_clerk("ann"))
-    expect advice(1) == "2 short, enough: 4* 3* 2 1" and recalled() == ""
+    expect advice(1) == "2 short, enough: 4* 3* 2 1" and recalled().is_empty()
     expect clerk.get("/votes/1/recall-plan").json_at("candidates.0")
       == `{"member_id":4,"name":"Red 3","leave_id":4,"is_suggested":true}`
     expect clerk.get("/votes/99/recall-plan").status() == 404
@@ -195,7 +193,7 @@ test "a plan spreads the burden, and leaves out protected members" {
     expect advice(3) == "2 short, enough: 3* 2* 4 1"
 
     for id in 2..=4 { expect protect(id).status() == 200 }
-    expect recalled() == "1" and margin_of(1) == 2
+    expect recalled() == [1] and margin_of(1) == 2
     expect refusal(recall_for(1, [3])) == "409 cannot_recall"
     expect advice(1) == "1 short, too few: "
     expect advice(3) == "2 short, too few: 1*"
@@ -250,18 +248,18 @@ test "a recall goes when its leave no longer covers its vote, or the vote is mov
     expect margin_of(3) == 4
     retitled =
       motion(march(4), 3, [(house.reds, "aye"), (house.blues, "no")]).replace("Budget", "Tax")
-    expect whip().put("/votes/3", retitled).text_at("title") == "Tax" and recalled() == "1 2 3"
-    expect end_on("/leaves/1", march(4)).status() == 200 and recalled() == "1 2 3"
-    expect end_on("/leaves/1", march(3)).status() == 200 and recalled() == "2 3"
-    expect whip().post("/leaves/2/withdraw", "").status() == 200 and recalled() == "3"
+    expect whip().put("/votes/3", retitled).text_at("title") == "Tax" and recalled() == [1, 2, 3]
+    expect end_on("/leaves/1", march(4)).status() == 200 and recalled() == [1, 2, 3]
+    expect end_on("/leaves/1", march(3)).status() == 200 and recalled() == [2, 3]
+    expect whip().post("/leaves/2/withdraw", "").status() == 200 and recalled() == [3]
     expect margin_of(3) == 4
 
     for day in [5, 4] {
-      expect house.move(3, day).status() == 200 and recalled() == "" and margin_of(3) == 3
+      expect house.move(3, day).status() == 200 and recalled().is_empty() and margin_of(3) == 3
     }
 
     expect recall_for(3, [4]).status() == 201
-    expect whip().delete("/votes/3").status() == 204 and recalled() == ""
+    expect whip().delete("/votes/3").status() == 204 and recalled().is_empty()
   })
 }
 
@@ -269,10 +267,10 @@ test "protecting a leave removes all of its recalls for good, even for a held vo
   with_server(() => {
     hold_march_second()
     _ = recall_for(3, [2, 1])
-    expect protect(2, false).status() == 200 and recalled() == "1 2 3 2 1"
-    expect protect(2).text_at("status") == "granted" and recalled() == "1 3 1"
+    expect protect(2, false).status() == 200 and recalled() == [1, 2, 3, 2, 1]
+    expect protect(2).text_at("status") == "granted" and recalled() == [1, 3, 1]
     expect verdicts(2) == "excused excused"
-    expect protect(2, false).status() == 200 and recalled() == "1 3 1"
+    expect protect(2, false).status() == 200 and recalled() == [1, 3, 1]
   })
 }
 
@@ -287,8 +285,8 @@ test "no other change removes a recall, and nor does one that's refused" {
 
     expect whip().put("/votes/1", motion(march(3), 0, [(99, "aye")])).status() == 422
     expect end_on("/leaves/1", "2027-02-28").status() == 400
-    expect recalled() == "1 2 3 4 1"
-    expect end_on("/leaves/1", march(3)).status() == 200 and recalled() == "1 2 3 4"
+    expect recalled() == [1, 2, 3, 4, 1]
+    expect end_on("/leaves/1", march(3)).status() == 200 and recalled() == [1, 2, 3, 4]
   })
 }
 
@@ -301,7 +299,7 @@ test "the database itself keeps each recall within its member's granted, unprote
       expect recall_in_sql(member_id: 3, leave_id: 3) == 1
     }
 
-    expect recalled() == "1 3"
+    expect recalled() == [1, 3]
   })
 }
 
@@ -337,7 +335,7 @@ test "a recall doesn't outlast a change that removes it, even one that's made at
       expect (recalling, changing) is (201 | 409, 200)
     }
 
-    expect recalled() == ""
+    expect recalled().is_empty()
   })
 }
 
@@ -345,7 +343,7 @@ test "when two whips recall one member at once, just one of their lists is recal
   with_server(() => {
     _ = march_chamber()
     statuses = race(() => recall_for(1, [1, 2]), () => recall_for(1, [3, 2]))
-    expect (statuses, recalled()) is ((201, 409), "1 2") | ((409, 201), "3 2")
+    expect (statuses, recalled()) is ((201, 409), [1, 2]) | ((409, 201), [3, 2])
   })
 }
 

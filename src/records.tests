@@ -1,8 +1,8 @@
 import keys { KeyChecks }
 import server/scenarios
 import ./helpers {
-  add_seated, ask_leave, during, end_on, hold, join, open_house, pair_up, suspend, test_keys,
-  verdicts, whip, with_server,
+  add_seated, ask_leave, column, during, end_on, hold, join, open_house, pair_up, suspend,
+  test_keys, verdicts, whip, with_server,
 }
 
 with scenarios
@@ -43,8 +43,8 @@ test "only an absence with no excuse counts against a member" {
 
     expect [1, 2, 3, 4, 5, 6, 7].map(member_id => verdicts(member_id)).join(" ")
       == "excused excused excused absent absent excused uninstructed"
-    listed = whip().get("/loyalty")
-    expect List.filled_by(7, at => listed.json_at("items.{at}.score.percent")).join(" ")
+    scores = column<json.Tree>(whip().get("/loyalty"), "items", "score")
+    expect scores.map(score => score.at("percent").raw().json()).join(" ")
       == "null null null 0.0 0.0 null null"
   })
 }
