@@ -5,7 +5,7 @@ import server/db
 import server/scenarios { Reply, TestClient, anonymous, wait }
 import server/test_db
 import ./helpers {
-  add_clerk, add_with_role, ask_leave, column, named, open_house, refusal, test_keys, whip,
+  add_clerk, add_with_role, ask_leave, column, march, named, open_house, refusal, test_keys, whip,
   with_server, with_token, with_upgrade,
 }
 
@@ -112,8 +112,8 @@ test "the admin is told if there's no account to issue a token for" {
 test "a new whip decides leave in their own name" {
   with_server(() => {
     bo = add_with_role("bo", "whip")
-    _ = open_house(1, 0).schedule("2027-03-09")
-    expect ask_leave(1, "2027-03-09", "2027-03-09").text_at("leave.status") == "pending"
+    _ = open_house(1, 0).schedule(march(9))
+    expect ask_leave(1, march(9), march(9)).text_at("leave.status") == "pending"
     expect bo.post("/leaves/1/grant", "").int_at("decided_by") == 2
   })
 }
@@ -152,8 +152,8 @@ test "nobody but the admin can close an account, even their own" {
 test "a closed account's token stops working for good, and its decisions stand" {
   with_server(() => {
     (wyn, vi, cy) = add_wyn_vi_and_cy()
-    _ = open_house(3, 2).schedule("2027-03-02")
-    expect ask_leave(1, "2027-03-02", "2027-03-02").text_at("leave.status") == "pending"
+    _ = open_house(3, 2).schedule(march(2))
+    expect ask_leave(1, march(2), march(2)).text_at("leave.status") == "pending"
     expect wyn.post("/leaves/1/grant", "").status() == 200
 
     closed = `{"id":2,"name":"Wyn","role":"whip","is_closed":true}`

@@ -11,10 +11,10 @@ with Keys, KeyChecks = test_keys()
 test "a broken pair names who turned up, and whether their partner kept it" {
   with_server(() => {
     house = open_house(2, 1)
-    _ = pair_up(1, 3, during("2027-03-08"))
-    _ = hold(house.schedule("2027-03-08"), [2], [])
-    _ = hold(house.schedule("2027-03-09"), [2], [3])
-    _ = hold(house.schedule("2027-03-10"), [2], [3], [1])
+    _ = pair_up(1, 3, during(march(8)))
+    _ = hold(house.schedule(march(8)), [2], [])
+    _ = hold(house.schedule(march(9)), [2], [3])
+    _ = hold(house.schedule(march(10)), [2], [3], [1])
 
     broken = whip().get("/broken-pairs")
     expect broken.int_at("items.size") == 3
@@ -24,7 +24,7 @@ test "a broken pair names who turned up, and whether their partner kept it" {
       == `{"pair_id":1,"vote_id":3,"day":"2027-03-10","member_id":1,"ballot":"abstain","partner_id":3,"partner_stayed_away":false}`
 
     expect whip().get("/broken-pairs?member_id=1").int_at("items.size") == 1
-    expect whip().get("/broken-pairs?to=2027-03-09").int_at("items.size") == 1
+    expect whip().get("/broken-pairs?to={march(9)}").int_at("items.size") == 1
     next = whip().get("/broken-pairs?limit=2").text_at("next")
     expect whip().get("/broken-pairs?after={next}").json_at("items")
       == "[{broken.json_at("items.2")}]"
@@ -34,15 +34,15 @@ test "a broken pair names who turned up, and whether their partner kept it" {
 test "a pair can't be broken before it starts, or once it has lapsed" {
   with_server(() => {
     house = open_house(1, 1)
-    _ = pair_up(1, 2, during("2027-03-09", "2027-03-31"))
-    for day in ["08", "09", "10"] { _ = hold(house.schedule("2027-03-{day}"), [1], []) }
+    _ = pair_up(1, 2, during(march(9), march(31)))
+    for day in [8, 9, 10] { _ = hold(house.schedule(march(day)), [1], []) }
     expect whip().get("/broken-pairs").int_at("items.size") == 2
 
-    _ = join(2, house.reds, "2027-03-10")
+    _ = join(2, house.reds, march(10))
     broken = whip().get("/broken-pairs")
-    expect broken.int_at("items.size") == 1 and broken.text_at("items.0.day") == "2027-03-09"
+    expect broken.int_at("items.size") == 1 and broken.text_at("items.0.day") == march(9)
 
-    _ = join(2, house.reds, "2027-03-09")
+    _ = join(2, house.reds, march(9))
     expect whip().get("/broken-pairs").int_at("items.size") == 0
   })
 }
@@ -80,7 +80,7 @@ test "whoever votes on whichever day, only both on a pair's first day are let of
 
 test "pages of any size give the whole report, even if one ends partway through a vote" {
   limit = each(1..=4)
-  (filter, size) = each<(Str, Int)>(("", 9), ("member_id=3", 3), ("from=2027-03-03", 6))
+  (filter, size) = each<(Str, Int)>(("", 9), ("member_id=3", 3), ("from={march(3)}", 6))
   with_server(() => {
     house = open_house(2, 2)
     for member_id in 1..=2 { _ = pair_up(member_id, member_id + 2, during(march(1))) }

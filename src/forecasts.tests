@@ -1,8 +1,8 @@
 import keys { KeyChecks }
 import server/scenarios
 import ./helpers {
-  add_member, add_seated, column, during, elect, end_on, join, open_house, standings, suspend,
-  test_keys, whip, with_server,
+  add_member, add_seated, column, during, elect, end_on, join, march, open_house, standings,
+  suspend, test_keys, whip, with_server,
 }
 
 with scenarios
@@ -12,12 +12,12 @@ test "a forecast follows switches, suspensions and by-elections, each from its o
   with_server(() => {
     house = open_house(3, 1)
     _ = add_seated("Independent", none)
-    ids = ["09", "10", "11", "12"].map(day => house.schedule("2027-03-{day}", 2))
+    ids = [9, 10, 11, 12].map(day => house.schedule(march(day), 2))
 
-    _ = suspend(house.red[0], during("2027-03-10", "2027-03-10"))
-    _ = join(house.red[1], house.blues, "2027-03-11")
-    _ = end_on("/terms/{house.red[2]}", "2027-03-10")
-    _ = elect(add_member("Newcomer", house.reds), house.red[2], during("2027-03-12"))
+    _ = suspend(house.red[0], during(march(10), march(10)))
+    _ = join(house.red[1], house.blues, march(11))
+    _ = end_on("/terms/{house.red[2]}", march(10))
+    _ = elect(add_member("Newcomer", house.reds), house.red[2], during(march(12)))
 
     expect standings(ids[0]) == "aye aye aye no uninstructed"
     expect standings(ids[1]) == "suspended aye aye no uninstructed"
@@ -35,9 +35,9 @@ test "a forecast follows switches, suspensions and by-elections, each from its o
 
 test "a day with no votes has no forecasts" {
   with_server(() => {
-    _ = open_house(1, 0).schedule("2027-03-09")
-    expect whip().get("/forecasts?from=2027-03-09&to=2027-03-09").int_at("items.size") == 1
-    expect whip().get("/forecasts?from=2027-03-10").int_at("items.size") == 0
+    _ = open_house(1, 0).schedule(march(9))
+    expect whip().get("/forecasts?from={march(9)}&to={march(9)}").int_at("items.size") == 1
+    expect whip().get("/forecasts?from={march(10)}").int_at("items.size") == 0
     expect whip().get("/votes/99/forecast").status() == 404
   })
 }

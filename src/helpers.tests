@@ -62,10 +62,20 @@ pub fn column<T: Json + Owned>(reply: Reply, list: Str, field: Str) -> List<T> {
 // The items on the first page of a list.
 pub fn listed<T: Json + Owned>(path: Str) -> List<T> { list_in<T>(whip().get(path), "items") }
 
-// The day on which each scene's parties and members begin.
-pub const opening: Str = "2027-01-01"
-
-pub fn march(day: Int) -> Text { "2027-03-{day.zero_pad(2)}" }
+// The days of 2027, on whose first day each scene's parties and members begin. A date is only
+// written out inside raw JSON or SQL, or if it's in another year or doesn't exist.
+pub fn january(day: Int) -> Text { day_in(1, day) }
+pub fn february(day: Int) -> Text { day_in(2, day) }
+pub fn march(day: Int) -> Text { day_in(3, day) }
+pub fn april(day: Int) -> Text { day_in(4, day) }
+pub fn may(day: Int) -> Text { day_in(5, day) }
+pub fn june(day: Int) -> Text { day_in(6, day) }
+pub fn july(day: Int) -> Text { day_in(7, day) }
+pub fn august(day: Int) -> Text { day_in(8, day) }
+pub fn september(day: Int) -> Text { day_in(9, day) }
+pub fn october(day: Int) -> Text { day_in(10, day) }
+pub fn december(day: Int) -> Text { day_in(12, day) }
+fn day_in(month: Int, day: Int) -> Text { "2027-{month.zero_pad(2)}-{day.zero_pad(2)}" }
 
 pub fn align(party_id: Int, side: Str, from: Str) -> Reply {
   whip().put("/parties/{party_id}/sides/{from}", json.object().put("side", side).finish())
@@ -73,7 +83,7 @@ pub fn align(party_id: Int, side: Str, from: Str) -> Reply {
 
 pub fn add_party(name: Str, side: Str) -> Int {
   id = created(whip().post("/parties", named(name).finish()))
-  expect align(id, side, opening).status() == 204
+  expect align(id, side, january(1)).status() == 204
   id
 }
 
@@ -83,7 +93,7 @@ pub fn join(member_id: Int, party_id: Int?, from: Str) -> Reply {
 
 pub fn add_member(name: Str, party_id: Int?) -> Int {
   id = created(whip().post("/members", named(name).finish()))
-  expect join(id, party_id, opening).status() == 204
+  expect join(id, party_id, january(1)).status() == 204
   id
 }
 
@@ -143,7 +153,7 @@ pub fn open_house(red_seats: Size, blue_seats: Size) -> House {
 
 pub fn add_seated(name: Str, party_id: Int?) -> Int {
   id = add_member(name, party_id)
-  expect created(elect(id, add_seat(name), during(opening))) == id
+  expect created(elect(id, add_seat(name), during(january(1)))) == id
   id
 }
 

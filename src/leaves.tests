@@ -11,19 +11,15 @@ import ./helpers {
 with scenarios
 with Keys, KeyChecks = test_keys()
 
-const monday: Str = "2027-03-08"
-const tuesday: Str = "2027-03-09"
-const friday: Str = "2027-03-12"
-
 fn outcome(member_id: Int, first_day: Str, last_day: Str) -> Text {
   ask_leave(member_id, first_day, last_day).text_at("leave.status")
 }
 
 test "leave is granted until the margin is used up, and a pending one isn't counted" {
   with_server(() => {
-    id = open_house(3, 1).schedule(tuesday)
-    expect outcome(1, monday, friday) == "granted"
-    second = ask_leave(2, monday, friday)
+    id = open_house(3, 1).schedule(march(9))
+    expect outcome(1, march(8), march(12)) == "granted"
+    second = ask_leave(2, march(8), march(12))
     expect second.text_at("leave.status") == "pending"
     expect second.json_at("effects")
       == `[{"vote_id":1,"required_margin":1,"margin_before":1,"margin_after":0,"finding":"short_of_margin"}]`
@@ -36,41 +32,42 @@ test "leave is granted until the margin is used up, and a pending one isn't coun
 test "a whip who wants a vote lost can only spare the noes that aren't needed" {
   with_server(() => {
     house = open_house(1, 3)
-    body = motion(tuesday, 1, [(house.reds, "aye"), (house.blues, "no")], wanted: "no")
+    body = motion(march(9), 1, [(house.reds, "aye"), (house.blues, "no")], wanted: "no")
     id = created(whip().post("/votes", body))
     expect margin_of(id) == 2
-    expect outcome(2, monday, friday) == "granted" and outcome(3, monday, friday) == "pending"
-    expect outcome(1, monday, friday) == "granted" and margin_of(id) == 2
+    expect outcome(2, march(8), march(12)) == "granted"
+      and outcome(3, march(8), march(12)) == "pending"
+    expect outcome(1, march(8), march(12)) == "granted" and margin_of(id) == 2
   })
 }
 
 test "a majority for the other answer spares nobody" {
   with_server(() => {
     house = open_house(3, 1)
-    id = house.schedule(tuesday, 0)
-    body = motion(tuesday, 0, [(house.reds, "aye"), (house.blues, "no")], wanted: "no")
+    id = house.schedule(march(9), 0)
+    body = motion(march(9), 0, [(house.reds, "aye"), (house.blues, "no")], wanted: "no")
     expect whip().put("/votes/{id}", body).text_at("wanted") == "no"
     expect margin_of(id) == -2
       and whip().get("/forecasts").json_at("items.0.has_majority") == "false"
-    expect outcome(4, monday, friday) == "pending"
+    expect outcome(4, march(8), march(12)) == "pending"
   })
 }
 
 test "every vote on a leave's days counts, including its first and last" {
   with_server(() => {
     house = open_house(4, 1)
-    _ = (house.schedule(monday, 1), house.schedule(tuesday, 3))
-    expect outcome(1, monday, tuesday) == "pending"
-    expect outcome(2, tuesday, friday) == "pending"
-    expect outcome(3, monday, monday) == "granted"
-    expect outcome(3, "2027-03-10", friday) == "granted"
+    _ = (house.schedule(march(8), 1), house.schedule(march(9), 3))
+    expect outcome(1, march(8), march(9)) == "pending"
+    expect outcome(2, march(9), march(12)) == "pending"
+    expect outcome(3, march(8), march(8)) == "granted"
+    expect outcome(3, march(10), march(12)) == "granted"
   })
 }
 
 test "leave for a vote that has been held waits for a whip" {
   with_server(() => {
-    _ = hold(open_house(3, 0).schedule(tuesday), [2, 3], [])
-    asked = ask_leave(1, monday, friday)
+    _ = hold(open_house(3, 0).schedule(march(9)), [2, 3], [])
+    asked = ask_leave(1, march(8), march(12))
     expect asked.text_at("leave.status") == "pending"
     expect asked.text_at("effects.0.finding") == "already_held"
   })
@@ -78,8 +75,8 @@ test "leave for a vote that has been held waits for a whip" {
 
 test "a request can be weighed without making it" {
   with_server(() => {
-    id = open_house(3, 1).schedule(tuesday)
-    weighed = whip().get("/leaves/weighing?member_id=1&first_day={monday}&last_day={friday}")
+    id = open_house(3, 1).schedule(march(9))
+    weighed = whip().get("/leaves/weighing?member_id=1&first_day={march(8)}&last_day={march(12)}")
     expect weighed.json_at("is_safe") == "true" and weighed.int_at("effects.0.margin_after") == 1
     expect margin_of(id) == 2 and whip().get("/leaves").int_at("items.size") == 0
   })
@@ -88,18 +85,18 @@ test "a request can be weighed without making it" {
 test "a request needs a real member, days in order and no overlap" {
   with_server(() => {
     _ = open_house(1, 0)
-    expect refusal(ask_leave(99, monday, friday)) == "422 unknown_member"
-    expect refusal(ask_leave(1, friday, monday)) == "400 days_in_order"
-    expect outcome(1, monday, tuesday) == "granted"
-    expect refusal(ask_leave(1, tuesday, friday)) == "409 leave_overlaps"
+    expect refusal(ask_leave(99, march(8), march(12))) == "422 unknown_member"
+    expect refusal(ask_leave(1, march(12), march(8))) == "400 days_in_order"
+    expect outcome(1, march(8), march(9)) == "granted"
+    expect refusal(ask_leave(1, march(9), march(12))) == "409 leave_overlaps"
   })
 }
 
 test "when several members ask at once, only the spare votes are given away" {
   with_server(() => {
     house = open_house(4, 1)
-    id = house.schedule(tuesday)
-    outcomes = tasks.map_index(4, at => outcome(house.red[at], monday, friday))
+    id = house.schedule(march(9))
+    outcomes = tasks.map_index(4, at => outcome(house.red[at], march(8), march(12)))
     expect outcomes.sorted().join(" ") == "granted granted pending pending"
     expect margin_of(id) == 1
   })
@@ -107,8 +104,9 @@ test "when several members ask at once, only the spare votes are given away" {
 
 test "a retry gets the first answer, even if a reply is lost" {
   with_server(() => {
-    _ = open_house(2, 0).schedule(tuesday)
-    (client, body) = (whip().with_header("idempotency-key", "k"), leave_request(1, monday, friday))
+    _ = open_house(2, 0).schedule(march(9))
+    (client, body) =
+      (whip().with_header("idempotency-key", "k"), leave_request(1, march(8), march(12)))
     _ = simulate(only: [:lost_reply], () => client.post("/leaves", body))
     expect client.post("/leaves", body).text_at("leave.status") == "granted"
     expect whip().get("/leaves").int_at("items.size") == 1
@@ -118,7 +116,8 @@ test "a retry gets the first answer, even if a reply is lost" {
 test "copies of a request that arrive together under one key all get the first answer" {
   with_server(() => {
     _ = open_house(1, 0)
-    (client, body) = (whip().with_header("idempotency-key", "k"), leave_request(1, monday, friday))
+    (client, body) =
+      (whip().with_header("idempotency-key", "k"), leave_request(1, march(8), march(12)))
     expect tasks.map_index(4, _ => client.post("/leaves", body).int_at("leave.id")) == [1, 1, 1, 1]
     expect whip().get("/leaves").int_at("items.size") == 1
   })
@@ -126,8 +125,9 @@ test "copies of a request that arrive together under one key all get the first a
 
 test "only a whip decides a pending request, and only once" {
   with_server(() => {
-    (id, clerk) = (open_house(2, 1).schedule(tuesday), add_clerk("ann"))
-    expect outcome(1, monday, friday) == "pending" and outcome(2, monday, friday) == "pending"
+    (id, clerk) = (open_house(2, 1).schedule(march(9)), add_clerk("ann"))
+    expect outcome(1, march(8), march(12)) == "pending"
+      and outcome(2, march(8), march(12)) == "pending"
     expect clerk.post("/leaves/1/grant", "").status() == 403
     expect clerk.post("/leaves/1/refuse", "").status() == 403
 
@@ -135,44 +135,44 @@ test "only a whip decides a pending request, and only once" {
     expect whip().post("/leaves/2/refuse", "").text_at("status") == "refused"
     expect refusal(whip().post("/leaves/2/grant", "")) == "409 leave_settled"
     expect standings(id) == "on_leave aye no"
-    expect outcome(2, monday, friday) == "pending"  // They may ask again.
+    expect outcome(2, march(8), march(12)) == "pending"  // They may ask again.
   })
 }
 
 test "a leave that's shortened or withdrawn frees its days" {
   with_server(() => {
     house = open_house(2, 0)
-    (early, late) = (house.schedule(monday), house.schedule(friday))
-    expect outcome(1, monday, friday) == "granted"
-    expect end_on("/leaves/1", tuesday).status() == 200
+    (early, late) = (house.schedule(march(8)), house.schedule(march(12)))
+    expect outcome(1, march(8), march(12)) == "granted"
+    expect end_on("/leaves/1", march(9)).status() == 200
     expect (margin_of(early), margin_of(late)) == (1, 2)
-    expect refusal(end_on("/leaves/1", "2027-03-07")) == "400 days_in_order"
+    expect refusal(end_on("/leaves/1", march(7))) == "400 days_in_order"
 
     expect whip().post("/leaves/1/withdraw", "").text_at("status") == "withdrawn"
     expect margin_of(early) == 2
     expect refusal(whip().post("/leaves/1/withdraw", "")) == "409 leave_settled"
-    expect refusal(end_on("/leaves/1", monday)) == "409 leave_settled"
+    expect refusal(end_on("/leaves/1", march(8))) == "409 leave_settled"
   })
 }
 
 test "the database itself refuses leave that was neither weighed nor decided" {
   with_server(() => {
-    _ = open_house(1, 0).schedule(tuesday)
-    expect outcome(1, monday, friday) == "pending"
+    _ = open_house(1, 0).schedule(march(9))
+    expect outcome(1, march(8), march(12)) == "pending"
     with db.Pool = db.new_pool(), db.Db = test_db.of_scene() {
       expect db.execute(
         "update {Leaves.rows()} set status = 'granted' where id = 1"
       ) fails error.Error { status: 500, .. }
     }
 
-    expect whip().get("/leaves?status=pending").text_at("items.0.last_day") == friday
+    expect whip().get("/leaves?status=pending").text_at("items.0.last_day") == march(12)
   })
 }
 
 test "the database takes no grant but a whip's, of a pending leave" {
   with_server(() => {
-    _ = (open_house(3, 0).schedule(tuesday, 3), add_clerk("ann"))
-    for member_id in 1..=2 { expect outcome(member_id, monday, friday) == "pending" }
+    _ = (open_house(3, 0).schedule(march(9), 3), add_clerk("ann"))
+    for member_id in 1..=2 { expect outcome(member_id, march(8), march(12)) == "pending" }
     expect whip().post("/leaves/2/refuse", "").status() == 200
     with db.Pool = db.new_pool(), db.Db = test_db.of_scene() {
       // Account 1 is a whip's, and account 2 is the clerk's.
@@ -199,14 +199,14 @@ fn state_in(reply: Reply, at: Str = "") -> Text {
 
 test "a pending or a granted leave can be protected, and keeps its status" {
   with_server(() => {
-    _ = open_house(2, 0).schedule(tuesday)
-    expect state_in(ask_leave(1, monday, friday), "leave.") == "granted false"
-    expect state_in(ask_leave(2, monday, friday), "leave.") == "pending false"
+    _ = open_house(2, 0).schedule(march(9))
+    expect state_in(ask_leave(1, march(8), march(12)), "leave.") == "granted false"
+    expect state_in(ask_leave(2, march(8), march(12)), "leave.") == "pending false"
     expect state_in(protect(1)) == "granted true" and state_in(protect(1)) == "granted true"
     expect state_in(protect(2)) == "pending true"
 
     expect state_in(whip().post("/leaves/2/grant", "")) == "granted true"
-    expect state_in(end_on("/leaves/2", tuesday)) == "granted true"
+    expect state_in(end_on("/leaves/2", march(9))) == "granted true"
     expect state_in(protect(1, false)) == "granted false"
     listed = whip().get("/leaves")
     expect state_in(listed, "items.0.") == "granted false"
@@ -216,8 +216,9 @@ test "a pending or a granted leave can be protected, and keeps its status" {
 
 test "only a whip sets protection, and not on a leave that's refused or withdrawn" {
   with_server(() => {
-    _ = open_house(2, 0).schedule(tuesday)
-    expect outcome(1, monday, friday) == "granted" and outcome(2, monday, friday) == "pending"
+    _ = open_house(2, 0).schedule(march(9))
+    expect outcome(1, march(8), march(12)) == "granted"
+      and outcome(2, march(8), march(12)) == "pending"
     expect add_clerk("ann").put("/leaves/1/protection", `{"is_protected":true}`).status() == 403
     expect whip().put("/leaves/1/protection", `{}`).status() == 400
     expect protect(99).status() == 404
@@ -231,8 +232,8 @@ test "only a whip sets protection, and not on a leave that's refused or withdraw
 
 test "the database itself refuses to protect or end a leave while a recall needs it" {
   with_server(() => {
-    _ = (open_house(1, 0), ask_leave(1, monday, friday))
-    _ = recall_for(created(whip().post("/votes", motion(tuesday, 0, [(1, "aye")]))), [1])
+    _ = (open_house(1, 0), ask_leave(1, march(8), march(12)))
+    _ = recall_for(created(whip().post("/votes", motion(march(9), 0, [(1, "aye")]))), [1])
     with db.Pool = db.new_pool(), db.Db = test_db.of_scene() {
       expect db.execute(
         "update {Leaves.rows()} set is_protected = true where id = 1"
@@ -560,12 +561,9 @@ test "days that are asked for as a leave is extended over them go to just one of
     _ = open_house(1, 0)
     grant_march(1, 1, 5)
     statuses = race(() => end_leave(whip(), 1, 9), () => ask_leave(1, march(9), march(12)))
-    listed = whip().get("/leaves")
-    expect (statuses, listed.int_at("items.size"), listed.text_at("items.0.last_day")) is (
-      (200, 409),
-      1,
-      "2027-03-09",
-    ) | ((409, 201), 2, "2027-03-05")
+    last_days = column<Text>(whip().get("/leaves"), "items", "last_day")
+    expect statuses == (200, 409) and last_days == [march(9)]
+      or statuses == (409, 201) and last_days == [march(5), march(12)]
   })
 }
 

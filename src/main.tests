@@ -3,9 +3,9 @@ import server/request_search
 import server/scenarios
 import server/test_db
 import ./helpers {
-  add_clerk, add_member, add_party, add_seat, add_with_role, align, ask_leave, created, during,
-  elect, end_on, hold, join, motion, named, opening, pair_up, protect, recall_for, suspend,
-  test_keys, whip, with_server,
+  add_clerk, add_member, add_party, add_seat, add_with_role, align, april, ask_leave, august,
+  created, december, during, elect, end_on, hold, january, join, july, june, march, may, motion,
+  named, pair_up, protect, recall_for, suspend, test_keys, whip, with_server,
 }
 
 with scenarios
@@ -14,7 +14,7 @@ with Keys, KeyChecks = test_keys()
 // `add_seated` expects a member and their term to share an id, but generated requests use up ids.
 fn add_elected(name: Str, party_id: Int) -> Int {
   id = add_member(name, party_id)
-  _ = created(elect(id, add_seat(name), during(opening)))
+  _ = created(elect(id, add_seat(name), during(january(1))))
   id
 }
 
@@ -26,17 +26,17 @@ fn set_up_office(name: Str) -> Customer {
   _ = whip().post("/accounts/{leaver}/close", "")
   (ours, theirs) = (add_party("{name}'s", "government"), add_party("{name}'s rivals", "opposition"))
   (one, other) = (add_elected("{name} one", ours), add_elected("{name} other", theirs))
-  body = motion("2027-03-09", 1, [(ours, "aye"), (theirs, "no")])
+  body = motion(march(9), 1, [(ours, "aye"), (theirs, "no")])
   (held, coming) = (created(whip().post("/votes", body)), created(whip().post("/votes", body)))
-  _ = whip().put("/votes/{coming}", motion("2027-03-10", 1, [(ours, "aye")]))
-  _ = whip().delete("/pairs/{created(pair_up(one, other, during("2027-05-01", "2027-05-02")))}")
-  pair = created(pair_up(one, other, during("2027-03-01", "2027-03-31")))
-  _ = end_on("/pairs/{pair}", "2027-03-30")
-  _ = suspend(one, during("2027-04-01", "2027-04-02"))
-  _ = ask_leave(one, "2027-03-08", "2027-03-10")
-  refused = ask_leave(other, "2027-03-08", "2027-03-10").int_at("leave.id")
+  _ = whip().put("/votes/{coming}", motion(march(10), 1, [(ours, "aye")]))
+  _ = whip().delete("/pairs/{created(pair_up(one, other, during(may(1), may(2))))}")
+  pair = created(pair_up(one, other, during(march(1), march(31))))
+  _ = end_on("/pairs/{pair}", march(30))
+  _ = suspend(one, during(april(1), april(2)))
+  _ = ask_leave(one, march(8), march(10))
+  refused = ask_leave(other, march(8), march(10)).int_at("leave.id")
   _ = whip().post("/leaves/{refused}/refuse", "")
-  _ = ask_leave(other, "2027-03-09", "2027-03-09")
+  _ = ask_leave(other, march(9), march(9))
   former = elect(
     add_member("{name} former", none),
     add_seat("{name} spare"),
@@ -44,31 +44,31 @@ fn set_up_office(name: Str) -> Customer {
   )
   _ = whip().delete("/terms/{created(former)}")
   _ = whip().delete("/seats/{add_seat("{name} unused")}")
-  _ = (join(one, none, "2027-06-01"), whip().delete("/members/{one}/memberships/2027-06-01"))
-  _ = (align(ours, "opposition", "2027-06-01"), whip().delete("/parties/{ours}/sides/2027-06-01"))
+  _ = (join(one, none, june(1)), whip().delete("/members/{one}/memberships/{june(1)}"))
+  _ = (align(ours, "opposition", june(1)), whip().delete("/parties/{ours}/sides/{june(1)}"))
   term = whip().get("/terms?member_id={one}").int_at("items.0.id")
-  _ = whip().patch("/terms/{term}", during("2027-01-02", "2027-12-31").finish())
+  _ = whip().patch("/terms/{term}", during(january(2), december(31)).finish())
   both = [one, other]
   _ = (hold(held, both, []), hold(held, [], both), hold(held, [], [], both))
   _ = hold(held, [one], [other])
 
   // This vote is short, so each of these leaves is pending until it's decided.
-  _ = created(whip().post("/votes", motion("2027-07-01", 9, [(ours, "aye")])))
+  _ = created(whip().post("/votes", motion(july(1), 9, [(ours, "aye")])))
   for (member, verb) in [(one, "refuse"), (other, "refuse"), (one, "grant"), (other, "grant")] {
-    asked = ask_leave(member, "2027-07-01", "2027-07-09").int_at("leave.id")
-    _ = (end_on("/leaves/{asked}", "2027-07-02"), deputy.post("/leaves/{asked}/{verb}", ""))
+    asked = ask_leave(member, july(1), july(9)).int_at("leave.id")
+    _ = (end_on("/leaves/{asked}", july(2)), deputy.post("/leaves/{asked}/{verb}", ""))
     _ = protect(asked)
   }
 
   // A leave is extended over a vote. Its member is recalled, and again once that recall is removed.
-  recalling = created(whip().post("/votes", motion("2027-08-02", 0, [(ours, "aye")])))
-  away = ask_leave(one, "2027-08-01", "2027-08-01").int_at("leave.id")
-  _ = end_on("/leaves/{away}", "2027-08-03")
+  recalling = created(whip().post("/votes", motion(august(2), 0, [(ours, "aye")])))
+  away = ask_leave(one, august(1), august(1)).int_at("leave.id")
+  _ = end_on("/leaves/{away}", august(3))
   _ = clerk.get("/votes/{recalling}/recall-plan")
   _ = whip().delete("/recalls/{recall_for(recalling, [one]).int_at("recalls.0.id")}")
   _ = recall_for(recalling, [one])
 
-  _ = clerk.get("/leaves/weighing?member_id={one}&first_day=2027-03-08&last_day=2027-03-10")
+  _ = clerk.get("/leaves/weighing?member_id={one}&first_day={march(8)}&last_day={march(10)}")
   Customer {
     people: [whip(), deputy, clerk],
     refused: [

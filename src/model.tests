@@ -5,8 +5,9 @@ import keys { KeyChecks }
 import random { Rng }
 import server/scenarios { Reply }
 import ./helpers {
-  add_member, ask_leave, during, elect, end_on, hold, join, list_in, listed, motion, open_house,
-  pair_up, protect, recall_for, refusal, start_on, suspend, test_keys, whip, with_server,
+  add_member, ask_leave, during, elect, end_on, hold, join, list_in, listed, march, motion,
+  open_house, pair_up, protect, recall_for, refusal, start_on, suspend, test_keys, whip,
+  with_server,
 }
 
 with scenarios
@@ -18,12 +19,10 @@ with Keys, KeyChecks = test_keys()
 const everyone = [1, 2, 3, 4, 5, 6]
 const seats = [1, 2, 3, 4, 5]
 
-// Everything is dated on a day of this week, so one more day can stand for all those after it.
+// Everything is dated on one of these days of March, so one more can stand for all those after.
 const week = [1, 2, 3, 4]
 const forever = 5
 const all_days = [1, 2, 3, 4, 5]
-
-fn date(day: Int) -> Text { "2027-03-0{day}" }
 
 data Days { first: Int, last: Int }
 
@@ -317,10 +316,10 @@ fn days_from(edit rng: Rng, first: Int) -> Days {
 }
 
 fn Days.last_date(self) -> Text? {
-  if @last == forever { none } else { date(@last) }
+  if @last == forever { none } else { march(@last) }
 }
 
-fn Days.body(self) -> json.Writer { during(date(@first), @last_date()) }
+fn Days.body(self) -> json.Writer { during(march(@first), @last_date()) }
 
 // Gives the term, suspension or pair at this path another last day.
 fn move_end(path: Str, edit days: Days, edit rng: Rng) -> Attempt {
@@ -338,13 +337,13 @@ fn switch_party(edit model: Model, edit rng: Rng) -> Attempt? {
   day = pick(edit rng, week)
   party = pick(edit rng, [some(1), some(2), none])
   model.switches[(member, day)] = party
-  Attempt { reply: join(member, party, date(day)) }
+  Attempt { reply: join(member, party, march(day)) }
 }
 
 fn undo_switch(edit model: Model, edit rng: Rng) -> Attempt? {
   (member, day) = try rng.choice(model.switches.keys())
   _ = model.switches.swap_remove((member, day))
-  Attempt { reply: whip().delete("/members/{member}/memberships/{date(day)}") }
+  Attempt { reply: whip().delete("/members/{member}/memberships/{march(day)}") }
 }
 
 fn change_side(edit model: Model, edit rng: Rng) -> Attempt? {
@@ -353,14 +352,14 @@ fn change_side(edit model: Model, edit rng: Rng) -> Attempt? {
   side = pick<Text?>(edit rng, ["government", "government", "opposition", "opposition", none])
   model.crossings[(party, day)] = side
   Attempt {
-    reply: whip().put("/parties/{party}/sides/{date(day)}", "\{\"side\":{json.encode(side)}}"),
+    reply: whip().put("/parties/{party}/sides/{march(day)}", "\{\"side\":{json.encode(side)}}"),
   }
 }
 
 fn undo_side(edit model: Model, edit rng: Rng) -> Attempt? {
   (party, day) = try rng.choice(model.crossings.keys())
   _ = model.crossings.swap_remove((party, day))
-  Attempt { reply: whip().delete("/parties/{party}/sides/{date(day)}") }
+  Attempt { reply: whip().delete("/parties/{party}/sides/{march(day)}") }
 }
 
 fn add_term(edit model: Model, edit rng: Rng) -> Attempt? {
@@ -382,7 +381,7 @@ fn end_term(edit model: Model, edit rng: Rng) -> Attempt? {
 fn correct_term(edit model: Model, edit rng: Rng) -> Attempt? {
   edit term = model.terms[try pick_index(edit rng, model.terms)]
   term.days.first = pick(edit rng, week)
-  var fields = "\"first_day\":{json.encode(date(term.days.first))}"
+  var fields = "\"first_day\":{json.encode(march(term.days.first))}"
   if rng.below(2) == 0 {
     term.days.last = pick_mostly(edit rng, all_days, day => day >= term.days.first)
     fields.add(",\"last_day\":{json.encode(term.days.last_date())}")
@@ -454,7 +453,7 @@ fn add_leave(edit model: Model, edit rng: Rng) -> Attempt? {
   is_granted = affected.all(vote => if_granted.finding(vote) == "keeps_margin")
   status = if is_granted { "granted" } else { "pending" }
 
-  reply = ask_leave(member, date(first), date(last))
+  reply = ask_leave(member, march(first), march(last))
   if reply.status() == 201 {
     expect reply.text_at("leave.status") == status
     expect list_in<Effect>(reply, "effects") == affected.map(vote => Effect {
@@ -485,7 +484,7 @@ fn decide_leave(edit model: Model, edit rng: Rng) -> Attempt? {
 
   // This grant names a last day, which is the leave's own about half the time.
   seen = if rng.below(3) == 0 { leave.days.last } else { pick(edit rng, week) }
-  reply = whip().post(path, json.object().put("last_day", date(seen)).finish())
+  reply = whip().post(path, json.object().put("last_day", march(seen)).finish())
   if is_allowed and seen == leave.days.last { return Attempt { reply } }
 
   expect refusal(reply) == if is_allowed { "409 leave_changed" } else { "409 leave_settled" }
@@ -500,7 +499,7 @@ fn shorten_leave(edit model: Model, edit rng: Rng) -> Attempt? {
   leave.days.last = last
   id = leave.id
   model.recalls = model.recalls.filter(each => each.leave != id or model.vote_of(each).day <= last)
-  Attempt { reply: end_on("/leaves/{id}", date(last)), is_allowed }
+  Attempt { reply: end_on("/leaves/{id}", march(last)), is_allowed }
 }
 
 fn extend_leave(edit model: Model, edit rng: Rng) -> Attempt? {
@@ -510,7 +509,7 @@ fn extend_leave(edit model: Model, edit rng: Rng) -> Attempt? {
     if each.id == leave.id { each.days.last = last }
   }
 
-  reply = end_on("/leaves/{leave.id}", date(last))
+  reply = end_on("/leaves/{leave.id}", march(last))
   code = model.objection(leave, last) else return Attempt { reply }
   expect refusal(reply) == "409 {code}"
   Attempt { reply, is_allowed: false }
@@ -593,7 +592,7 @@ fn any_vote(edit rng: Rng) -> Vote {
 
 fn Vote.body(self) -> Text {
   motion(
-    date(@day),
+    march(@day),
     @required_margin,
     @told.map((party, position) => (party, position[..])),
     @wanted,
@@ -698,7 +697,7 @@ data Tenure is Json { id: Int, first_day: Text, last_day: Text? }
 
 fn compare_terms(model: Model) {
   expect listed<Tenure>("/terms") == model.terms.map(term => {
-    Tenure { id: term.id, first_day: date(term.days.first), last_day: term.days.last_date() }
+    Tenure { id: term.id, first_day: march(term.days.first), last_day: term.days.last_date() }
   })
 }
 
@@ -708,7 +707,7 @@ fn compare_leaves(model: Model) {
   expect listed<Request>("/leaves") == model.leaves.map(leave => {
     Request {
       id: leave.id,
-      last_day: date(leave.days.last),
+      last_day: march(leave.days.last),
       status: leave.status,
       is_protected: leave.is_protected,
     }
@@ -756,7 +755,7 @@ data Lapse is Json { id: Int, lapsed_on: Text?, lapse_cause: Text? }
 
 fn compare_lapses(model: Model) {
   expect listed<Lapse>("/pairs") == model.pairs.map(pair => match model.lapse(pair) {
-    some((day, cause)) => Lapse { id: pair.id, lapsed_on: date(day), lapse_cause: cause }
+    some((day, cause)) => Lapse { id: pair.id, lapsed_on: march(day), lapse_cause: cause }
     none => Lapse { id: pair.id, lapsed_on: none, lapse_cause: none }
   })
 }
@@ -840,9 +839,9 @@ fn compare_records(model: Model, member: Int) {
 fn open_model(away: [Int]) -> Model {
   house = open_house(3, 2)
   _ = add_member("Candidate", house.blues)
-  for id in seats { expect start_on("/terms/{id}", date(1)).status() == 200 }
+  for id in seats { expect start_on("/terms/{id}", march(1)).status() == 200 }
   leaves = away.map(member => Leave {
-    id: ask_leave(member, date(1), date(4)).int_at("leave.id"),
+    id: ask_leave(member, march(1), march(4)).int_at("leave.id"),
     member,
     days: Days { first: 1, last: 4 },
     status: "granted",
@@ -858,7 +857,7 @@ fn open_model(away: [Int]) -> Model {
     }),
     leaves,
     votes: week.map(day => {
-      Vote { id: house.schedule(date(day), 0), day, wanted: "aye", required_margin: 0, told }
+      Vote { id: house.schedule(march(day), 0), day, wanted: "aye", required_margin: 0, told }
     }),
   }
 }

@@ -2,9 +2,9 @@ import keys { KeyChecks }
 import tasks
 import server/scenarios
 import ./helpers {
-  add_member, add_seated, align, ask_leave, created, during, elect, end_on, hold, join, motion,
-  named, open_house, pair_up, refusal, standings, start_on, test_keys, whip, with_server,
-  with_upgrade,
+  add_member, add_seated, align, april, ask_leave, created, during, elect, end_on, february, hold,
+  january, join, july, march, may, motion, named, open_house, pair_up, refusal, standings, start_on,
+  test_keys, whip, with_server, with_upgrade,
 }
 
 with scenarios
@@ -21,10 +21,10 @@ fn first_lapse() -> Text { lapse_at(0) }
 test "a pair keeps both away, and leaves the margin as it was" {
   with_server(() => {
     house = open_house(2, 1)
-    (inside, after) = (house.schedule("2027-03-09"), house.schedule("2027-03-10"))
-    id = created(pair_up(1, 3, during("2027-03-01", "2027-03-09")))
+    (inside, after) = (house.schedule(march(9)), house.schedule(march(10)))
+    id = created(pair_up(1, 3, during(march(1), march(9))))
     expect standings(inside) == "paired aye paired" and standings(after) == "aye aye no"
-    expect ask_leave(2, "2027-03-09", "2027-03-09").text_at("leave.status") == "pending"
+    expect ask_leave(2, march(9), march(9)).text_at("leave.status") == "pending"
     expect whip().get("/pairs?member_id=3").int_at("items.size") == 1
     expect whip().get("/pairs?member_id=2").int_at("items.size") == 0
 
@@ -36,13 +36,13 @@ test "a pair keeps both away, and leaves the margin as it was" {
 test "a pair needs two seated members on opposite sides" {
   with_server(() => {
     house = open_house(2, 1)
-    march = during("2027-03-01")
-    expect refusal(pair_up(1, 2, march)) == "409 not_opposed"
-    expect refusal(pair_up(1, add_seated("Independent", none), march)) == "409 not_opposed"
-    expect refusal(pair_up(1, add_member("Candidate", house.blues), march)) == "409 not_seated"
-    expect refusal(pair_up(1, 1, march)) == "400 two_members"
-    expect refusal(pair_up(1, 99, march)) == "422 unknown_member"
-    expect refusal(pair_up(1, 3, during("2027-03-02", "2027-03-01"))) == "400 days_in_order"
+    days = during(march(1))
+    expect refusal(pair_up(1, 2, days)) == "409 not_opposed"
+    expect refusal(pair_up(1, add_seated("Independent", none), days)) == "409 not_opposed"
+    expect refusal(pair_up(1, add_member("Candidate", house.blues), days)) == "409 not_seated"
+    expect refusal(pair_up(1, 1, days)) == "400 two_members"
+    expect refusal(pair_up(1, 99, days)) == "422 unknown_member"
+    expect refusal(pair_up(1, 3, during(march(2), march(1)))) == "400 days_in_order"
     expect whip().get("/pairs").int_at("items.size") == 0
   })
 }
@@ -50,39 +50,39 @@ test "a pair needs two seated members on opposite sides" {
 test "a member is in one pair at a time, whichever half they are" {
   with_server(() => {
     _ = open_house(2, 2)
-    id = created(pair_up(1, 3, during("2027-03-01", "2027-03-09")))
+    id = created(pair_up(1, 3, during(march(1), march(9))))
     for (member_id, partner_id) in [(1, 4), (4, 1), (3, 2), (2, 3)] {
-      expect refusal(pair_up(member_id, partner_id, during("2027-03-09"))) == "409 already_paired"
+      expect refusal(pair_up(member_id, partner_id, during(march(9)))) == "409 already_paired"
     }
 
-    expect pair_up(2, 4, during("2027-03-01", "2027-03-09")).status() == 201
-    expect pair_up(4, 1, during("2027-03-10")).status() == 201
-    expect refusal(end_on("/pairs/{id}", "2027-03-10")) == "409 already_paired"
+    expect pair_up(2, 4, during(march(1), march(9))).status() == 201
+    expect pair_up(4, 1, during(march(10))).status() == 201
+    expect refusal(end_on("/pairs/{id}", march(10))) == "409 already_paired"
   })
 }
 
 test "a switch ends a pair for good, and frees both members" {
   with_server(() => {
     house = open_house(2, 2)
-    ids = ["09", "10", "12"].map(day => house.schedule("2027-03-{day}"))
-    _ = pair_up(1, 3, during("2027-03-01"))
-    _ = (join(3, house.reds, "2027-03-10"), join(3, house.blues, "2027-03-11"))
-    expect first_lapse() == "2027-03-10 same_side"
+    ids = [9, 10, 12].map(day => house.schedule(march(day)))
+    _ = pair_up(1, 3, during(march(1)))
+    _ = (join(3, house.reds, march(10)), join(3, house.blues, march(11)))
+    expect first_lapse() == "{march(10)} same_side"
     expect ids.map(id => standings(id)).join(", ")
       == "paired aye paired no, aye aye aye no, aye aye no no"
-    expect refusal(pair_up(1, 4, during("2027-03-09"))) == "409 already_paired"
-    expect pair_up(1, 4, during("2027-03-10")).status() == 201
+    expect refusal(pair_up(1, 4, during(march(9)))) == "409 already_paired"
+    expect pair_up(1, 4, during(march(10))).status() == 201
   })
 }
 
 test "a pair ends when both join one party, even if that party has no side" {
   with_server(() => {
-    _ = (open_house(1, 1), pair_up(1, 2, during("2027-03-01")))
+    _ = (open_house(1, 1), pair_up(1, 2, during(march(1))))
     centre = created(whip().post("/parties", named("Centre").finish()))
-    _ = (join(1, centre, "2027-03-05"), join(2, centre, "2027-03-10"))
-    expect first_lapse() == "2027-03-10 same_side"
+    _ = (join(1, centre, march(5)), join(2, centre, march(10)))
+    expect first_lapse() == "{march(10)} same_side"
 
-    id = created(whip().post("/votes", motion("2027-03-10", 1, [(centre, "aye")])))
+    id = created(whip().post("/votes", motion(march(10), 1, [(centre, "aye")])))
     expect standings(id) == "aye aye"
     expect hold(id, [1, 2], []).status() == 204
     expect whip().get("/broken-pairs").int_at("items.size") == 0
@@ -107,10 +107,10 @@ test "an upgrade ends the stored pairs whose members share a party, and no other
   with_upgrade(steps_run: 17, old_rows, () => {
     expect List.filled_by(5, at => lapse_at(at)) == [
       "null null",
-      "2027-03-10 same_side",
-      "2027-04-20 seat_lost",
-      "2027-05-10 same_side",
-      "2027-07-01 same_side",
+      "{march(10)} same_side",
+      "{april(20)} seat_lost",
+      "{may(10)} same_side",
+      "{july(1)} same_side",
     ]
   })
 }
@@ -118,46 +118,46 @@ test "an upgrade ends the stored pairs whose members share a party, and no other
 test "a pair ends when a party crosses over or a seat is lost, unless that's corrected" {
   with_server(() => {
     house = open_house(1, 1)
-    _ = pair_up(1, 2, during("2027-03-01", "2027-03-31"))
-    _ = align(house.blues, "government", "2027-03-31")
-    expect first_lapse() == "2027-03-31 same_side"
-    _ = end_on("/terms/1", "2027-03-14")
-    expect first_lapse() == "2027-03-15 seat_lost"
+    _ = pair_up(1, 2, during(march(1), march(31)))
+    _ = align(house.blues, "government", march(31))
+    expect first_lapse() == "{march(31)} same_side"
+    _ = end_on("/terms/1", march(14))
+    expect first_lapse() == "{march(15)} seat_lost"
 
     _ = whip().patch("/terms/1", `{"last_day":null}`)
-    _ = whip().delete("/parties/{house.blues}/sides/2027-03-31")
+    _ = whip().delete("/parties/{house.blues}/sides/{march(31)}")
     expect first_lapse() == "null null"
   })
 }
 
 test "a new term restores a pair if it leaves no gap, and removing it ends the pair again" {
   with_server(() => {
-    id = open_house(1, 1).schedule("2027-03-20")
-    _ = (pair_up(1, 2, during("2027-03-01")), end_on("/terms/2", "2027-03-14"))
-    expect first_lapse() == "2027-03-15 seat_lost" and standings(id) == "aye vacant"
+    id = open_house(1, 1).schedule(march(20))
+    _ = (pair_up(1, 2, during(march(1))), end_on("/terms/2", march(14)))
+    expect first_lapse() == "{march(15)} seat_lost" and standings(id) == "aye vacant"
 
-    returned = created(elect(2, 2, during("2027-03-15")))
+    returned = created(elect(2, 2, during(march(15))))
     expect first_lapse() == "null null" and standings(id) == "paired paired"
 
     expect whip().delete("/terms/{returned}").status() == 204
-    expect first_lapse() == "2027-03-15 seat_lost" and standings(id) == "aye vacant"
+    expect first_lapse() == "{march(15)} seat_lost" and standings(id) == "aye vacant"
 
-    _ = created(elect(2, 2, during("2027-03-16")))
-    expect first_lapse() == "2027-03-15 seat_lost" and standings(id) == "aye no"
+    _ = created(elect(2, 2, during(march(16))))
+    expect first_lapse() == "{march(15)} seat_lost" and standings(id) == "aye no"
   })
 }
 
 test "a pair that's extended past a switch lapses there, and one that's cut short doesn't" {
   with_server(() => {
     house = open_house(1, 1)
-    id = house.schedule("2027-03-20")
-    _ = (pair_up(1, 2, during("2027-03-01", "2027-03-09")), join(2, house.reds, "2027-03-10"))
+    id = house.schedule(march(20))
+    _ = (pair_up(1, 2, during(march(1), march(9))), join(2, house.reds, march(10)))
     expect first_lapse() == "null null"
 
-    expect end_on("/pairs/1", "2027-03-31").text_at("lapsed_on") == "2027-03-10"
-    expect first_lapse() == "2027-03-10 same_side" and standings(id) == "aye aye"
+    expect end_on("/pairs/1", march(31)).text_at("lapsed_on") == march(10)
+    expect first_lapse() == "{march(10)} same_side" and standings(id) == "aye aye"
 
-    expect end_on("/pairs/1", "2027-03-09").json_at("lapsed_on") == "null"
+    expect end_on("/pairs/1", march(9)).json_at("lapsed_on") == "null"
     expect first_lapse() == "null null"
   })
 }
@@ -165,30 +165,30 @@ test "a pair that's extended past a switch lapses there, and one that's cut shor
 test "a correction can't restore a pair on top of a later one" {
   with_server(() => {
     house = open_house(1, 2)
-    _ = (pair_up(1, 2, during("2027-03-01")), join(2, house.reds, "2027-03-10"))
-    _ = created(pair_up(1, 3, during("2027-03-10")))
-    expect refusal(whip().delete("/members/2/memberships/2027-03-10")) == "409 already_paired"
-    expect first_lapse() == "2027-03-10 same_side"
+    _ = (pair_up(1, 2, during(march(1))), join(2, house.reds, march(10)))
+    _ = created(pair_up(1, 3, during(march(10))))
+    expect refusal(whip().delete("/members/2/memberships/{march(10)}")) == "409 already_paired"
+    expect first_lapse() == "{march(10)} same_side"
 
-    _ = end_on("/pairs/1", "2027-03-09")
-    expect whip().delete("/members/2/memberships/2027-03-10").status() == 204
+    _ = end_on("/pairs/1", march(9))
+    expect whip().delete("/members/2/memberships/{march(10)}").status() == 204
   })
 }
 
 test "a pair lapses on its first day if a term is moved past that, and comes back with the term" {
   with_server(() => {
-    id = open_house(3, 2).schedule("2027-02-10")
-    _ = created(pair_up(1, 4, during("2027-02-01", "2027-02-28")))
-    expect start_on("/terms/1", "2027-02-02").status() == 200
-    expect first_lapse() == "2027-02-01 seat_lost" and standings(id) == "aye aye aye no no"
+    id = open_house(3, 2).schedule(february(10))
+    _ = created(pair_up(1, 4, during(february(1), february(28))))
+    expect start_on("/terms/1", february(2)).status() == 200
+    expect first_lapse() == "{february(1)} seat_lost" and standings(id) == "aye aye aye no no"
 
-    second = created(pair_up(2, 4, during("2027-02-10", "2027-02-10")))
-    expect refusal(start_on("/terms/1", "2027-01-01")) == "409 already_paired"
-    expect whip().get("/terms").text_at("items.0.first_day") == "2027-02-02"
-    expect first_lapse() == "2027-02-01 seat_lost"
+    second = created(pair_up(2, 4, during(february(10), february(10))))
+    expect refusal(start_on("/terms/1", january(1))) == "409 already_paired"
+    expect whip().get("/terms").text_at("items.0.first_day") == february(2)
+    expect first_lapse() == "{february(1)} seat_lost"
 
     expect whip().delete("/pairs/{second}").status() == 204
-    expect start_on("/terms/1", "2027-01-01").status() == 200
+    expect start_on("/terms/1", january(1)).status() == 200
     expect first_lapse() == "null null" and standings(id) == "paired aye aye paired no"
   })
 }
@@ -196,7 +196,7 @@ test "a pair lapses on its first day if a term is moved past that, and comes bac
 test "when several clerks pair one member at once, only one of them does" {
   with_server(() => {
     house = open_house(1, 3)
-    statuses = tasks.map_index(3, at => pair_up(house.blue[at], 1, during("2027-03-01")).status())
+    statuses = tasks.map_index(3, at => pair_up(house.blue[at], 1, during(march(1))).status())
     expect statuses.sorted() == [201, 409, 409]
   })
 }
@@ -206,12 +206,12 @@ test "a pair that's made during a switch still ends" {
     house = open_house(1, 1)
     statuses = tasks.map_index(2, at => {
       if at == 0 {
-        pair_up(1, 2, during("2027-03-01")).status()
+        pair_up(1, 2, during(march(1))).status()
       } else {
-        join(2, house.reds, "2027-03-10").status()
+        join(2, house.reds, march(10)).status()
       }
     })
 
-    expect statuses == [201, 204] and first_lapse() == "2027-03-10 same_side"
+    expect statuses == [201, 204] and first_lapse() == "{march(10)} same_side"
   })
 }

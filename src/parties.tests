@@ -1,6 +1,8 @@
 import keys { KeyChecks }
 import server/scenarios
-import ./helpers { add_party, align, column, refusal, test_keys, whip, with_server }
+import ./helpers {
+  add_party, align, column, june, october, refusal, september, test_keys, whip, with_server,
+}
 
 with scenarios
 with Keys, KeyChecks = test_keys()
@@ -18,14 +20,14 @@ test "a party's sides are listed in order, and can be corrected" {
   with_server(() => {
     reds = add_party("Reds", "government")
     sides = "/parties/{reds}/sides"
-    expect whip().put("{sides}/2027-09-01", `{"side":null}`).status() == 204
-    expect align(reds, "government", "2027-06-01").status() == 204
-    expect align(reds, "opposition", "2027-06-01").status() == 204
+    expect whip().put("{sides}/{september(1)}", `{"side":null}`).status() == 204
+    expect align(reds, "government", june(1)).status() == 204
+    expect align(reds, "opposition", june(1)).status() == 204
     expect column<Text?>(whip().get(sides), "items", "side") == ["government", "opposition", none]
 
-    expect whip().delete("{sides}/2027-06-01").status() == 204
-    expect whip().delete("{sides}/2027-06-01").status() == 404
-    expect whip().put("{sides}/2027-10-01", `{}`).status() == 400
-    expect align(99, "government", "2027-06-01").status() == 404
+    expect whip().delete("{sides}/{june(1)}").status() == 204
+    expect whip().delete("{sides}/{june(1)}").status() == 404
+    expect whip().put("{sides}/{october(1)}", `{}`).status() == 400
+    expect align(99, "government", june(1)).status() == 404
   })
 }

@@ -3,9 +3,9 @@ import keys { KeyChecks }
 import server/scenarios { Reply }
 import server/test_db
 import ./helpers {
-  House, add_clerk, add_with_role, ask_leave, column, created, during, end_on, hold, join, list_in,
-  march, margin_of, motion, open_house, pair_up, protect, race, recall_for, refusal, standings,
-  suspend, test_keys, verdicts, whip, with_server,
+  House, add_clerk, add_with_role, ask_leave, column, created, during, end_on, february, hold, join,
+  list_in, march, margin_of, motion, open_house, pair_up, protect, race, recall_for, refusal,
+  standings, suspend, test_keys, verdicts, whip, with_server,
 }
 
 with scenarios
@@ -284,7 +284,7 @@ test "no other change removes a recall, and nor does one that's refused" {
     expect whip().delete("/votes/2").status() == 204
 
     expect whip().put("/votes/1", motion(march(3), 0, [(99, "aye")])).status() == 422
-    expect end_on("/leaves/1", "2027-02-28").status() == 400
+    expect end_on("/leaves/1", february(28)).status() == 400
     expect recalled() == [1, 2, 3, 4, 1]
     expect end_on("/leaves/1", march(3)).status() == 200 and recalled() == [1, 2, 3, 4]
   })

@@ -1,7 +1,7 @@
 import keys { KeyChecks }
 import server/scenarios
 import ./helpers {
-  add_seated, ask_leave, column, during, end_on, hold, join, open_house, pair_up, suspend,
+  add_seated, ask_leave, column, during, end_on, hold, join, march, open_house, pair_up, suspend,
   test_keys, verdicts, whip, with_server,
 }
 
@@ -11,10 +11,10 @@ with Keys, KeyChecks = test_keys()
 test "a defector's past is scored by their old party, and the rest by their new one" {
   with_server(() => {
     house = open_house(1, 0)
-    for day in ["08", "09", "10"] { _ = hold(house.schedule("2027-03-{day}"), [1], []) }
+    for day in [8, 9, 10] { _ = hold(house.schedule(march(day)), [1], []) }
     expect verdicts(1) == "followed followed followed"
 
-    _ = join(1, house.blues, "2027-03-10")
+    _ = join(1, house.blues, march(10))
     expect verdicts(1) == "followed followed rebelled"
     record = whip().get("/members/1/loyalty")
     expect record.json_at("score")
@@ -24,8 +24,8 @@ test "a defector's past is scored by their old party, and the rest by their new 
     expect record.int_at("by_party.1.party_id") == house.blues
     expect record.int_at("by_party.1.score.rebelled") == 1
 
-    expect whip().get("/members/1/loyalty?to=2027-03-09").json_at("score.percent") == "100.0"
-    expect whip().get("/members/1/votes?from=2027-03-10").json_at("items.0")
+    expect whip().get("/members/1/loyalty?to={march(9)}").json_at("score.percent") == "100.0"
+    expect whip().get("/members/1/votes?from={march(10)}").json_at("items.0")
       == `{"vote_id":3,"title":"Budget","day":"2027-03-10","party_id":2,"instruction":"no","ballot":"aye","verdict":"rebelled"}`
   })
 }
@@ -34,11 +34,11 @@ test "only an absence with no excuse counts against a member" {
   with_server(() => {
     house = open_house(5, 1)
     _ = add_seated("Independent", none)
-    _ = ask_leave(1, "2027-03-09", "2027-03-09")
-    _ = suspend(2, during("2027-03-09"))
-    _ = pair_up(3, 6, during("2027-03-09"))
-    id = house.schedule("2027-03-09", 5)
-    expect ask_leave(4, "2027-03-09", "2027-03-09").text_at("leave.status") == "pending"
+    _ = ask_leave(1, march(9), march(9))
+    _ = suspend(2, during(march(9)))
+    _ = pair_up(3, 6, during(march(9)))
+    id = house.schedule(march(9), 5)
+    expect ask_leave(4, march(9), march(9)).text_at("leave.status") == "pending"
     _ = hold(id, [], [])
 
     expect [1, 2, 3, 4, 5, 6, 7].map(member_id => verdicts(member_id)).join(" ")
@@ -52,9 +52,9 @@ test "only an absence with no excuse counts against a member" {
 test "a record leaves out votes that are still to come, and those without a seat" {
   with_server(() => {
     house = open_house(1, 0)
-    _ = end_on("/terms/1", "2027-03-09")
-    _ = house.schedule("2027-03-08")
-    for day in ["09", "10"] { _ = hold(house.schedule("2027-03-{day}"), [], []) }
+    _ = end_on("/terms/1", march(9))
+    _ = house.schedule(march(8))
+    for day in [9, 10] { _ = hold(house.schedule(march(day)), [], []) }
     expect verdicts(1) == "absent"
     expect whip().get("/members/1/loyalty").int_at("score.absent") == 1
     expect whip().get("/members/99/loyalty").status() == 404

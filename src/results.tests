@@ -1,7 +1,7 @@
 import keys { KeyChecks }
 import server/scenarios
 import ./helpers {
-  add_member, during, end_on, hold, motion, open_house, refusal, suspend, test_keys, whip,
+  add_member, during, end_on, hold, march, motion, open_house, refusal, suspend, test_keys, whip,
   with_server,
 }
 
@@ -19,7 +19,7 @@ fn conflict(reply: scenarios.Reply) -> Text {
 
 test "a result can be recorded and corrected" {
   with_server(() => {
-    id = open_house(2, 1).schedule("2027-03-09")
+    id = open_house(2, 1).schedule(march(9))
     expect whip().get("/votes/{id}/result").status() == 404
     expect hold(id, [1, 2], [3]).status() == 204
     expect hold(id, [1], [], [2]).status() == 204
@@ -30,9 +30,9 @@ test "a result can be recorded and corrected" {
 
 test "a held vote is fixed, and isn't forecast, until its result is removed" {
   with_server(() => {
-    id = open_house(1, 0).schedule("2027-03-09")
+    id = open_house(1, 0).schedule(march(9))
     _ = hold(id, [1], [])
-    expect refusal(whip().put("/votes/{id}", motion("2027-03-10", 1, []))) == "409 vote_held"
+    expect refusal(whip().put("/votes/{id}", motion(march(10), 1, []))) == "409 vote_held"
     expect refusal(whip().delete("/votes/{id}")) == "409 vote_held"
     expect whip().get("/forecasts").int_at("items.size") == 0
 
@@ -45,8 +45,8 @@ test "a held vote is fixed, and isn't forecast, until its result is removed" {
 test "a member votes once, and only with a seat and no suspension from an earlier day" {
   with_server(() => {
     house = open_house(2, 1)
-    id = house.schedule("2027-03-09")
-    _ = suspend(3, during("2027-03-08", "2027-03-09"))
+    id = house.schedule(march(9))
+    _ = suspend(3, during(march(8), march(9)))
     expect refusal(hold(id, [1, 2], [2])) == "400 one_ballot"
     expect refusal(hold(id, [1, 99], [])) == "422 unknown_member"
     expect conflict(hold(id, [add_member("Stranger", house.reds)], [])) == no_seat
@@ -57,10 +57,10 @@ test "a member votes once, and only with a seat and no suspension from an earlie
 
 test "a correction can't take away the right to a vote that was cast" {
   with_server(() => {
-    _ = hold(open_house(1, 0).schedule("2027-03-09"), [1], [])
-    expect conflict(end_on("/terms/1", "2027-03-08")) == no_seat
+    _ = hold(open_house(1, 0).schedule(march(9)), [1], [])
+    expect conflict(end_on("/terms/1", march(8))) == no_seat
     expect conflict(whip().delete("/terms/1")) == no_seat
-    expect conflict(suspend(1, during("2027-03-08"))) == suspended
-    expect end_on("/terms/1", "2027-03-09").status() == 200
+    expect conflict(suspend(1, during(march(8)))) == suspended
+    expect end_on("/terms/1", march(9)).status() == 200
   })
 }
