@@ -5,7 +5,7 @@ import server/db
 import server/scenarios { Reply, TestClient, anonymous, wait }
 import server/test_db
 import ./helpers {
-  add_clerk, add_with_role, ask_leave, column, march, named, open_house, refusal, test_keys, whip,
+  add_clerk, add_with_role, column, march, named, open_house, outcome, refusal, test_keys, whip,
   with_server, with_token, with_upgrade,
 }
 
@@ -113,7 +113,7 @@ test "a new whip decides leave in their own name" {
   with_server(() => {
     bo = add_with_role("bo", "whip")
     _ = open_house(1, 0).schedule(march(9))
-    expect ask_leave(1, march(9), march(9)).text_at("leave.status") == "pending"
+    expect outcome(1, march(9), march(9)) == "pending"
     expect bo.post("/leaves/1/grant", "").int_at("decided_by") == 2
   })
 }
@@ -153,7 +153,7 @@ test "a closed account's token stops working for good, and its decisions stand" 
   with_server(() => {
     (wyn, vi, cy) = add_wyn_vi_and_cy()
     _ = open_house(3, 2).schedule(march(2))
-    expect ask_leave(1, march(2), march(2)).text_at("leave.status") == "pending"
+    expect outcome(1, march(2), march(2)) == "pending"
     expect wyn.post("/leaves/1/grant", "").status() == 200
 
     closed = `{"id":2,"name":"Wyn","role":"whip","is_closed":true}`

@@ -107,8 +107,8 @@ pub fn start_on(path: Str, first_day: Str) -> Reply {
   whip().patch(path, during(first_day).finish())
 }
 
-pub fn end_on(path: Str, last_day: Str) -> Reply {
-  whip().patch(path, json.object().put("last_day", last_day).finish())
+pub fn end_on(path: Str, last_day: Str, by: TestClient = whip()) -> Reply {
+  by.patch(path, json.object().put("last_day", last_day).finish())
 }
 
 pub fn elect(member_id: Int, seat_id: Int, take days: json.Writer) -> Reply {
@@ -190,6 +190,16 @@ pub fn leave_request(member_id: Int, first_day: Str, last_day: Str) -> Text {
 
 pub fn ask_leave(member_id: Int, first_day: Str, last_day: Str) -> Reply {
   whip().post("/leaves", leave_request(member_id, first_day, last_day))
+}
+
+// Asks for leave, and returns whether it's "granted" or "pending".
+pub fn outcome(member_id: Int, first_day: Str, last_day: Str) -> Text {
+  ask_leave(member_id, first_day, last_day).text_at("leave.status")
+}
+
+// Asks for leave that has to be granted at once.
+pub fn grant_leave(member_id: Int, first_day: Str, last_day: Str) {
+  expect outcome(member_id, first_day, last_day) == "granted"
 }
 
 pub fn protect(leave_id: Int, is_protected: Bool = true) -> Reply {

@@ -3,17 +3,13 @@ import tasks
 import server/scenarios { Reply, TestClient }
 import server/test_db
 import ./helpers {
-  House, add_clerk, ask_leave, column, created, during, end_on, hold, leave_request, march,
-  margin_of, motion, open_house, protect, race, recall_for, refusal, standings, test_keys, whip,
-  with_server, with_upgrade,
+  House, add_clerk, ask_leave, column, created, during, end_on, grant_leave, hold, leave_request,
+  march, margin_of, motion, open_house, outcome, protect, race, recall_for, refusal, standings,
+  test_keys, verdicts, whip, with_server, with_upgrade,
 }
 
 with scenarios
 with Keys, KeyChecks = test_keys()
-
-fn outcome(member_id: Int, first_day: Str, last_day: Str) -> Text {
-  ask_leave(member_id, first_day, last_day).text_at("leave.status")
-}
 
 test "leave is granted until the margin is used up, and a pending one isn't counted" {
   with_server(() => {
@@ -281,28 +277,14 @@ test "an upgrade leaves every leave unprotected, and every margin and score as i
 // Members 1 to 8 are Reds, and 9 to 12 Blues, so a vote's margin is 4 if nobody is away.
 fn open_office() -> (House, TestClient) { (open_house(8, 4), add_clerk("ann")) }
 
-fn grant_march(member_id: Int, first: Int, last: Int) {
-  expect outcome(member_id, march(first), march(last)) == "granted"
-}
-
-fn end_leave(by: TestClient, id: Int, day: Int) -> Reply {
-  by.patch("/leaves/{id}", json.object().put("last_day", march(day)).finish())
-}
-
-fn hold_without_first(vote_id: Int) {
-  expect hold(vote_id, [2, 3, 4, 5, 6, 7, 8], [9, 10, 11, 12]).status() == 204
-}
-
-fn first_verdict() -> Text { whip().get("/members/1/votes").text_at("items.0.verdict") }
-
 fn candidates(vote_id: Int) -> List<Int> {
   column<Int>(whip().get("/votes/{vote_id}/recall-plan"), "candidates", "member_id")
 }
 
 // Returns the refusal of an extension, which has to leave the leaves and recalls as they were.
-fn refused_end(by: TestClient, id: Int, day: Int) -> Text {
+fn refused_end(id: Int, last_day: Str, by: TestClient) -> Text {
   before = (whip().get("/leaves").body, whip().get("/recalls").body)
-  reply = end_leave(by, id, day)
+  reply = end_on("/leaves/{id}", last_day, by)
   expect (whip().get("/leaves").body, whip().get("/recalls").body) == before
   refusal(reply)
 }
@@ -310,9 +292,9 @@ fn refused_end(by: TestClient, id: Int, day: Int) -> Text {
 test "an extended leave is the same leave, and counts on its added days" {
   with_server(() => {
     (house, clerk) = open_office()
-    grant_march(1, 1, 5)
+    grant_leave(1, march(1), march(5))
     for day in [8, 10] { expect margin_of(house.schedule(march(day), 2)) == 4 }
-    extended = end_leave(clerk, 1, 8)
+    extended = end_on("/leaves/1", march(8), by: clerk)
     expect extended.status() == 200
     expect extended.body
       == `{"id":1,"member_id":1,"first_day":"2027-03-01","last_day":"2027-03-08","status":"granted","decided_by":null,"is_protected":false}`
@@ -320,20 +302,20 @@ test "an extended leave is the same leave, and counts on its added days" {
     expect whip().get("/leaves").json_at("items") == "[{extended.body}]"
 
     // A vote that was held on one of its days doesn't stop it from running longer still.
-    hold_without_first(1)
-    expect first_verdict() == "excused"
-    expect end_leave(clerk, 1, 12).status() == 200 and margin_of(2) == 3
-    expect first_verdict() == "excused"
+    expect house.hold_without(1, [1]).status() == 204
+    expect verdicts(1) == "excused"
+    expect end_on("/leaves/1", march(12), by: clerk).status() == 200 and margin_of(2) == 3
+    expect verdicts(1) == "excused"
   })
 }
 
 test "an extended leave stays protected" {
   with_server(() => {
     (house, clerk) = open_office()
-    grant_march(1, 1, 5)
+    grant_leave(1, march(1), march(5))
     _ = protect(1)
-    grant_march(2, 1, 9)
-    expect state_in(end_leave(clerk, 1, 9)) == "granted true"
+    grant_leave(2, march(1), march(9))
+    expect state_in(end_on("/leaves/1", march(9), by: clerk)) == "granted true"
     expect margin_of(house.schedule(march(8), 3)) == 2 and candidates(1) == [2]
     expect refusal(recall_for(1, [1])) == "409 cannot_recall"
   })
@@ -342,12 +324,15 @@ test "an extended leave stays protected" {
 test "an extended leave keeps its recalls, but doesn't get back one that it lost" {
   with_server(() => {
     (house, clerk) = open_office()
-    grant_march(1, 1, 5)
+    grant_leave(1, march(1), march(5))
     for day in [2, 4] {
       expect recall_for(house.schedule(march(day), 1), [1]).status() == 201
     }
 
-    for day in [3, 5] { expect end_leave(clerk, 1, day).status() == 200 }
+    for day in [3, 5] {
+      expect end_on("/leaves/1", march(day), by: clerk).status() == 200
+    }
+
     left = whip().get("/recalls")
     expect left.int_at("items.size") == 1 and left.int_at("items.0.vote_id") == 1
     expect (margin_of(1), margin_of(2)) == (4, 3) and candidates(2) == [1]
@@ -359,7 +344,7 @@ test "a pending leave's added days count once it's granted" {
     (house, clerk) = open_office()
     _ = (house.schedule(march(2), 4), house.schedule(march(8), 1))
     expect outcome(1, march(1), march(5)) == "pending"
-    expect state_in(end_leave(clerk, 1, 9)) == "pending false"
+    expect state_in(end_on("/leaves/1", march(9), by: clerk)) == "pending false"
     expect (margin_of(1), margin_of(2)) == (4, 4)
     expect whip().post("/leaves/1/grant", "").status() == 200
     expect (margin_of(1), margin_of(2)) == (3, 3)
@@ -369,26 +354,26 @@ test "a pending leave's added days count once it's granted" {
 test "a leave may run up to its member's next, unless it's settled" {
   with_server(() => {
     (_, clerk) = open_office()
-    grant_march(1, 1, 5)
-    grant_march(1, 10, 12)
-    expect refused_end(clerk, 1, 10) == "409 leave_overlaps"
+    grant_leave(1, march(1), march(5))
+    grant_leave(1, march(10), march(12))
+    expect refused_end(1, march(10), by: clerk) == "409 leave_overlaps"
     expect whip().get("/leaves").text_at("items.0.last_day") == march(5)
-    expect end_leave(clerk, 1, 9).status() == 200
+    expect end_on("/leaves/1", march(9), by: clerk).status() == 200
     expect whip().get("/leaves").int_at("items.size") == 2
 
     _ = whip().post("/leaves/2/withdraw", "")
-    expect end_leave(clerk, 1, 12).status() == 200
-    expect refused_end(clerk, 2, 20) == "409 leave_settled"
+    expect end_on("/leaves/1", march(12), by: clerk).status() == 200
+    expect refused_end(2, march(20), by: clerk) == "409 leave_settled"
   })
 }
 
 test "a granted leave isn't extended over a vote that has been held" {
   with_server(() => {
     (house, clerk) = open_office()
-    grant_march(1, 1, 5)
-    hold_without_first(house.schedule(march(8), 1))
-    expect refused_end(clerk, 1, 8) == "409 vote_held"
-    expect end_leave(clerk, 1, 7).status() == 200 and first_verdict() == "absent"
+    grant_leave(1, march(1), march(5))
+    expect house.hold_without(house.schedule(march(8), 1), [1]).status() == 204
+    expect refused_end(1, march(8), by: clerk) == "409 vote_held"
+    expect end_on("/leaves/1", march(7), by: clerk).status() == 200 and verdicts(1) == "absent"
   })
 }
 
@@ -399,7 +384,7 @@ test "a leave from before the upgrade can be extended" {
     values (1, '2027-03-01', '2027-03-05', 'granted')
     """
   with_upgrade(steps_run: 24, old_rows, () => {
-    extended = end_leave(add_clerk("ann"), 1, 9)
+    extended = end_on("/leaves/1", march(9), by: add_clerk("ann"))
     expect extended.status() == 200 and extended.text_at("last_day") == march(9)
   })
 }
@@ -407,9 +392,9 @@ test "a leave from before the upgrade can be extended" {
 test "nobody extends a granted leave over a vote that can't spare its member" {
   with_server(() => {
     (house, clerk) = open_office()
-    grant_march(1, 1, 5)
+    grant_leave(1, march(1), march(5))
     id = house.schedule(march(each(6, 7, 8)), 4)
-    for by in [clerk, whip()] { expect refused_end(by, 1, 8) == "409 short_of_margin" }
+    for by in [clerk, whip()] { expect refused_end(1, march(8), by) == "409 short_of_margin" }
     expect margin_of(id) == 4
 
     // The whip can still grant those days, as a request of their own.
@@ -426,8 +411,8 @@ test "a whip's grant covers the days that the leave had, and no more" {
     _ = whip().post("/leaves/1/grant", "")
 
     // Vote 1 is short already, and vote 2 keeps its margin exactly.
-    expect end_leave(clerk, 1, 7).int_at("decided_by") == 1
-    expect refused_end(clerk, 1, 8) == "409 short_of_margin"
+    expect end_on("/leaves/1", march(7), by: clerk).int_at("decided_by") == 1
+    expect refused_end(1, march(8), by: clerk) == "409 short_of_margin"
     expect [1, 2, 3].map(id => margin_of(id)) == [3, 3, 4]
   })
 }
@@ -435,46 +420,46 @@ test "a whip's grant covers the days that the leave had, and no more" {
 test "a leave isn't extended on the strength of a recalled member" {
   with_server(() => {
     (house, clerk) = open_office()
-    grant_march(1, 1, 5)
-    grant_march(2, 1, 9)
+    grant_leave(1, march(1), march(5))
+    grant_leave(2, march(1), march(9))
     expect recall_for(house.schedule(march(8), 3), [2]).status() == 201
-    expect refused_end(clerk, 1, 8) == "409 relies_on_recall"
+    expect refused_end(1, march(8), by: clerk) == "409 relies_on_recall"
   })
 }
 
 test "an overlap is reported before a held vote, and that before a short one" {
   with_server(() => {
     (house, clerk) = open_office()
-    grant_march(1, 1, 5)
+    grant_leave(1, march(1), march(5))
     _ = (house.schedule(march(6), 4), house.schedule(march(10), 4))
-    hold_without_first(house.schedule(march(8), 1))
+    expect house.hold_without(house.schedule(march(8), 1), [1]).status() == 204
     expect outcome(1, march(10), march(12)) == "pending"
-    expect refused_end(clerk, 1, 10) == "409 leave_overlaps"
-    expect refused_end(clerk, 1, 9) == "409 vote_held"
-    expect refused_end(clerk, 1, 7) == "409 short_of_margin"
+    expect refused_end(1, march(10), by: clerk) == "409 leave_overlaps"
+    expect refused_end(1, march(9), by: clerk) == "409 vote_held"
+    expect refused_end(1, march(7), by: clerk) == "409 short_of_margin"
   })
 }
 
 test "a pending leave may run over any vote, but not over another leave" {
   with_server(() => {
     (house, clerk) = open_office()
-    grant_march(1, 10, 12)
+    grant_leave(1, march(10), march(12))
     _ = (house.schedule(march(2), 4), house.schedule(march(6), 4))
-    hold_without_first(house.schedule(march(8), 1))
+    expect house.hold_without(house.schedule(march(8), 1), [1]).status() == 204
     expect outcome(1, march(1), march(5)) == "pending"
-    expect refused_end(clerk, 2, 10) == "409 leave_overlaps"
-    expect state_in(end_leave(clerk, 2, 9)) == "pending false"
-    expect margin_of(2) == 4 and first_verdict() == "absent"
+    expect refused_end(2, march(10), by: clerk) == "409 leave_overlaps"
+    expect state_in(end_on("/leaves/2", march(9), by: clerk)) == "pending false"
+    expect margin_of(2) == 4 and verdicts(1) == "absent"
 
     _ = whip().post("/leaves/2/refuse", "")
-    expect refused_end(clerk, 2, 20) == "409 leave_settled"
+    expect refused_end(2, march(20), by: clerk) == "409 leave_settled"
   })
 }
 
 test "a leave can run to the last day that there is, and its first day can't be changed" {
   with_server(() => {
     _ = open_house(1, 0)
-    grant_march(1, 2, 5)
+    grant_leave(1, march(2), march(5))
     for _ in 0..2 {
       expect end_on("/leaves/1", "9999-12-31").text_at("last_day") == "9999-12-31"
     }
@@ -486,11 +471,11 @@ test "a leave can run to the last day that there is, and its first day can't be 
 test "the database itself refuses to extend a settled leave, or a granted one over a held vote" {
   with_server(() => {
     (house, _) = open_office()
-    for member_id in 1..=2 { grant_march(member_id, 1, 5) }
-    hold_without_first(house.schedule(march(5), 1))
+    for member_id in 1..=2 { grant_leave(member_id, march(1), march(5)) }
+    expect house.hold_without(house.schedule(march(5), 1), [1]).status() == 204
     expect outcome(3, march(1), march(5)) == "pending"
     _ = (whip().post("/leaves/2/withdraw", ""), whip().post("/leaves/3/refuse", ""))
-    hold_without_first(house.schedule(march(7), 1))
+    expect house.hold_without(house.schedule(march(7), 1), [1]).status() == 204
     with db.Pool = db.new_pool(), db.Db = test_db.of_scene() {
       expect add_day_in_sql(1) == 1
       for id in 1..=3 {
@@ -506,8 +491,8 @@ fn add_day_in_sql(id: Int) -> Int {
 
 // ## Granting the days that a whip saw
 
-fn grant_until(id: Int, day: Int) -> Reply {
-  whip().post("/leaves/{id}/grant", json.object().put("last_day", march(day)).finish())
+fn grant_until(id: Int, last_day: Str) -> Reply {
+  whip().post("/leaves/{id}/grant", json.object().put("last_day", last_day).finish())
 }
 
 test "a grant that names a last day is refused if the leave now has another" {
@@ -515,16 +500,16 @@ test "a grant that names a last day is refused if the leave now has another" {
     (house, clerk) = open_office()
     _ = (house.schedule(march(2), 4), house.schedule(march(9), 4))
     expect outcome(1, march(2), march(2)) == "pending"
-    extended = end_leave(clerk, 1, 12)
-    expect refusal(grant_until(1, 2)) == "409 leave_changed"
+    extended = end_on("/leaves/1", march(12), by: clerk)
+    expect refusal(grant_until(1, march(2))) == "409 leave_changed"
     expect whip().get("/leaves").json_at("items") == "[{extended.body}]"
     expect extended.text_at("status") == "pending" and extended.json_at("decided_by") == "null"
     expect (margin_of(1), margin_of(2)) == (4, 4)
 
-    expect end_leave(clerk, 1, 2).status() == 200
-    expect refusal(grant_until(1, 12)) == "409 leave_changed"
-    expect grant_until(1, 2).status() == 200 and (margin_of(1), margin_of(2)) == (3, 4)
-    expect refusal(grant_until(1, 12)) == "409 leave_settled"
+    expect end_on("/leaves/1", march(2), by: clerk).status() == 200
+    expect refusal(grant_until(1, march(12))) == "409 leave_changed"
+    expect grant_until(1, march(2)).status() == 200 and (margin_of(1), margin_of(2)) == (3, 4)
+    expect refusal(grant_until(1, march(12))) == "409 leave_settled"
 
     // It needn't name one, but a body that it has must make sense.
     for member_id in 2..=3 { expect outcome(member_id, march(2), march(2)) == "pending" }
@@ -542,12 +527,12 @@ test "a grant that names a last day is refused if the leave now has another" {
 test "when several members extend or ask at once, only the spare votes are given away" {
   with_server(() => {
     (house, clerk) = open_office()
-    for member_id in 1..=3 { grant_march(member_id, 1, 5) }
+    for member_id in 1..=3 { grant_leave(member_id, march(1), march(5)) }
     id = house.schedule(march(8), 2)
     are_away = tasks.map_index(5, at => {
       if at >= 3 { return outcome(at + 1, march(8), march(8)) == "granted" }
 
-      reply = end_leave(clerk, at + 1, 8)
+      reply = end_on("/leaves/{at + 1}", march(8), by: clerk)
       expect reply.status() == 200 or refusal(reply) == "409 short_of_margin"
       reply.status() == 200
     })
@@ -559,8 +544,8 @@ test "when several members extend or ask at once, only the spare votes are given
 test "days that are asked for as a leave is extended over them go to just one of the two" {
   with_server(() => {
     _ = open_house(1, 0)
-    grant_march(1, 1, 5)
-    statuses = race(() => end_leave(whip(), 1, 9), () => ask_leave(1, march(9), march(12)))
+    grant_leave(1, march(1), march(5))
+    statuses = race(() => end_on("/leaves/1", march(9)), () => ask_leave(1, march(9), march(12)))
     last_days = column<Text>(whip().get("/leaves"), "items", "last_day")
     expect statuses == (200, 409) and last_days == [march(9)]
       or statuses == (409, 201) and last_days == [march(5), march(12)]
@@ -570,9 +555,9 @@ test "days that are asked for as a leave is extended over them go to just one of
 test "a leave that's extended as a vote is held excuses its member only if that's accepted" {
   with_server(() => {
     id = open_house(2, 0).schedule(march(8))
-    grant_march(1, 1, 5)
-    statuses = race(() => end_leave(whip(), 1, 8), () => hold(id, [2], []))
-    expect (statuses, first_verdict()) is ((200, 204), "excused") | ((409, 204), "absent")
+    grant_leave(1, march(1), march(5))
+    statuses = race(() => end_on("/leaves/1", march(8)), () => hold(id, [2], []))
+    expect (statuses, verdicts(1)) is ((200, 204), "excused") | ((409, 204), "absent")
   })
 }
 
@@ -581,7 +566,7 @@ test "a leave that's extended as it's granted keeps the grant" {
     house = open_house(2, 0)
     (_, id) = (house.schedule(march(2), 2), house.schedule(march(8), 2))
     expect outcome(1, march(1), march(5)) == "pending"
-    statuses = race(() => end_leave(whip(), 1, 8), () => whip().post("/leaves/1/grant", ""))
+    statuses = race(() => end_on("/leaves/1", march(8)), () => whip().post("/leaves/1/grant", ""))
     expect (statuses, margin_of(id)) is ((200, 200), 1) | ((409, 200), 2)
     expect state_in(whip().get("/leaves"), "items.0.") == "granted false"
   })
@@ -592,7 +577,7 @@ test "a grant that names a last day gets no more days from an extension that rac
     house = open_house(2, 0)
     (_, id) = (house.schedule(march(2), 2), house.schedule(march(8), 2))
     expect outcome(1, march(1), march(5)) == "pending"
-    statuses = race(() => end_leave(whip(), 1, 8), () => grant_until(1, 5))
+    statuses = race(() => end_on("/leaves/1", march(8)), () => grant_until(1, march(5)))
     expect statuses is (200, 409) | (409, 200) and margin_of(id) == 2
   })
 }

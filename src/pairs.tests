@@ -2,9 +2,9 @@ import keys { KeyChecks }
 import tasks
 import server/scenarios
 import ./helpers {
-  add_member, add_seated, align, april, ask_leave, created, during, elect, end_on, february, hold,
-  january, join, july, march, may, motion, named, open_house, pair_up, refusal, standings, start_on,
-  test_keys, whip, with_server, with_upgrade,
+  add_member, add_seated, align, april, created, during, elect, end_on, february, hold, january,
+  join, july, march, may, motion, named, open_house, outcome, pair_up, race, refusal, standings,
+  start_on, test_keys, whip, with_server, with_upgrade,
 }
 
 with scenarios
@@ -24,7 +24,7 @@ test "a pair keeps both away, and leaves the margin as it was" {
     (inside, after) = (house.schedule(march(9)), house.schedule(march(10)))
     id = created(pair_up(1, 3, during(march(1), march(9))))
     expect standings(inside) == "paired aye paired" and standings(after) == "aye aye no"
-    expect ask_leave(2, march(9), march(9)).text_at("leave.status") == "pending"
+    expect outcome(2, march(9), march(9)) == "pending"
     expect whip().get("/pairs?member_id=3").int_at("items.size") == 1
     expect whip().get("/pairs?member_id=2").int_at("items.size") == 0
 
@@ -204,14 +204,7 @@ test "when several clerks pair one member at once, only one of them does" {
 test "a pair that's made during a switch still ends" {
   with_server(() => {
     house = open_house(1, 1)
-    statuses = tasks.map_index(2, at => {
-      if at == 0 {
-        pair_up(1, 2, during(march(1))).status()
-      } else {
-        join(2, house.reds, march(10)).status()
-      }
-    })
-
-    expect statuses == [201, 204] and first_lapse() == "{march(10)} same_side"
+    statuses = race(() => pair_up(1, 2, during(march(1))), () => join(2, house.reds, march(10)))
+    expect statuses == (201, 204) and first_lapse() == "{march(10)} same_side"
   })
 }

@@ -3,25 +3,19 @@ import keys { KeyChecks }
 import server/scenarios { Reply }
 import server/test_db
 import ./helpers {
-  House, add_clerk, add_with_role, ask_leave, column, created, during, end_on, february, hold, join,
-  list_in, march, margin_of, motion, open_house, pair_up, protect, race, recall_for, refusal,
-  standings, suspend, test_keys, verdicts, whip, with_server,
+  House, add_clerk, add_with_role, ask_leave, column, created, during, end_on, february,
+  grant_leave, hold, join, list_in, march, margin_of, motion, open_house, pair_up, protect, race,
+  recall_for, refusal, standings, suspend, test_keys, verdicts, whip, with_server,
 }
 
 with scenarios
 with Keys, KeyChecks = test_keys()
 
-fn grant_first_week(member_ids: [Int]) {
-  for id in member_ids {
-    expect ask_leave(id, march(1), march(5)).text_at("leave.status") == "granted"
-  }
-}
-
 // Members 1 to 8 are Reds, and 9 to 12 Blues. Members 1, 2, 3, 4 and 9 have leaves 1 to 5. Votes 1
 // and 2 are on March 2, and vote 3 on March 4. Each requires a margin of 3, and has 1.
 fn march_chamber() -> House {
   house = open_house(8, 4)
-  grant_first_week([1, 2, 3, 4, 9])
+  for member_id in [1, 2, 3, 4, 9] { grant_leave(member_id, march(1), march(5)) }
   for day in [2, 2, 4] { expect margin_of(house.schedule(march(day), 3)) == 1 }
   house
 }
@@ -113,7 +107,7 @@ test "recalls name their whip, and are listed by vote and by member" {
 test "leave isn't granted on the strength of recalled members" {
   with_server(() => {
     house = open_house(8, 4)
-    grant_first_week([1, 2, 3])
+    for member_id in 1..=3 { grant_leave(member_id, march(1), march(5)) }
     id = house.schedule(march(2), 2)
     expect margin_of(id) == 1 and recall_for(id, [1, 2]).status() == 201 and margin_of(id) == 3
 
@@ -229,7 +223,7 @@ test "a plan counts a member's days and not their recalls, over all of their lea
 test "a shortfall can be larger than any margin that can be required" {
   with_server(() => {
     house = open_house(1, 2)
-    grant_first_week([1])
+    grant_leave(1, march(1), march(5))
     expect advice(house.schedule(march(2), Int.max_value()))
       == "9223372036854775809 short, too few: 1*"
   })
@@ -316,7 +310,7 @@ test "a recall doesn't outlast a change that removes it, even one that's made at
   change = each("protect", "withdraw", "shorten", "move", "cancel")
   with_server(() => {
     house = open_house(2, 0)
-    grant_first_week([1])
+    grant_leave(1, march(1), march(5))
     id = house.schedule(march(2))
     (recalling, changing) = race(
       () => recall_for(id, [1]),

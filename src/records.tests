@@ -1,8 +1,8 @@
 import keys { KeyChecks }
 import server/scenarios
 import ./helpers {
-  add_seated, ask_leave, column, during, end_on, hold, join, march, open_house, pair_up, suspend,
-  test_keys, verdicts, whip, with_server,
+  add_seated, ask_leave, column, during, end_on, hold, join, march, open_house, outcome, pair_up,
+  suspend, test_keys, verdicts, whip, with_server,
 }
 
 with scenarios
@@ -38,7 +38,7 @@ test "only an absence with no excuse counts against a member" {
     _ = suspend(2, during(march(9)))
     _ = pair_up(3, 6, during(march(9)))
     id = house.schedule(march(9), 5)
-    expect ask_leave(4, march(9), march(9)).text_at("leave.status") == "pending"
+    expect outcome(4, march(9), march(9)) == "pending"
     _ = hold(id, [], [])
 
     expect [1, 2, 3, 4, 5, 6, 7].map(member_id => verdicts(member_id)).join(" ")
