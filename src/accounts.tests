@@ -5,8 +5,8 @@ import server/db
 import server/scenarios { Reply, TestClient, anonymous, wait }
 import server/test_db
 import ./helpers {
-  add_clerk, add_with_role, column, march, named, open_house, outcome, refusal, test_keys, whip,
-  with_server, with_token, with_upgrade,
+  add_clerk, add_with_role, column, created, march, named, open_house, outcome, refusal, test_keys,
+  whip, with_server, with_token, with_upgrade,
 }
 
 with scenarios
@@ -35,6 +35,25 @@ test "each account has one token that works, which is the last that it was given
           == List.filled(holders.size - 1, 401) + [200]
       }
     }
+  })
+}
+
+test "a request for a token ignores its idempotency key, unlike other writes" {
+  with_server(() => {
+    _ = open_house(8, 4)
+    id = created(whip().post("/accounts", named("Cy").put("role", "clerk").finish()))
+    asker = whip().with_header("idempotency-key", "token")
+    replies = List.filled_by(2, _ => asker.post("/accounts/{id}/token", ""))
+    expect replies.map(reply => reply.status()) == [201, 201]
+    expect replies.map(reply => with_token("Cy", reply.text_at("token")).get("/seats").status())
+      == [401, 200]
+
+    adder = whip().with_header("idempotency-key", "member")
+    for _ in 0..2 {
+      expect created(adder.post("/members", named("Ann").finish())) == 13
+    }
+
+    expect refusal(adder.post("/members", named("Bo").finish())) == "409 key_reused"
   })
 }
 

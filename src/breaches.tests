@@ -1,7 +1,7 @@
 import keys { KeyChecks }
 import server/scenarios
 import ./helpers {
-  during, hold, join, list_in, listed, march, open_house, pair_up, test_keys, verdicts, whip,
+  all_pages, during, hold, join, listed, march, open_house, pair_up, test_keys, verdicts, whip,
   with_server,
 }
 
@@ -89,13 +89,7 @@ test "pages of any size give the whole report, even if one ends partway through 
     for day in [3, 2, 3] { _ = house.hold_without(house.schedule(march(day)), [2]) }
     _ = hold(house.schedule(march(2)), [], [])
 
-    var found = List<Breach>(), after: Text? = ""
-    while after is some(place) {
-      page = whip().get("/broken-pairs?{filter}&limit={limit}&after={place}")
-      found.append(list_in<Breach>(page, "items"))
-      after = json.parse(page.body).at("next").opt_text()
-    }
-
+    found = all_pages<Breach>("/broken-pairs?{filter}&limit={limit}")
     expect found.size == size
     expect json.encode(found) == whip().get("/broken-pairs?{filter}").json_at("items")
   })

@@ -49,6 +49,12 @@ pub fn add_seat(name: Str) -> Int { created(whip().post("/seats", named(name).fi
 // Returns the status and the code of a refusal, as in "409 name_taken".
 pub fn refusal(reply: Reply) -> Text { "{reply.status()} {reply.text_at("code")}" }
 
+// Returns the message of a 409. A rule from db_rules is told by that, since it has no code.
+pub fn conflict(reply: Reply) -> Text {
+  expect reply.status() == 409
+  reply.text_at("error")
+}
+
 // The items of a list in a reply.
 pub fn list_in<T: Json + Owned>(reply: Reply, list: Str) -> List<T> {
   json.decode<List<T>>(reply.json_at(list))
@@ -61,6 +67,18 @@ pub fn column<T: Json + Owned>(reply: Reply, list: Str, field: Str) -> List<T> {
 
 // The items on the first page of a list.
 pub fn listed<T: Json + Owned>(path: Str) -> List<T> { list_in<T>(whip().get(path), "items") }
+
+// The items on every page of a list. The path has to have a query.
+pub fn all_pages<T: Json + Owned>(path: Str) -> List<T> {
+  var found = List<T>(), after: Text? = ""
+  while after is some(place) {
+    page = whip().get("{path}&after={place}")
+    found.append(list_in<T>(page, "items"))
+    after = json.parse(page.body).at("next").opt_text()
+  }
+
+  found
+}
 
 // The days of 2027, on whose first day each scene's parties and members begin. A date is only
 // written out inside raw JSON or SQL, or if it's in another year or doesn't exist.

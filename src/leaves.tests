@@ -69,10 +69,14 @@ test "leave for a vote that has been held waits for a whip" {
   })
 }
 
+fn weigh_leave(member_id: Int, first_day: Str, last_day: Str) -> Reply {
+  whip().get("/leaves/weighing?member_id={member_id}&first_day={first_day}&last_day={last_day}")
+}
+
 test "a request can be weighed without making it" {
   with_server(() => {
     id = open_house(3, 1).schedule(march(9))
-    weighed = whip().get("/leaves/weighing?member_id=1&first_day={march(8)}&last_day={march(12)}")
+    weighed = weigh_leave(1, march(8), march(12))
     expect weighed.json_at("is_safe") == "true" and weighed.int_at("effects.0.margin_after") == 1
     expect margin_of(id) == 2 and whip().get("/leaves").int_at("items.size") == 0
   })
@@ -85,6 +89,25 @@ test "a request needs a real member, days in order and no overlap" {
     expect refusal(ask_leave(1, march(12), march(8))) == "400 days_in_order"
     expect outcome(1, march(8), march(9)) == "granted"
     expect refusal(ask_leave(1, march(9), march(12))) == "409 leave_overlaps"
+  })
+}
+
+test "weighing ignores an overlap, and looks for the member before it checks the days" {
+  with_server(() => {
+    _ = open_house(8, 4).schedule(march(2), 3)
+    grant_leave(1, march(1), march(5))
+    weighed = weigh_leave(1, march(2), march(2))
+    expect weighed.json_at("is_safe") == "true"
+    expect column<Int>(weighed, "effects", "margin_before") == [3]
+    expect column<Int>(weighed, "effects", "margin_after") == [3]
+    expect refusal(ask_leave(1, march(2), march(2))) == "409 leave_overlaps"
+
+    expect weigh_leave(99, march(2), march(2)).status() == 404
+    expect refusal(ask_leave(99, march(2), march(2))) == "422 unknown_member"
+    expect refusal(weigh_leave(2, march(3), march(2))) == "400 days_in_order"
+    expect refusal(ask_leave(2, march(3), march(2))) == "400 days_in_order"
+    expect weigh_leave(99, march(3), march(2)).status() == 404
+    expect refusal(ask_leave(99, march(3), march(2))) == "400 days_in_order"
   })
 }
 
@@ -132,6 +155,29 @@ test "only a whip decides a pending request, and only once" {
     expect refusal(whip().post("/leaves/2/grant", "")) == "409 leave_settled"
     expect standings(id) == "on_leave aye no"
     expect outcome(2, march(8), march(12)) == "pending"  // They may ask again.
+  })
+}
+
+test "a bad body is reported before an unknown leave or a settled one" {
+  with_server(() => {
+    _ = open_house(8, 4).schedule(march(2), 4)
+    for member_id in 1..=2 { expect outcome(member_id, march(2), march(2)) == "pending" }
+    expect whip().post("/leaves/1/refuse", "").status() == 200
+    expect whip().post("/leaves/2/grant", "").status() == 200
+    for id in [99, 1] {
+      expect grant_until(id, "soon").status() == 400
+      expect end_on("/leaves/{id}", "soon").status() == 400
+    }
+
+    expect grant_until(99, march(1)).status() == 404
+    expect end_on("/leaves/99", march(1)).status() == 404
+    expect refusal(grant_until(1, march(1))) == "409 leave_settled"
+    expect refusal(end_on("/leaves/1", march(1))) == "409 leave_settled"
+    expect refusal(whip().post("/leaves/1/withdraw", "")) == "409 leave_settled"
+    expect refusal(whip().post("/leaves/2/refuse", "")) == "409 leave_settled"
+
+    withdrawn = whip().post("/leaves/2/withdraw", "")
+    expect withdrawn.status() == 200 and withdrawn.int_at("decided_by") == 1
   })
 }
 

@@ -3,8 +3,8 @@ import tasks
 import server/scenarios
 import ./helpers {
   add_member, add_seated, align, april, created, during, elect, end_on, february, hold, january,
-  join, july, march, may, motion, named, open_house, outcome, pair_up, race, refusal, standings,
-  start_on, test_keys, whip, with_server, with_upgrade,
+  join, july, june, march, may, motion, named, open_house, outcome, pair_up, race, refusal,
+  standings, start_on, test_keys, whip, with_server, with_upgrade,
 }
 
 with scenarios
@@ -172,6 +172,20 @@ test "a correction can't restore a pair on top of a later one" {
 
     _ = end_on("/pairs/1", march(9))
     expect whip().delete("/members/2/memberships/{march(10)}").status() == 204
+  })
+}
+
+test "a new term can't restore a pair on top of a later one, until the old one is ended" {
+  with_server(() => {
+    _ = open_house(8, 4)
+    _ = created(pair_up(5, 11, during(march(1))))
+    expect end_on("/terms/5", may(31)).status() == 200
+    _ = created(pair_up(6, 11, during(june(8), june(8))))
+    expect refusal(elect(5, 5, during(june(1)))) == "409 already_paired"
+    expect first_lapse() == "{june(1)} seat_lost"
+
+    expect end_on("/pairs/1", may(31)).status() == 200
+    expect elect(5, 5, during(june(1))).status() == 201
   })
 }
 

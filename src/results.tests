@@ -1,8 +1,8 @@
 import keys { KeyChecks }
 import server/scenarios
 import ./helpers {
-  add_member, during, end_on, hold, march, motion, open_house, refusal, suspend, test_keys, whip,
-  with_server,
+  add_member, conflict, during, end_on, hold, march, motion, open_house, refusal, suspend,
+  test_keys, whip, with_server,
 }
 
 with scenarios
@@ -10,12 +10,6 @@ with Keys, KeyChecks = test_keys()
 
 const no_seat: Str = "A member would have voted without a seat."
 const suspended: Str = "A member would have voted while suspended."
-
-// A rule from db_rules is told by its message, since it has no code.
-fn conflict(reply: scenarios.Reply) -> Text {
-  expect reply.status() == 409
-  reply.text_at("error")
-}
 
 test "a result can be recorded and corrected" {
   with_server(() => {

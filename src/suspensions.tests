@@ -1,8 +1,8 @@
 import keys { KeyChecks }
 import server/scenarios
 import ./helpers {
-  add_member, created, during, end_on, february, hold, march, margin_of, open_house, refusal,
-  standings, suspend, test_keys, verdicts, whip, with_server, with_upgrade,
+  add_member, column, conflict, created, during, end_on, february, hold, march, margin_of,
+  open_house, refusal, standings, suspend, test_keys, verdicts, whip, with_server, with_upgrade,
 }
 
 with scenarios
@@ -69,6 +69,25 @@ test "a ballot on a suspension's first day is scored, and one on a later day is 
     expect house.hold_without(later, []).status() == 409
     expect whip().get("/votes/{later}").json_at("is_held") == "false"
     expect suspend(1, during(march(1), march(2))).status() == 409
+  })
+}
+
+test "one suspension's first day doesn't allow a ballot on another's second" {
+  with_server(() => {
+    house = open_house(8, 4)
+    for (first, last) in [(1, 2), (2, 6)] {
+      _ = created(suspend(1, during(march(first), march(last))))
+    }
+
+    id = house.schedule(march(2))
+    suspended = "A member would have voted while suspended."
+    expect conflict(house.hold_without(id, [])) == suspended
+
+    expect end_on("/suspensions/1", march(1)).status() == 200
+    expect house.hold_without(id, []).status() == 204
+    expect conflict(end_on("/suspensions/1", march(2))) == suspended
+    expect conflict(whip().patch("/suspensions/1", `{"last_day":null}`)) == suspended
+    expect column<Text>(whip().get("/suspensions"), "items", "last_day") == [march(1), march(6)]
   })
 }
 
