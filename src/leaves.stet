@@ -1,5 +1,6 @@
 // Requests for leave. One that's safe is granted at once, and any other waits for a whip.
 import error
+import format { Flat }
 import json { Json }
 import sql { Row }
 import time { Date }
@@ -65,13 +66,16 @@ fn list(_: Clerk, whose: OfMember, filter: StatusFilter, paging: Paging) -> Page
 // ## Asking
 
 data NewLeave is Json { member_id: Int, first_day: Date, last_day: Date }
-data Proposal is http.Query { member_id: Int, first_day: Date, last_day: Date }
 data Asked is Json { leave: Leave, effects: List<Effect> }
 
+// A type is only read from one place in a request, so this one reads the same fields from a query.
+data NewLeaveInQuery is http.Query { new: Flat<NewLeave> }
+
 // Weighs a request as things stand, and saves nothing.
-fn preview(_: Clerk, edit tx: Tx, asked: Proposal) -> Weighing {
-  _ = members.find(edit tx, asked.member_id)
-  weigh(edit tx, asked.member_id, asked.first_day, asked.last_day)
+fn preview(_: Clerk, edit tx: Tx, query: NewLeaveInQuery) -> Weighing {
+  new = query.new.value
+  _ = members.find(edit tx, new.member_id)
+  weigh(edit tx, new.member_id, new.first_day, new.last_day)
 }
 
 // Writes take turns, so two requests can't both be given the last spare vote.
@@ -126,15 +130,40 @@ fn insert(edit tx: Tx, new: NewLeave, status: Status) -> Leave {
     """))
 }
 
-// ## Afterward
+// ## Finding and saving
 
 fn find(edit tx: Tx, id: Int) -> Leave { error.found(tx.find<Leave>(Leaves.rows(), id)) }
+
+// A leave that's pending or granted. Any other can no longer be changed.
+fn find_open(edit tx: Tx, id: Int) -> Leave {
+  leave = find(edit tx, id)
+  if leave.status is :refused | :withdrawn { fail already_settled(leave) }
+  leave
+}
+
+fn find_pending(edit tx: Tx, id: Int) -> Leave {
+  leave = find(edit tx, id)
+  if leave.status is not :pending { fail already_settled(leave) }
+  leave
+}
+
+fn already_settled(leave: Leave) -> error.Error {
+  error.conflict("The leave is already {leave.status}.", code: "leave_settled")
+}
+
+fn save(edit tx: Tx, stored: Leave, changed: Leave) -> Leave {
+  tx.save(Leaves.rows(), stored, changed)
+  changed
+}
+
+// ## Deciding
 
 // The leave as the whip saw it.
 data Seen { last_day: Date? }
 Seen is Json { null_is_none = false }
 
-// A whip may grant a leave whatever it does to the numbers. The body may be left out.
+// A whip may grant a leave whatever it does to the numbers. The body may be left out, but an empty
+// one isn't JSON. So it's taken twice: `body` shows whether there is one, and `sent` then reads it.
 fn grant(whip: Whip, edit tx: Tx, id: Int, body: http.Body, sent: http.Later<Seen>) -> Leave {
   // A grant that names a last day never grants a leave that ends on another.
   claim if succeeds and not body.bytes.is_empty() {
@@ -144,32 +173,31 @@ fn grant(whip: Whip, edit tx: Tx, id: Int, body: http.Body, sent: http.Later<See
   }
 
   seen_last_day = if body.bytes.is_empty() { none } else { sent.read().last_day }
-  decide(whip, edit tx, id, :granted, seen_last_day)
-}
-
-fn refuse(whip: Whip, edit tx: Tx, id: Int) -> Leave { decide(whip, edit tx, id, :refused) }
-
-fn decide(whip: Whip, edit tx: Tx, id: Int, status: Status, seen_last_day: Date? = none) -> Leave {
-  claim if succeeds and seen_last_day is some(day) { result.last_day == day }
-
-  leave = find(edit tx, id)
-  if leave.status is not :pending { fail wrong_status(leave) }
+  leave = find_pending(edit tx, id)
   if seen_last_day is some(day) and day != leave.last_day {
     fail error.conflict("The leave now has another last day.", code: "leave_changed")
   }
 
-  decided = Leave { ..leave, status, decided_by: access.account_id(whip) }
-  tx.save(Leaves.rows(), leave, decided)
-  decided
+  decide(whip, edit tx, leave, :granted)
 }
 
-// It then counts on none of its days. For a member who comes back early, see `set_last_day`.
-fn withdraw(_: Clerk, edit tx: Tx, id: Int) -> Leave {
-  leave = find(edit tx, id)
-  if leave.status is :refused | :withdrawn { fail wrong_status(leave) }
+fn refuse(whip: Whip, edit tx: Tx, id: Int) -> Leave {
+  leave = find_pending(edit tx, id)
+  decide(whip, edit tx, leave, :refused)
+}
 
-  withdrawn = Leave { ..leave, status: :withdrawn }
-  tx.save(Leaves.rows(), leave, withdrawn)
+fn decide(whip: Whip, edit tx: Tx, leave: Leave, status: Status) -> Leave {
+  claim if succeeds { result.last_day == leave.last_day }
+
+  save(edit tx, leave, Leave { ..leave, status, decided_by: access.account_id(whip) })
+}
+
+// ## Changing its days
+
+// It then counts on none of its days. For a member who comes back early, see `shorten`.
+fn withdraw(_: Clerk, edit tx: Tx, id: Int) -> Leave {
+  leave = find_open(edit tx, id)
+  withdrawn = save(edit tx, leave, Leave { ..leave, status: :withdrawn })
   recalls.remove_for_leave(edit tx, id)
   withdrawn
 }
@@ -196,25 +224,35 @@ fn set_last_day(_: Clerk, edit tx: Tx, id: Int, end: NewEnd) -> Leave {
     }
   }
 
-  leave = find(edit tx, id)
-  if leave.status is :refused | :withdrawn { fail wrong_status(leave) }
+  leave = find_open(edit tx, id)
+  if end.last_day > leave.last_day {
+    extend(edit tx, leave, end.last_day)
+  } else {
+    shorten(edit tx, leave, end.last_day)
+  }
+}
 
-  // Saving comes first, so that an overlap is reported before any vote. A refusal rolls it back.
-  changed = Leave { ..leave, last_day: end.last_day }
-  tx.save(Leaves.rows(), leave, changed)
-  if end.last_day <= leave.last_day {
-    recalls.remove_for_leave_after(edit tx, id, end.last_day)
-  } else if leave.status is :granted {
+// The last day may be the one that it has.
+fn shorten(edit tx: Tx, leave: Leave, last_day: Date) -> Leave {
+  shortened = save(edit tx, leave, Leave { ..leave, last_day })
+  recalls.remove_for_leave_after(edit tx, leave.id, last_day)
+  shortened
+}
+
+// Saving comes first, so that an overlap is reported before any vote. A failure rolls it back.
+fn extend(edit tx: Tx, leave: Leave, last_day: Date) -> Leave {
+  extended = save(edit tx, leave, Leave { ..leave, last_day })
+  if leave.status is :granted {
     first_added = leave.last_day.plus_days(1) else panic("the new last day is a later one")
-    refuse_unless_safe(weigh(edit tx, leave.member_id, first_added, end.last_day))
+    check_safe(weigh(edit tx, leave.member_id, first_added, last_day))
   }
 
-  changed
+  extended
 }
 
 // Nobody decides the days that are added to a granted leave, so they have to be as safe as a
 // request that's granted at once.
-fn refuse_unless_safe(added: Weighing) {
+fn check_safe(added: Weighing) {
   claim succeeds == added.effects.all(effect => effect.finding is :keeps_margin)
 
   if added.effects.first_where(effect => effect.finding is :already_held) is some(held) {
@@ -239,18 +277,13 @@ fn needs_request(effect: Effect, why: error.Sentence, code: error.Sentence) -> e
   )
 }
 
+// ## Protecting
+
 data Protection is Json { is_protected: Bool }
 
 fn set_protection(_: Whip, edit tx: Tx, id: Int, new: Protection) -> Leave {
-  leave = find(edit tx, id)
-  if leave.status is :refused | :withdrawn { fail wrong_status(leave) }
-
-  changed = Leave { ..leave, is_protected: new.is_protected }
-  tx.save(Leaves.rows(), leave, changed)
+  leave = find_open(edit tx, id)
+  changed = save(edit tx, leave, Leave { ..leave, is_protected: new.is_protected })
   if changed.is_protected { recalls.remove_for_leave(edit tx, id) }
   changed
-}
-
-fn wrong_status(leave: Leave) -> error.Error {
-  error.conflict("The leave is already {leave.status}.", code: "leave_settled")
 }
