@@ -220,6 +220,16 @@ pub fn grant_leave(member_id: Int, first_day: Str, last_day: Str) {
   expect outcome(member_id, first_day, last_day) == "granted"
 }
 
+// Grants a leave, and names the last day that the whip saw.
+pub fn grant_until(leave_id: Int, last_day: Str) -> Reply {
+  whip().post("/leaves/{leave_id}/grant", json.object().put("last_day", last_day).finish())
+}
+
+// The status and protection of the leave at this place in a reply, as in "granted false".
+pub fn state_in(reply: Reply, at: Str = "") -> Text {
+  "{reply.text_at("{at}status")} {reply.json_at("{at}is_protected")}"
+}
+
 pub fn protect(leave_id: Int, is_protected: Bool = true) -> Reply {
   body = json.object().put("is_protected", is_protected).finish()
   whip().put("/leaves/{leave_id}/protection", body)
