@@ -1,13 +1,114 @@
-// The tables. `stet test` checks every statement in the program against them.
+// The tables, and the rules that the database keeps. `stet test` checks every statement in the
+// program against them.
 import server/db
 import server/db_rules
 import server/idempotency_sql
 
+// ## Rules in force
+//
+// These span rows, or compare a row with what it was. Every constraint in the steps below is in
+// force too.
+
+const voter_has_seat = db_rules.always(
+  "voter_has_seat",
+  "ballot",
+  """
+    exists (
+      select 1 from vote, term
+      where vote.id = ballot.vote_id and term.member_id = ballot.member_id
+        and vote.day between term.first_day and coalesce(term.last_day, vote.day))
+    """,
+  message: "A member would have voted without a seat.",
+)
+
+// Days have no hours, so a ballot on a suspension's first day may have come before it.
+const voter_not_already_suspended = db_rules.always(
+  "voter_not_already_suspended",
+  "ballot",
+  """
+    not exists (
+      select 1 from vote, suspension
+      where vote.id = ballot.vote_id and suspension.member_id = ballot.member_id
+        and vote.day > suspension.first_day
+        and vote.day <= coalesce(suspension.last_day, vote.day))
+    """,
+  message: "A member would have voted while suspended.",
+)
+
+// A leave is weighed as it's added. If it wasn't granted then, only a whip can grant it.
+const leave_granted_only_by_whip = db_rules.on_update(
+  "leave_granted_only_by_whip",
+  "leave",
+  """
+    new.status <> 'granted' or old.status = 'granted' or (
+      old.status = 'pending' and exists (
+        select 1 from account where account.id = new.decided_by and account.role = 'whip'))
+    """,
+)
+
+// The margins on a granted leave's added days are weighed in src/leaves/ending.stet, and not here.
+const leave_grows_only_while_open = db_rules.on_update(
+  "leave_grows_only_while_open",
+  "leave",
+  """
+    new.last_day <= old.last_day or new.status = 'pending' or (
+      new.status = 'granted' and not exists (
+        select 1 from vote
+        where vote.is_held and vote.day > old.last_day and vote.day <= new.last_day))
+    """,
+)
+
+const recall_fits_leave = db_rules.always(
+  "recall_fits_leave",
+  "recall",
+  """
+    exists (
+      select 1 from leave, vote
+      where leave.id = recall.leave_id and vote.id = recall.vote_id
+        and leave.member_id = recall.member_id
+        and leave.status = 'granted' and not leave.is_protected
+        and vote.day between leave.first_day and leave.last_day)
+    """,
+)
+
+const account_stays_closed =
+  db_rules.on_update("account_stays_closed", "account", "new.is_closed or not old.is_closed")
+
+// ## Rules that were dropped
+//
+// Neither is in force. They're only here because a step that has run has to stay.
+
+// It refused a ballot even on a suspension's first day. voter_not_already_suspended replaced it.
+const dropped_voter_not_suspended = db_rules.always(
+  "voter_not_suspended",
+  "ballot",
+  """
+    not exists (
+      select 1 from vote, suspension
+      where vote.id = ballot.vote_id and suspension.member_id = ballot.member_id
+        and vote.day between suspension.first_day and coalesce(suspension.last_day, vote.day))
+    """,
+  message: "A member would have voted while suspended.",
+)
+
+// It kept every leave from running longer, and took a grant in any account's name.
+// leave_grows_only_while_open and leave_granted_only_by_whip replaced it.
+const dropped_leave_grows_only_by_whip = db_rules.on_update(
+  "leave_grows_only_by_whip",
+  "leave",
+  """
+    new.last_day <= old.last_day
+      and (new.status <> 'granted' or old.status = 'granted' or new.decided_by is not null)
+    """,
+)
+
+// ## Steps
+
 pub type Migrations {}
 
 // At startup the server runs any of these that it hasn't run before. To change a table, add a step
-// at the end, and never edit one that has run. For a rule that spans rows, such as a total, add a
-// step from server/db_rules (`stet doc SQL-RULES.checked`).
+// at the end, and never edit one that has run. A rule from server/db_rules is a step too
+// (`stet doc SQL-RULES.checked`). Declare it with those in force, and move it down if it's dropped.
 pub Migrations is db.Schema {
   steps = [
     // Another app has another id, so neither starts on the other's database. Only change it if you
@@ -117,28 +218,8 @@ pub Migrations is db.Schema {
         create index ballot_by_member on ballot (member_id, vote_id)
         """,
     ),
-    db_rules.always(
-      "voter_has_seat",
-      "ballot",
-      """
-        exists (
-          select 1 from vote, term
-          where vote.id = ballot.vote_id and term.member_id = ballot.member_id
-            and vote.day between term.first_day and coalesce(term.last_day, vote.day))
-        """,
-      message: "A member would have voted without a seat.",
-    ),
-    db_rules.always(
-      "voter_not_suspended",
-      "ballot",
-      """
-        not exists (
-          select 1 from vote, suspension
-          where vote.id = ballot.vote_id and suspension.member_id = ballot.member_id
-            and vote.day between suspension.first_day and coalesce(suspension.last_day, vote.day))
-        """,
-      message: "A member would have voted while suspended.",
-    ),
+    voter_has_seat,
+    dropped_voter_not_suspended,
     db.step(
       "create_leave",
       """
@@ -161,15 +242,7 @@ pub Migrations is db.Schema {
         alter table leave add column decided_by bigint references account
         """,
     ),
-    // A leave is weighed once, as it's added. So only a whip may give more than that allowed.
-    db_rules.on_update(
-      "leave_grows_only_by_whip",
-      "leave",
-      """
-        new.last_day <= old.last_day
-          and (new.status <> 'granted' or old.status = 'granted' or new.decided_by is not null)
-        """,
-    ),
+    dropped_leave_grows_only_by_whip,
     // already_paired waits for the commit, since one change can move several pairs' lapses. Its
     // days come first because the index can hardly tell one pair of ids from another.
     db.step(
@@ -194,17 +267,7 @@ pub Migrations is db.Schema {
         create index pair_by_partner on pair (partner_id)
         """,
     ),
-    // leave_grows_only_by_whip only asks that some account is named, as a refused leave's already
-    // is.
-    db_rules.on_update(
-      "leave_granted_only_by_whip",
-      "leave",
-      """
-        new.status <> 'granted' or old.status = 'granted' or (
-          old.status = 'pending' and exists (
-            select 1 from account where account.id = new.decided_by and account.role = 'whip'))
-        """,
-    ),
+    leave_granted_only_by_whip,
     // A stored lapse is only worked out again when something changes, so the pairs that were
     // settled by sides alone are ended here.
     db.step(
@@ -245,7 +308,7 @@ pub Migrations is db.Schema {
           add constraint admin_account check (id <> 1 or not is_closed)
         """,
     ).block_rollback(),
-    db_rules.on_update("account_stays_closed", "account", "new.is_closed or not old.is_closed"),
+    account_stays_closed,
     db.step(
       "add_leave_is_protected",
       """
@@ -266,44 +329,10 @@ pub Migrations is db.Schema {
         create index recall_by_leave on recall (leave_id)
         """,
     ),
-    db_rules.always(
-      "recall_fits_leave",
-      "recall",
-      """
-        exists (
-          select 1 from leave, vote
-          where leave.id = recall.leave_id and vote.id = recall.vote_id
-            and leave.member_id = recall.member_id
-            and leave.status = 'granted' and not leave.is_protected
-            and vote.day between leave.first_day and leave.last_day)
-        """,
-    ),
-    // A leave may now run longer. leave_granted_only_by_whip covers the rest of the old rule, and
-    // the margins on a granted leave's added days are weighed in src/leaves.stet.
+    recall_fits_leave,
     db_rules.drop("leave_grows_only_by_whip"),
-    db_rules.on_update(
-      "leave_grows_only_while_open",
-      "leave",
-      """
-        new.last_day <= old.last_day or new.status = 'pending' or (
-          new.status = 'granted' and not exists (
-            select 1 from vote
-            where vote.is_held and vote.day > old.last_day and vote.day <= new.last_day))
-        """,
-    ),
-    // Days have no hours, so a ballot on a suspension's first day may have come before it.
-    db_rules.always(
-      "voter_not_already_suspended",
-      "ballot",
-      """
-        not exists (
-          select 1 from vote, suspension
-          where vote.id = ballot.vote_id and suspension.member_id = ballot.member_id
-            and vote.day > suspension.first_day
-            and vote.day <= coalesce(suspension.last_day, vote.day))
-        """,
-      message: "A member would have voted while suspended.",
-    ),
+    leave_grows_only_while_open,
+    voter_not_already_suspended,
     db_rules.drop("voter_not_suspended"),
     // An older build doesn't wait for its turn, so it and this one could both give away a vote's
     // last spare member.
