@@ -69,7 +69,7 @@ test "an upgrade ends a token that was stored for the admin, and nobody else's" 
     update account set token_hash = 'first';
     insert into account (name, role, token_hash) values ('bo', 'whip', 'second')
     """
-  with_upgrade(steps_run: 18, old_rows, () => {
+  with_upgrade(:one_admin_token, old_rows, () => {
     expect test_db.rows("select id from account where token_hash is not null") == [["2"]]
   })
 }
@@ -253,7 +253,7 @@ test "an upgrade leaves every account open, and its token working" {
     insert into account (name, role, token_hash)
     values ('Wyn', 'whip', sha256('old-whip')), ('Cy', 'clerk', sha256('old-clerk'))
     """
-  with_upgrade(steps_run: 19, old_rows, () => {
+  with_upgrade(:closing_accounts, old_rows, () => {
     expect with_token("Cy", "old-clerk").get("/seats").status() == 200
     page = with_token("Wyn", "old-whip").get("/accounts")
     expect column<Text>(page, "items", "name") == ["admin", "Wyn", "Cy"]

@@ -104,13 +104,25 @@ const dropped_leave_grows_only_by_whip = db_rules.on_update(
 
 // ## Steps
 
+// At startup the server runs any step that it hasn't run before.
 pub type Migrations {}
+pub Migrations is db.Schema { steps = Upgrade.all.flat_map(upgrade => steps_of(upgrade)) }
 
-// At startup the server runs any of these that it hasn't run before. To change a table, add a step
-// at the end, and never edit one that has run. A rule from server/db_rules is a step too
-// (`stet doc SQL-RULES.checked`). Declare it with those in force, and move it down if it's dropped.
-pub Migrations is db.Schema {
-  steps = [
+// To change a table, add an upgrade at the end, and never edit a step that has run. A rule from
+// server/db_rules is a step too (`stet doc SQL-RULES.checked`). Declare it with those in force, and
+// move it down if it's dropped.
+pub type Upgrade =
+  | first_build
+  | same_party_pairs
+  | one_admin_token
+  | closing_accounts
+  | recalling_members
+  | extending_leave
+  | first_day_ballots
+  | taking_turns
+
+pub table steps_of(upgrade: Upgrade) -> List<db.Step> {
+  :first_build       => [
     // Another app has another id, so neither starts on the other's database. Only change it if you
     // copy this project to begin a new app.
     db.app_id("4fba0800dd132802"),
@@ -268,6 +280,8 @@ pub Migrations is db.Schema {
         """,
     ),
     leave_granted_only_by_whip,
+  ]
+  :same_party_pairs  => [
     // A stored lapse is only worked out again when something changes, so the pairs that were
     // settled by sides alone are ended here.
     db.step(
@@ -290,6 +304,8 @@ pub Migrations is db.Schema {
         from together where together.id = pair.id and together.first_day is not null
         """,
     ),
+  ]
+  :one_admin_token   => [
     // The admin's token is a setting, which a stored one couldn't end.
     db.step(
       "admin_has_no_stored_token",
@@ -298,6 +314,8 @@ pub Migrations is db.Schema {
         alter table account add constraint admin_token check (id <> 1 or token_hash is null)
         """,
     ),
+  ]
+  :closing_accounts  => [
     // An older build would let any whip take another's token, so it must not start.
     db.step(
       "add_account_is_closed",
@@ -309,6 +327,8 @@ pub Migrations is db.Schema {
         """,
     ).block_rollback(),
     account_stays_closed,
+  ]
+  :recalling_members => [
     db.step(
       "add_leave_is_protected",
       """
@@ -330,10 +350,10 @@ pub Migrations is db.Schema {
         """,
     ),
     recall_fits_leave,
-    db_rules.drop("leave_grows_only_by_whip"),
-    leave_grows_only_while_open,
-    voter_not_already_suspended,
-    db_rules.drop("voter_not_suspended"),
+  ]
+  :extending_leave   => [db_rules.drop("leave_grows_only_by_whip"), leave_grows_only_while_open]
+  :first_day_ballots => [voter_not_already_suspended, db_rules.drop("voter_not_suspended")]
+  :taking_turns      => [
     // An older build doesn't wait for its turn, so it and this one could both give away a vote's
     // last spare member.
     db.step("writes_take_turns", "select 1 as writes_take_turns").block_rollback(),

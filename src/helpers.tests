@@ -6,7 +6,7 @@ import tasks
 import server/db { Schema }
 import server/scenarios { Reply, TestClient, as_user }
 import server/test_db
-import ./database
+import ./database { Upgrade }
 import ./main
 
 const admin_token: Str = "the admin's token for tests"
@@ -18,9 +18,10 @@ pub fn test_keys() -> FakeKeys {
 
 pub fn with_server(scene: fn()) { test_db.run(main.main, database.Migrations.steps, scene) }
 
-// Starts the server on rows that were stored when only the first few migrations had run.
-pub fn with_upgrade(steps_run: Size, old_rows: Sql, scene: fn()) {
-  test_db.run(main.main, database.Migrations.steps[..steps_run], inserts: [old_rows], scene)
+// Starts the server on rows that were stored just before this upgrade.
+pub fn with_upgrade(upgrade: Upgrade, old_rows: Sql, scene: fn()) {
+  steps_run = Upgrade.all[..Int(upgrade)].flat_map(earlier => database.steps_of(earlier))
+  test_db.run(main.main, steps_run, inserts: [old_rows], scene)
 }
 
 pub fn with_token(name: Str, token: Str) -> TestClient {

@@ -104,7 +104,7 @@ test "an upgrade ends the stored pairs whose members share a party, and no other
       (2, 1, '2027-05-01', null, '2027-06-01', 'seat_lost'),
       (2, 1, '2027-07-01', null, null, null)
     """
-  with_upgrade(steps_run: 17, old_rows, () => {
+  with_upgrade(:same_party_pairs, old_rows, () => {
     expect List.filled_by(5, at => lapse_at(at)) == [
       "null null",
       "{march(10)} same_side",

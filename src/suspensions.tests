@@ -55,7 +55,7 @@ test "a member can be suspended on the day of a vote from before the upgrade" {
     insert into instruction values (1, 1, 'aye'), (1, 2, 'no'), (2, 1, 'aye'), (2, 2, 'no');
     insert into ballot select 1, id, case when id <= 8 then 'aye' else 'no' end from member
     """
-  with_upgrade(steps_run: 26, old_rows, () => suspend_between_votes())
+  with_upgrade(:first_day_ballots, old_rows, () => suspend_between_votes())
 }
 
 test "a ballot on a suspension's first day is scored, and one on a later day is refused" {

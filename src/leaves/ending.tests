@@ -125,7 +125,7 @@ test "a leave from before the upgrade can be extended" {
     insert into leave (member_id, first_day, last_day, status)
     values (1, '2027-03-01', '2027-03-05', 'granted')
     """
-  with_upgrade(steps_run: 24, old_rows, () => {
+  with_upgrade(:extending_leave, old_rows, () => {
     extended = end_on("/leaves/1", march(9), by: add_clerk("ann"))
     expect extended.status() == 200 and extended.text_at("last_day") == march(9)
   })

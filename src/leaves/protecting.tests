@@ -55,7 +55,7 @@ test "an upgrade leaves every leave unprotected, and every margin and score as i
     insert into instruction select id, 1, 'aye' from vote;
     insert into ballot values (1, 3, 'aye')
     """
-  with_upgrade(steps_run: 21, old_rows, () => {
+  with_upgrade(:recalling_members, old_rows, () => {
     listed = whip().get("/leaves")
     expect state_in(listed, "items.0.") == "granted false"
     expect state_in(listed, "items.1.") == "pending false"
