@@ -4,6 +4,7 @@ import json { Json }
 import time { Date }
 import server/http
 import server/owned
+import ./refusals
 
 pub type Name = Text where 1 <= it.char_count() <= 200
 
@@ -26,10 +27,6 @@ pub Period is http.Query
 pub fn Period.ends(self) -> (Date, Date) {
   from = @from else Date { year: 1, month: 1, day: 1 }
   to = @to else Date { year: 9999, month: 12, day: 31 }
-  check_order(from, to)
+  if to < from { fail refusals.days_out_of_order() }
   (from, to)
-}
-
-pub fn check_order(first: Date, last: Date) {
-  error.check(first <= last, "The last day is before the first.", code: "days_in_order")
 }

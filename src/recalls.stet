@@ -12,6 +12,7 @@ import ./history
 import ./inputs { OfMember, Paging }
 import ./leaves
 import ./members
+import ./refusals
 import ./results
 import ./rules/forecast
 import ./rules/recalling { Absentee, Plan }
@@ -116,7 +117,7 @@ fn recall(whip: Whip, edit tx: Tx, id: Int, new: NewRecalls) -> Created<Recalled
   error.check(Set.of(ids).size == ids.size, "A member is listed twice.")
   vote = votes.find_not_held(edit tx, id)
   if tx.all<Int>("select id from {members.rows()} where id = any({ids})").size < ids.size {
-    fail error.new(422, "There is no such member.", code: "unknown_member")
+    fail refusals.unknown_member()
   }
 
   leave_of = Map.of(plan_for(edit tx, vote).candidates, each => (each.member_id, each.leave_id))
