@@ -26,27 +26,26 @@ data Breach is Json, Row {
   partner_stayed_away: Bool,
 }
 
-fn list(_: Clerk, edit tx: Tx, period: Period, filter: OfMember, paging: Paging) -> Page<Breach> {
+fn list(_: Clerk, edit tx: Tx, period: Period, whose: OfMember, paging: Paging) -> Page<Breach> {
   start = first_vote(edit tx, period, paging) else return Page { items: [], next: none }
   (_, to) = period.ends()
-  var bonds = pairs.bonds()
-  if filter.member_id is some(id) { bonds = bonds.where("member_id = {id}") }
+  bonds = whose.narrow(pairs.bonds())
 
   // `offset 0` makes Postgres go through the votes in order, and stop when the page is full.
   // Otherwise it may go through every pair or ballot that there has ever been.
   found: sql.Rows<Breach> = """
     select vote.id as vote_id, vote.day, paired.*
     from (
-        select id, day from {votes.vote_rows()}
+        select id, day from {votes.rows()}
         where is_held and (day, id) >= ({start.day}, {start.vote_id}) and day <= {to}
         order by day, id offset 0
       ) vote,
       lateral (
         select bond.pair_id, bond.first_day, bond.member_id, bond.partner_id, (
-          select position from {results.ballots()}
+          select position from {results.rows()}
           where ballot.vote_id = vote.id and ballot.member_id = bond.member_id
         ) as ballot, (
-          select position from {results.ballots()}
+          select position from {results.rows()}
           where ballot.vote_id = vote.id and ballot.member_id = bond.partner_id
         ) is null as partner_stayed_away
         from {bonds} where bond.days @> vote.day

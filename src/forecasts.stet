@@ -46,17 +46,20 @@ fn outlook(vote: Vote, expected: Forecast) -> Outlook {
   }
 }
 
+pub fn for_vote(edit tx: Tx, vote: Vote) -> Forecast {
+  forecast.forecast(history.load_chamber(edit tx, vote.day, vote.day), vote.plain())
+}
+
 fn show(_: Clerk, edit tx: Tx, id: Int) -> Outlook {
   vote = votes.find(edit tx, id)
-  expected = forecast.forecast(history.load_chamber(edit tx, vote.day, vote.day), vote.plain())
+  expected = for_vote(edit tx, vote)
   Outlook { ..outlook(vote, expected), seats: expected.lines }
 }
 
 fn list(_: Clerk, edit tx: Tx, period: Period, paging: Paging) -> Page<Outlook> {
   page = votes.page(edit tx, votes.in_period(period).where("not is_held"), paging)
-  if page.items.is_empty() { return Page { items: [], next: none } }
-
-  house = history.load_chamber(edit tx, page.items[0].day, page.items[page.items.size - 1].day)
+  (from, to) = votes.days_covered(page) else return Page { items: [], next: none }
+  house = history.load_chamber(edit tx, from, to)
   Page {
     items: page.items.map(vote => outlook(vote, forecast.forecast(house, vote.plain()))),
     next: page.next,

@@ -79,7 +79,7 @@ pub fn load_members(edit tx: Tx, ids: [Int], from: Date, to: Date) -> Map<Int, M
   called_back = tx.all<Recalled>("""
     select member_id, array_agg(vote_id) as vote_ids from {recalls.rows()}
     where member_id = any({ids})
-      and vote_id in (select id from {votes.vote_rows()} where day between {from} and {to})
+      and vote_id in (select id from {votes.rows()} where day between {from} and {to})
     group by member_id
     """)
   for recalled in called_back {

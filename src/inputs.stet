@@ -1,6 +1,7 @@
 // What several routes read from a request.
 import error
 import json { Json }
+import sql
 import time { Date }
 import server/http
 import server/owned
@@ -13,6 +14,11 @@ pub type Paging = owned.Wanted<100>
 
 pub data OfMember { member_id: Int? = none }
 pub OfMember is http.Query
+
+// Just that member's rows, or all of them if no member was named.
+pub fn OfMember.narrow<T: sql.Named>(self, rows: sql.Rows<T>) -> sql.Rows<T> {
+  if @member_id is some(id) { rows.where("member_id = {id}") } else { rows }
+}
 
 // A new last day, which has to be sent. If it's null, there's no end.
 pub data Ending { last_day: Date?? }

@@ -39,7 +39,9 @@ Leaves is tables.Shared {
   fixed = ["member_id", "first_day"]
 }
 
-pub fn granted() -> sql.Rows<Leaves> { Leaves.rows().read_only().where("status = 'granted'") }
+fn rows() -> sql.Rows<Leaves> { Leaves.rows().read_only() }
+
+pub fn granted() -> sql.Rows<Leaves> { rows().where("status = 'granted'") }
 
 type Status = pending | granted | refused | withdrawn
 Status is Json
@@ -60,8 +62,7 @@ Leave is Json { writes_null = true }
 data StatusFilter is http.Query { status: Status? = none }
 
 fn list(_: Clerk, whose: OfMember, filter: StatusFilter, paging: Paging) -> Page<Leave> {
-  var found = Leaves.rows()
-  if whose.member_id is some(id) { found = found.where("member_id = {id}") }
+  var found = whose.narrow(rows())
   if filter.status is some(status) { found = found.where("status = {status}") }
   db.page<Leave>(found, "id", paging.page())
 }

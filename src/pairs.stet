@@ -56,8 +56,9 @@ pub fn bonds() -> sql.Rows<Bond> {
 
 fn find(edit tx: Tx, id: Int) -> Pair { error.found(tx.find<Pair>(register.pair_rows(), id)) }
 
-fn list(_: Clerk, filter: OfMember, paging: Paging) -> Page<Pair> {
-  found = if filter.member_id is some(id) { register.pairs_of(id) } else { register.pair_rows() }
+// A member may be either half of a pair, so `OfMember.narrow` won't do.
+fn list(_: Clerk, whose: OfMember, paging: Paging) -> Page<Pair> {
+  found = if whose.member_id is some(id) { register.pairs_of(id) } else { register.pair_rows() }
   db.page<Pair>(found, "id", paging.page())
 }
 

@@ -8,13 +8,12 @@ import server/http { Created }
 import server/tables
 import server/verbs { Verbs }
 import ./access { Clerk, Whip }
-import ./history
+import ./forecasts
 import ./inputs { OfMember, Paging }
 import ./leaves
 import ./members
 import ./refusals
 import ./results
-import ./rules/forecast
 import ./rules/recalling { Absentee, Plan }
 import ./votes { Vote }
 
@@ -52,9 +51,9 @@ fn with_turnout() -> sql.Rows<Recall> {
   """
     select recall.*, (
       select exists (
-        select 1 from {results.ballots()}
+        select 1 from {results.rows()}
         where ballot.vote_id = recall.vote_id and ballot.member_id = recall.member_id)
-      from {votes.vote_rows()} where vote.id = recall.vote_id and vote.is_held
+      from {votes.rows()} where vote.id = recall.vote_id and vote.is_held
     ) as has_voted
     from {Recalls.rows()}
     """
@@ -65,8 +64,7 @@ data OfVote is http.Query { vote_id: Int? = none }
 fn list(_: Clerk, which: OfVote, whose: OfMember, paging: Paging) -> Page<Recall> {
   var found = with_turnout()
   if which.vote_id is some(id) { found = found.where("vote_id = {id}") }
-  if whose.member_id is some(id) { found = found.where("member_id = {id}") }
-  db.page<Recall>(found, "id", paging.page())
+  db.page<Recall>(whose.narrow(found), "id", paging.page())
 }
 
 // ## Whom to call
@@ -90,14 +88,14 @@ fn show_plan(_: Clerk, edit tx: Tx, id: Int) -> Advice {
 }
 
 fn plan_for(edit tx: Tx, vote: Vote) -> Plan {
-  expected = forecast.forecast(history.load_chamber(edit tx, vote.day, vote.day), vote.plain())
+  expected = forecasts.for_vote(edit tx, vote)
   absentees = tx.all<Absentee>("""
     select leave.member_id, member.name, leave.id as leave_id, leave.is_protected, burden.*
     from {leaves.granted()} join {members.rows()} on member.id = leave.member_id,
       lateral (
         select count(*) filter (where vote.day = {vote.day}) > 0 as is_recalled_that_day,
           count(distinct vote.day) as days_recalled
-        from {Recalls.rows()} join {votes.vote_rows()} on vote.id = recall.vote_id
+        from {Recalls.rows()} join {votes.rows()} on vote.id = recall.vote_id
         where recall.member_id = leave.member_id
       ) burden
     where {vote.day} between leave.first_day and leave.last_day
@@ -156,6 +154,6 @@ pub fn remove_for_leave_after(edit tx: Tx, leave_id: Int, last_day: Date) {
     delete from {Recalls.rows()}
     where leave_id = {leave_id}
       and exists (
-        select 1 from {votes.vote_rows()} where vote.id = recall.vote_id and vote.day > {last_day})
+        select 1 from {votes.rows()} where vote.id = recall.vote_id and vote.day > {last_day})
     """)
 }

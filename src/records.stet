@@ -73,9 +73,7 @@ fn list_marks(_: Clerk, edit tx: Tx, id: Int, period: Period, paging: Paging) ->
         and vote.day between term.first_day and coalesce(term.last_day, vote.day))
     """)
   page = votes.page(edit tx, seated_for, paging)
-  if page.items.is_empty() { return Page { items: [], next: none } }
-
-  (from, to) = (page.items[0].day, page.items[page.items.size - 1].day)
+  (from, to) = votes.days_covered(page) else return Page { items: [], next: none }
   loaded = history.load_members(edit tx, [id], from, to)
   cast = load_ballots(edit tx, [id], page.items.map(vote => vote.id.value))
 
@@ -95,7 +93,7 @@ data SameBallots is Row { member_id: Int, position: Position, vote_ids: List<Int
 // The keys are a member's id and a vote's.
 fn load_ballots(edit tx: Tx, member_ids: [Int], vote_ids: [Int]) -> Map<(Int, Int), Position> {
   groups = tx.all<SameBallots>("""
-    select member_id, position, array_agg(vote_id) as vote_ids from {results.ballots()}
+    select member_id, position, array_agg(vote_id) as vote_ids from {results.rows()}
     where member_id = any({member_ids}) and vote_id = any({vote_ids})
     group by member_id, position
     """)

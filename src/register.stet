@@ -46,6 +46,8 @@ Pairs is tables.Shared {
 }
 
 // ## Reading
+//
+// Other modules call their one table `rows`. This one has four.
 
 pub fn term_rows() -> sql.Rows<Terms> { Terms.rows().read_only() }
 

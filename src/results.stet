@@ -19,7 +19,7 @@ pub fn add_routes(edit router: http.Router<Text>) {
 pub type Ballots {}
 Ballots is tables.Shared { name = "ballot" }
 
-pub fn ballots() -> sql.Rows<Ballots> { Ballots.rows().read_only() }
+pub fn rows() -> sql.Rows<Ballots> { Ballots.rows().read_only() }
 
 data Ballot is Row { vote_id: Int, member_id: Int, position: Position }
 

@@ -29,10 +29,8 @@ Suspension is Json { writes_null = true }
 
 data NewSuspension is Json { member_id: Int, first_day: Date, last_day: Date? }
 
-fn list(_: Clerk, filter: OfMember, paging: Paging) -> Page<Suspension> {
-  var found = Suspensions.rows()
-  if filter.member_id is some(id) { found = found.where("member_id = {id}") }
-  db.page<Suspension>(found, "id", paging.page())
+fn list(_: Clerk, whose: OfMember, paging: Paging) -> Page<Suspension> {
+  db.page<Suspension>(whose.narrow(rows()), "id", paging.page())
 }
 
 fn add(_: Clerk, edit tx: Tx, new: NewSuspension) -> Created<Suspension> {

@@ -22,10 +22,8 @@ Term is Json { writes_null = true }
 
 data NewTerm is Json { seat_id: Int, member_id: Int, first_day: Date, last_day: Date? }
 
-fn list(_: Clerk, filter: OfMember, paging: Paging) -> Page<Term> {
-  var found = register.term_rows()
-  if filter.member_id is some(id) { found = found.where("member_id = {id}") }
-  db.page<Term>(found, "id", paging.page())
+fn list(_: Clerk, whose: OfMember, paging: Paging) -> Page<Term> {
+  db.page<Term>(whose.narrow(register.term_rows()), "id", paging.page())
 }
 
 fn add(_: Clerk, edit tx: Tx, new: NewTerm) -> Created<Term> {

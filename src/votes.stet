@@ -30,7 +30,7 @@ pub Votes is row_ids.Table {
   fn column() -> row_ids.Column { Votes.whole().ids_in("id") }
 }
 
-pub fn vote_rows() -> sql.Rows<Votes> { Votes.rows().read_only() }
+pub fn rows() -> sql.Rows<Votes> { Votes.rows().read_only() }
 
 type Instructions {}
 Instructions is tables.Shared { name = "instruction" }
@@ -97,16 +97,21 @@ pub fn find(edit tx: Tx, id: Int) -> Vote {
 
 pub fn in_period(period: Period) -> sql.Rows<Votes> {
   (from, to) = period.ends()
-  Votes.rows().read_only().where("day between {from} and {to}")
+  rows().where("day between {from} and {to}")
 }
 
-pub fn page(edit tx: Tx, rows: sql.Rows<Votes>, paging: Paging) -> Page<Vote> {
-  found = tx.page<VoteRow>(rows, "day, id", paging.page())
+pub fn page(edit tx: Tx, chosen: sql.Rows<Votes>, paging: Paging) -> Page<Vote> {
+  found = tx.page<VoteRow>(chosen, "day, id", paging.page())
   Page { items: with_instructions(edit tx, found.items), next: found.next }
 }
 
-pub fn all(edit tx: Tx, rows: sql.Rows<Votes>) -> List<Vote> {
-  with_instructions(edit tx, tx.all<VoteRow>("select * from {rows} order by day, id"))
+// The first and last days of the votes on a page, or none if it's empty.
+pub fn days_covered(found: Page<Vote>) -> (Date, Date)? {
+  ((try found.items.first()).day, (try found.items.last()).day)
+}
+
+pub fn all(edit tx: Tx, chosen: sql.Rows<Votes>) -> List<Vote> {
+  with_instructions(edit tx, tx.all<VoteRow>("select * from {chosen} order by day, id"))
 }
 
 fn with_instructions(edit tx: Tx, found: [VoteRow]) -> List<Vote> {
