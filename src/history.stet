@@ -60,8 +60,8 @@ pub fn load_members(edit tx: Tx, ids: [Int], from: Date, to: Date) -> Map<Int, M
       union all
       select 'leave', member_id, first_day, last_day from {leaves.granted()}
       union all
-      select 'pair', member_id, first_day, last_day from {pairs.bonds()}
-      where days && daterange({from}, {to}, '[]')
+      select 'pair', member_id, first_day, free_from - 1 from {pairs.bonds()}
+      where {pairs.bond_days} && daterange({from}, {to}, '[]')
     ) spell
     where member_id = any({ids}) and first_day <= {to} and (last_day is null or last_day >= {from})
     """)

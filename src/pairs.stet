@@ -38,15 +38,18 @@ pub data Bond is Row {
   member_id: Int,
   partner_id: Int,
   first_day: Date,
-  last_day: Date?,
-  days: Text,  // The same days as a `daterange`, by which already_paired's index can find it.
+  free_from: Date?,  // The day after its last, or the day on which it lapses if that's sooner.
 }
 
+// A bond's days as a range. To find bonds by day, compare this, as it's what already_paired's index
+// holds.
+pub const bond_days: Sql = "daterange(bond.first_day, bond.free_from)"
+
+// A pair that lapses on its first day is void. It's never in force, so it has no bonds.
 pub fn bonds() -> sql.Rows<Bond> {
   """
     select pair.id as pair_id, half.member_id, half.partner_id, first_day,
-      least(last_day, lapsed_on - 1) as last_day,
-      daterange(first_day, least(last_day + 1, lapsed_on)) as days
+      least(last_day + 1, lapsed_on) as free_from
     from {register.pair_rows()},
       lateral (values (pair.member_id, pair.partner_id), (pair.partner_id, pair.member_id))
         half (member_id, partner_id)
