@@ -56,10 +56,10 @@
   that's named (409 `leave_changed`).
 - A pending or a granted leave can be extended. It keeps its status, `decided_by`, protection and
   recalls, and stays separate from one that begins the next day. Only a granted one's added days are
-  weighed, even if a whip granted it, so a pending one's may cover a held vote. An extension gets 409
-  for the first of these that applies: a refused or withdrawn leave (`leave_settled`), a day shared
-  with another leave (`leave_overlaps`), a held vote (`vote_held`), and the earliest vote that's
-  `short_of_margin` or `relies_on_recall`, which is then the code.
+  weighed, even if a whip granted it, so a pending one's may cover a held vote. An extension gets
+  409 for the first of these that applies: a refused or withdrawn leave (`leave_settled`), a day
+  shared with another leave (`leave_overlaps`), a held vote (`vote_held`), and the earliest vote
+  that's `short_of_margin` or `relies_on_recall`, which is then the code.
 - Every leave starts out unprotected, even one that follows a protected one. A pending or a granted
   leave can be protected. That doesn't change its status, and nothing else changes its protection.
 

@@ -4,9 +4,9 @@ This is an HTTP service for a party whip's office. It tells the whip whether eno
 there to win each vote. Staff record a chamber's terms, party memberships, suspensions, leaves and
 pairs, which are agreements for two opposing members both to stay away.
 
-The service forecasts each scheduled vote, and grants a request for leave if the numbers allow it. If
-a vote is short, it suggests whom to recall from leave. Afterward it reports broken pairs, and scores
-each member's loyalty by the party that they belonged to at the time.
+The service forecasts each scheduled vote, and grants a request for leave if the numbers allow it.
+If a vote is short, it suggests whom to recall from leave. Afterward it reports broken pairs, and
+scores each member's loyalty by the party that they belonged to at the time.
 
 After the example, this page covers [the routes](#routes), [their limits](#limits),
 [what is proved and what is only tested](#what-is-proved-and-what-is-only-tested),
@@ -58,8 +58,8 @@ Once the result is in, the reports show who let whom down.
 Stop the service with `kill %1`. If it doesn't start, service.log says why.
 
 ## Routes
-Every route but `GET /healthz` takes a bearer token. ADMIN_TOKEN signs in the admin, who is account 1
-and a whip. A clerk may use all but the routes marked *whip* or *admin*. In the table, `?` marks a
+Every route but `GET /healthz` takes a bearer token. ADMIN_TOKEN signs in the admin, who is account
+1 and a whip. A clerk may use all but the routes marked *whip* or *admin*. In the table, `?` marks a
 field that may be left out.
 
 | Route | What it takes or gives |
@@ -120,12 +120,12 @@ field that may be left out.
   10,000 votes in a chamber of 650 can.
 
 ### Pairs and suspensions
-- A pair isn't weighed as a leave is. So it can cost a vote, as when the partner would have been away
-  anyway, and it can get around a whip's refusal of leave.
+- A pair isn't weighed as a leave is. So it can cost a vote, as when the partner would have been
+  away anyway, and it can get around a whip's refusal of leave.
 - A new term that follows the old one with no gap restores a pair that had lapsed with the old one.
   If either member has been paired again since, the term gets 409 `already_paired`. To mend that,
-  find the old pair with `GET /pairs?member_id=…`, set its `last_day` to the old term's last day, and
-  add the term again.
+  find the old pair with `GET /pairs?member_id=…`, set its `last_day` to the old term's last day,
+  and add the term again.
 - If a term is corrected to begin after a pair's first day, the pair is void and excuses nobody.
   Staff can enter it again from the corrected day.
 - Days have no hours, so a vote on a pair's first day in which both members cast a ballot doesn't
@@ -163,21 +163,21 @@ tested. Two things are only tested for all of them:
   their party and their standing. Each total counts the lines of its own standing, so they add up to
   the seats.
 - **Proved:** The margin is the one for the answer that the whip wants. It counts just the members
-  who have a seat and an instruction to vote aye or no, and who aren't suspended, paired, or on leave
-  without a recall for that vote.
+  who have a seat and an instruction to vote aye or no, and who aren't suspended, paired, or on
+  leave without a recall for that vote.
 - **Proved:** Turning a stored vote into the one that the calculations take keeps its day, wanted
   answer, required margin and instructions.
 - **Checked by the database:** A seat has one holder at a time, and a member has one seat.
 
 ### Leave is granted automatically only if every vote keeps its margin
 - **Proved:** A leave is found safe exactly if no vote on its days has a result yet, and each would
-  keep its required margin once the leave is granted, both with and without that vote's recalls. Each
-  of those votes is listed, with its finding and its margin before and after. The leave changes the
-  margin of no vote on any other day.
+  keep its required margin once the leave is granted, both with and without that vote's recalls.
+  Each of those votes is listed, with its finding and its margin before and after. The leave changes
+  the margin of no vote on any other day.
 - **Proved:** `POST /leaves` weighs every vote that it loaded, and saves the request as granted
   exactly if it was found safe. No route can have `leaves.insert` add a granted leave unless it was
-  found safe in the same transaction, after any other leave that the route added. That wouldn't cover
-  a second insert statement in the leaves module.
+  found safe in the same transaction, after any other leave that the route added. That wouldn't
+  cover a second insert statement in the leaves module.
 - **Checked by the database:** A member's pending and granted leaves never overlap.
 - **Only tested:** Every vote on the leave's days is loaded, and is weighed with its stored day,
   margin and instructions. Requests that arrive together don't share a spare member.
@@ -193,12 +193,13 @@ tested. Two things are only tested for all of them:
 - **Proved:** `PATCH /leaves/:id` gives the leave that it found, with only its last day changed. It
   succeeds in extending a granted one only if the added days were found safe for its member. A new
   way to extend a leave would need a claim of its own, since the database doesn't check margins.
-- **Proved:** A later last day changes no seat's line, margin or verdict in a vote up to the old one.
+- **Proved:** A later last day changes no seat's line, margin or verdict in a vote up to the old
+  one.
 - **Checked by the database:** Only a pending or a granted leave's last day moves later, and a
   granted one's never moves over a held vote.
 - **Only tested:** A safe extension is accepted, is stored as it's given, and keeps the leave's
-  recalls. Any other is rolled back, and refused with the right code. Extensions that arrive together
-  don't share a spare member.
+  recalls. Any other is rolled back, and refused with the right code. Extensions that arrive
+  together don't share a spare member.
 
 ### A recall brings one member back for one vote
 - **Proved:** A seat is marked as recalled exactly if its holder is expected in spite of a leave. A
@@ -207,20 +208,20 @@ tested. Two things are only tested for all of them:
   give the wanted answer, and whose leave isn't protected. They're in the order that NOTES.md gives.
   Its shortfall is exact, and it's enough exactly if one more vote for each entry would keep the
   margin.
-- **Checked by the database:** A member has at most one recall for a vote. Its leave is their own, is
-  granted, isn't protected, and covers the vote's day.
-- **Only tested:** A plan lists nobody twice, counts the recalls that decide its order, and marks the
-  right members as suggested. Only its candidates can be recalled. A recall is removed at the right
-  times, and its `has_voted` is right.
+- **Checked by the database:** A member has at most one recall for a vote. Its leave is their own,
+  is granted, isn't protected, and covers the vote's day.
+- **Only tested:** A plan lists nobody twice, counts the recalls that decide its order, and marks
+  the right members as suggested. Only its candidates can be recalled. A recall is removed at the
+  right times, and its `has_voted` is right.
 
 ### A member is in one pair at a time, which ends when both join one side
 - **Proved:** A pair lapses on the first of its days on which both are on one side or in one party,
   or either has no seat, and for no other reason. The cause that's given is the real one. A later
   switch of party doesn't change whether it had lapsed by some day.
 - **Proved:** Each write to a term, a membership, a side or a pair is followed by a call to settle
-  that row's pairs, unless the write fails. To settle a pair is to work out again when it lapses. The
-  compiler checks that only src/register.stet can write those tables, but a new way to write in that
-  module would need a claim of its own.
+  that row's pairs, unless the write fails. To settle a pair is to work out again when it lapses.
+  The compiler checks that only src/register.stet can write those tables, but a new way to write in
+  that module would need a claim of its own.
 - **Checked by the database:** A member is in one pair at a time, going by the stored lapses.
 - **Only tested:** Settling finds the right pairs, and stores their lapses. A new pair is refused
   unless its members are seated and opposed. The report finds every broken pair, and no others.
@@ -229,7 +230,8 @@ tested. Two things are only tested for all of them:
 - **Proved:** A ballot is judged by the instruction of the member's party on the vote's day. A later
   switch of party doesn't change that verdict.
 - **Proved:** Nobody is marked down for staying away while suspended, paired, or on leave without a
-  recall for that vote. Anyone else who was told to vote aye or no, and stayed away, is marked absent.
+  recall for that vote. Anyone else who was told to vote aye or no, and stayed away, is marked
+  absent.
 - **Proved:** A score counts each verdict in its own total, and its percentage is the one in
   NOTES.md. A score for one party counts just the votes from the member's time in it.
 - **Checked by the database:** Every ballot is from a seated member, and none is on a suspension's
@@ -237,11 +239,11 @@ tested. Two things are only tested for all of them:
 - **Only tested:** A member's record has the right votes, and a held vote can't be changed.
 
 ### Nobody goes beyond their role
-- **Proved:** Every route but `GET /healthz` asks for a token. Those under `/accounts` are for whips,
-  as are those that add a recall or remove one by its id.
-- **Proved:** The check for adding or closing an account passes just account 1. The check for issuing
-  a token passes just account 1, or a whip who asks for their own. Neither refuses them, unless
-  waiting for the turn to write fails.
+- **Proved:** Every route but `GET /healthz` asks for a token. Those under `/accounts` are for
+  whips, as are those that add a recall or remove one by its id.
+- **Proved:** The check for adding or closing an account passes just account 1. The check for
+  issuing a token passes just account 1, or a whip who asks for their own. Neither refuses them,
+  unless waiting for the turn to write fails.
 - **Checked by the database:** No token is stored for the admin, whose only one is ADMIN_TOKEN. A
   closed account has no token, and is never reopened. The admin's account is never closed.
 - **Only tested:** A token signs in its own account, with its own role. Each route makes the right
@@ -278,8 +280,8 @@ Keep the admin's token somewhere safe, since each start needs it.
 It listens on 127.0.0.1:8080, unless HOST or PORT is set. The admin adds an account for each person
 in the office, and closes it when they leave.
 
-Several copies can share one database. Each write that's waiting for its turn holds one of its copy's
-16 connections, so set SQL_POOL higher if more than a dozen people write at once.
+Several copies can share one database. Each write that's waiting for its turn holds one of its
+copy's 16 connections, so set SQL_POOL higher if more than a dozen people write at once.
 
 Only this service may write its database. A write by anything else, such as psql, doesn't settle the
 pairs, and isn't kept in step with the requests that are being weighed.
@@ -287,8 +289,8 @@ pairs, and isn't kept in step with the requests that are being weighed.
 ## Upgrading
 A new build upgrades the database as it starts. Two kinds of old build need more care:
 - If the old build is from before writes took turns, stop every copy of it first. Side by side, the
-  two could both give away a vote's last spare member. Such a build won't start again on the upgraded
-  database.
+  two could both give away a vote's last spare member. Such a build won't start again on the
+  upgraded database.
 - If it's from before accounts could be closed, it let any whip add an account or take another's
   token, and those tokens still work. So close any account that nobody knows, and replace any token
   that may be in the wrong hands.
